@@ -1,0 +1,52 @@
+// Build jobs, and the queue in which they wait for a machine.
+
+// A cooperative, by its position in the scenario.
+pub type Coop = distinct Int
+
+// A length of simulated time, or a moment counted from the start of the run.
+pub type Seconds = Int
+
+// Each cooperative numbers its own jobs, in the order that they were submitted.
+pub type JobNumber = Int
+
+// A job carries its owner's exclusions, so that a host can obey them when it sends the job onward.
+pub data Job { owner: Coop, number: JobNumber, takes: Seconds, excludes: List<Coop> = [] }
+  where takes > 0, not excludes.has(owner)
+
+pub fn Job.may_visit(self, coop: Coop) -> Bool { not @excludes.has(coop) }
+
+fn is_older(a: Job, b: Job) -> Bool { a.number < b.number }
+
+// One cooperative's waiting jobs. Jobs with the same exclusions share a lane, so finding work for a
+// host never means passing over a long run of jobs that can't go there.
+pub type Backlog { lanes: List<Heap<Job>> = [] }
+
+pub fn Backlog.new() -> Backlog { Backlog {} }
+
+pub fn Backlog.is_empty(self) -> Bool { @lanes.is_empty() }
+
+// A job that comes home gets its old place back.
+pub fn Backlog.add(edit self, take job: Job) {
+  if @lanes.find_where(lane => front(lane).excludes == job.excludes) is some(at) {
+    @lanes[at].push(job, is_older)
+  } else {
+    @lanes.push(Heap.of([job], is_older))
+  }
+}
+
+pub fn Backlog.has_job_for(self, coop: Coop) -> Bool {
+  @lanes.any(lane => front(lane).may_visit(coop))
+}
+
+// Removes the oldest job that may run at `coop`.
+pub fn Backlog.take_for(edit self, coop: Coop) -> Job? {
+  claim if result is some(job) { not job.excludes.has(coop) }
+
+  at = try @lanes.find_min_by(lane => (not front(lane).may_visit(coop), front(lane).number))
+  if not front(@lanes[at]).may_visit(coop) { return none }
+  job = @lanes[at].pop(is_older)
+  if @lanes[at].is_empty() { _ = @lanes.remove(at) }
+  job
+}
+
+fn front(lane: Heap<Job>) -> read Job { lane.peek() else panic("an empty lane is removed") }
