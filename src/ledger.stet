@@ -1,0 +1,106 @@
+// A cooperative's private tallies of favors, counted in seconds of machine time.
+import ./jobs { Coop, JobNumber, Seconds }
+
+// Says that a host ran a guest job to its end. The host and the job's owner both book it.
+pub data Receipt { job: JobNumber, seconds: Seconds }
+
+// The jobs that one cooperative has finished for another.
+pub type Tally {
+  pub readonly jobs: Map<JobNumber, Seconds> = Map(),
+  pub readonly total: Seconds = 0,
+}
+  // The total counts each job once.
+  claim @total == @jobs.values().sum()
+
+fn Tally.book(edit self, receipt: Receipt) {
+  if @jobs.has(receipt.job) { return }
+  @jobs[receipt.job] = receipt.seconds
+  @total += receipt.seconds
+}
+
+pub data Account { given: Tally, received: Tally }
+
+fn Account.new() -> Account { Account { given: Tally {}, received: Tally {} } }
+
+pub type Ledger { accounts: Map<Coop, Account> = Map() }
+
+pub fn Ledger.new() -> Ledger { Ledger {} }
+
+pub fn Ledger.account(self, partner: Coop) -> Account { @accounts.get(partner) else Account.new() }
+
+pub fn Ledger.given_to(self, partner: Coop) -> Seconds {
+  @accounts.get(partner)?.given.total else 0
+}
+
+pub fn Ledger.received_from(self, partner: Coop) -> Seconds {
+  @accounts.get(partner)?.received.total else 0
+}
+
+// This is negative if the partner owes us.
+pub fn Ledger.owed_to(self, partner: Coop) -> Seconds {
+  @received_from(partner) - @given_to(partner)
+}
+
+pub fn Ledger.book_given(edit self, owner: Coop, receipt: Receipt) {
+  // A job earns its credit the first time that it's booked, and never again.
+  claim @given_to(owner)
+    == (old self).given_to(owner)
+      + if (old self).account(owner).given.jobs.has(receipt.job) { 0 } else { receipt.seconds }
+  claim @account(owner).given.jobs.has(receipt.job)
+  claim @received_from(owner) == (old self).received_from(owner)
+  claim every other: Coop {
+    other == owner or @accounts.get(other) == (old @accounts).get(other)
+  }
+
+  @accounts.get_or_insert(owner, Account.new()).given.book(receipt)
+}
+
+pub fn Ledger.book_received(edit self, host: Coop, receipt: Receipt) {
+  // A job is charged the first time that its receipt arrives, and never again.
+  claim @received_from(host)
+    == (old self).received_from(host)
+      + if (old self).account(host).received.jobs.has(receipt.job) { 0 } else { receipt.seconds }
+  claim @account(host).received.jobs.has(receipt.job)
+  claim @given_to(host) == (old self).given_to(host)
+  claim every other: Coop {
+    other == host or @accounts.get(other) == (old @accounts).get(other)
+  }
+
+  @accounts.get_or_insert(host, Account.new()).received.book(receipt)
+}
+
+// If each of a host's receipts has arrived, in any order and any number of times, the two sides'
+// tallies are the same. Nothing calls this: it states that rule for the prover.
+pub fn tallies_agree(host: Coop, owner: Coop, issued: [Receipt], arrived: [Receipt]) -> Bool {
+  proved require every a in issued {
+    every b in issued { a.job != b.job or a == b }
+  }
+
+  proved require every receipt in issued { arrived.has(receipt) }
+  proved require every receipt in arrived { issued.has(receipt) }
+  claim result
+
+  var hosts = Ledger.new(), owners = Ledger.new()
+  for at, receipt in issued {
+    invariant lists(hosts.account(owner).given, issued[..at])
+
+    hosts.book_given(owner, receipt)
+  }
+
+  for at, receipt in arrived {
+    invariant lists(owners.account(host).received, arrived[..at])
+
+    owners.book_received(host, receipt)
+  }
+
+  given = hosts.account(owner).given
+  received = owners.account(host).received
+  proof permutation_of_equal_maps(given.jobs, received.jobs)
+  given.jobs == received.jobs and hosts.given_to(owner) == owners.received_from(host)
+}
+
+// The tally has the jobs of these receipts, and no others.
+spec fn lists(tally: Tally, receipts: [Receipt]) -> Bool {
+  (every receipt in receipts { tally.jobs.has(receipt.job) })
+    and every job, seconds in tally.jobs { receipts.has(Receipt { job, seconds }) }
+}
