@@ -1,0 +1,93 @@
+// One cooperative's build machines. Each is idle, runs a job, or is held for a guest on its way.
+import ./jobs { Job, Seconds }
+
+pub data Run { job: Job, started: Seconds }
+
+pub fn Run.ends(self) -> Seconds { @started + @job.takes }
+
+// Names an offer of machines, and the hold that backs it.
+pub type Ticket = Int
+
+pub data Hold { ticket: Ticket, slots: Size }
+
+pub type Machines {
+  pub readonly count: Size,
+  pub readonly lending_limit: Size,
+  pub readonly own: List<Run> = [],
+  pub readonly guests: List<Run> = [],  // in the order that they started
+  pub readonly holds: List<Hold> = [],
+}
+  // A machine does one thing at a time.
+  claim @own.size + @guests.size + @holds.sum(hold => hold.slots) <= @count
+  // Guests, along with those that were promised a machine, stay within the limit.
+  claim @guests.size + @holds.sum(hold => hold.slots) <= @lending_limit
+
+pub fn Machines.new(count: Size, lending_limit: Size) -> Machines {
+  Machines { count, lending_limit }
+}
+
+fn Machines.lent(self) -> Int { @guests.size + @holds.sum(hold => hold.slots) }
+
+fn Machines.idle(self) -> Int { @count - @own.size - @lent() }
+
+// How many more machines can be lent now.
+pub fn Machines.spare(self) -> Size { min(@idle(), @lending_limit - @lent()) }
+
+// Guests and holds don't count, since they give way.
+pub fn Machines.has_room_for_own(self) -> Bool { @own.size < @count }
+
+// Takes an idle machine if there is one, or else a held one. The last resort is the machine of the
+// newest guest, which has the least work to lose. Returns that guest's run.
+pub fn Machines.start_own(edit self, take run: Run) -> Run? {
+  require @has_room_for_own()
+  claim @own == old @own + [old run]
+
+  // A guest only leaves if there's no other way, and it's handed back and not dropped.
+  claim (result is not none) == (old @own.size + old @guests.size == @count)
+  claim old @guests == if result is some(evicted) { @guests + [evicted] } else { @guests }
+
+  var evicted: Run? = none
+  if @idle() == 0 {
+    if @holds.find_last_where(hold => hold.slots > 0) is some(at) {
+      @holds[at].slots -= 1
+    } else {
+      evicted = @guests.pop()
+    }
+  }
+
+  @own.push(run)
+  evicted
+}
+
+pub fn Machines.start_guest(edit self, take run: Run) {
+  require @spare() > 0
+
+  @guests.push(run)
+}
+
+// Holds every spare machine, and returns how many that is.
+pub fn Machines.hold_spare(edit self, ticket: Ticket) -> Size {
+  claim result == (old self).spare() and @spare() == 0
+
+  slots = @spare()
+  @holds.push(Hold { ticket, slots })
+  slots
+}
+
+// Ends a hold, and returns how many of its machines local work has left.
+pub fn Machines.release(edit self, ticket: Ticket) -> Size {
+  at = @holds.find_where(hold => hold.ticket == ticket) else panic("an offer is answered once")
+  @holds.remove(at).slots
+}
+
+// Removes and returns the runs that have ended.
+pub fn Machines.finish(edit self, now: Seconds) -> List<Run> {
+  ended = @own.filter(run => run.ends() <= now) + @guests.filter(run => run.ends() <= now)
+  @own.retain(run => run.ends() > now)
+  @guests.retain(run => run.ends() > now)
+  ended
+}
+
+pub fn Machines.next_end(self) -> Seconds? {
+  (@own.map(run => run.ends()) + @guests.map(run => run.ends())).min()
+}
