@@ -1,0 +1,26 @@
+// What nodes say to each other.
+//
+// A node with waiting jobs asks each cooperative that they may go to. The request stands until it's
+// used up. A host with spare machines holds them and offers them to one requester, which answers
+// with jobs. When a guest finishes, its host sends the owner a receipt.
+import ./jobs { Coop, Job }
+import ./ledger { Receipt }
+import ./machines { Ticket }
+
+pub data Offer { ticket: Ticket, owner: Coop, slots: Size }
+
+pub type Message =
+  | ask(owner: Coop)  // for machines to run this owner's jobs
+  | offer(Offer)
+  | answer(Offer, jobs: List<Job>)  // With fewer jobs than slots, it also ends the request.
+  | send_home(Job)
+  | receipt(Receipt)
+
+// No job in the message is one whose owner excluded this cooperative.
+pub spec fn may_go_to(message: Message, coop: Coop) -> Bool {
+  match message {
+    :answer(_, jobs) => every job in jobs { not job.excludes.has(coop) }
+    :send_home(job) => not job.excludes.has(coop)
+    :ask(_) | :offer(_) | :receipt(_) => true
+  }
+}
