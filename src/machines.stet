@@ -30,8 +30,16 @@ fn Machines.lent(self) -> Int { @guests.size + @holds.sum(hold => hold.slots) }
 
 fn Machines.idle(self) -> Int { @count - @own.size - @lent() }
 
-// How many more machines can be lent now.
-pub fn Machines.spare(self) -> Size { min(@idle(), @lending_limit - @lent()) }
+// How many more machines could be lent, without passing the limit or disturbing anything.
+pub spec fn Machines.lendable(self) -> Int {
+  min(@count - @own.size, @lending_limit) - @guests.size - @holds.sum(hold => hold.slots)
+}
+
+pub fn Machines.spare(self) -> Size {
+  claim result == @lendable()
+
+  min(@idle(), @lending_limit - @lent())
+}
 
 // Guests and holds don't count, since they give way.
 pub fn Machines.has_room_for_own(self) -> Bool { @own.size < @count }
@@ -60,14 +68,14 @@ pub fn Machines.start_own(edit self, take run: Run) -> Run? {
 }
 
 pub fn Machines.start_guest(edit self, take run: Run) {
-  require @spare() > 0
+  proved require @lendable() > 0
 
   @guests.push(run)
 }
 
 // Holds every spare machine, and returns how many that is.
 pub fn Machines.hold_spare(edit self, ticket: Ticket) -> Size {
-  claim result == (old self).spare() and @spare() == 0
+  claim result == (old self).lendable() and @lendable() == 0
 
   slots = @spare()
   @holds.push(Hold { ticket, slots })
@@ -76,6 +84,8 @@ pub fn Machines.hold_spare(edit self, ticket: Ticket) -> Size {
 
 // Ends a hold, and returns how many of its machines local work has left.
 pub fn Machines.release(edit self, ticket: Ticket) -> Size {
+  claim @lendable() == (old self).lendable() + result
+
   at = @holds.find_where(hold => hold.ticket == ticket) else panic("an offer is answered once")
   @holds.remove(at).slots
 }

@@ -1,0 +1,205 @@
+// The rules that each cooperative's node follows. A node knows only its own state and what arrives
+// in packets. It uses no ports: its caller tells it the time, and carries its packets.
+import ./jobs { Backlog, Coop, Job, Seconds }
+import ./ledger { Ledger, Receipt }
+import ./machines { Machines, Run, Ticket }
+import ./messages { Message, Offer }
+import ./post { Packet, Post }
+
+pub data Settings {
+  me: Coop,
+  partners: List<Coop>,
+  machines: Size,
+  lending_limit: Size,
+  retry_after: Seconds,  // how long to wait for an ack
+}
+
+// What a node did, for whoever is watching. No other node sees these.
+pub type Event =
+  | started(Job)
+  | finished(Run)
+  | evicted(Run)
+  | turned_away(Job)  // Local work took its machine while it was on its way.
+  | asked(host: Coop, owner: Coop)
+  | offered(to: Coop, Offer)
+  | sent(Job, to: Coop)
+  | booked(Receipt, host: Coop)
+
+pub data Output { packets: List<Packet>, events: List<Event> }
+
+// A standing request for machines to run an owner's jobs, and the other node that's party to it.
+pub data Request { peer: Coop, owner: Coop }
+
+pub type Node {
+  me: Coop,
+  partners: List<Coop>,
+  pub readonly machines: Machines,
+  pub readonly ledger: Ledger = Ledger.new(),
+  backlog: Backlog = Backlog.new(),
+  post: Post,
+  requests: List<Request> = [],  // made to us, oldest first
+  asked: Set<Request> = Set(),   // made by us
+  next_ticket: Ticket = 0,
+  events: List<Event> = [],
+}
+
+pub fn Node.new(settings: Settings) -> Node {
+  Node {
+    me: settings.me,
+    partners: settings.partners,
+    machines: Machines.new(settings.machines, settings.lending_limit),
+    post: Post.new(settings.me, settings.retry_after),
+  }
+}
+
+// If one of our jobs is waiting, every machine is running another of ours.
+spec fn Node.puts_own_work_first(self) -> Bool {
+  @backlog.is_empty() or @machines.own.size == @machines.count
+}
+
+// Handles everything that reaches the node in one second. Offers come last, so that requests that
+// arrive together are ranked together, and by tallies that are up to date.
+pub fn Node.step(edit self, now: Seconds, submitted: [Job], arrived: [Packet]) -> Output {
+  claim @puts_own_work_first()
+
+  // A machine that could be lent isn't left idle while someone asks for it.
+  claim @requests.is_empty() or @machines.lendable() == 0
+
+  @finish_runs(now)
+  for job in submitted { @backlog.add(job) }
+  @start_own_jobs(now)
+  for packet in arrived { @receive(packet, now) }
+  @ask_for_machines(now)
+  @offer_spare_machines(now)
+  Output { packets: @post.flush(now), events: replace(edit @events, []) }
+}
+
+// When the node next needs a step, even if nothing reaches it.
+pub fn Node.next_wake(self) -> Seconds? {
+  [@machines.next_end(), @post.next_retry()].filter_map(time => time).min()
+}
+
+fn Node.finish_runs(edit self, now: Seconds) {
+  for run in @machines.finish(now) {
+    @events.push(:finished(run))
+    if run.job.owner != @me {
+      receipt = Receipt { job: run.job.number, seconds: run.job.takes }
+      @ledger.book_given(run.job.owner, receipt)
+      @post.send(run.job.owner, :receipt(receipt), now)
+    }
+  }
+}
+
+fn Node.start_own_jobs(edit self, now: Seconds) {
+  claim @puts_own_work_first()
+
+  while @machines.has_room_for_own() and not @backlog.is_empty() {
+    job = @backlog.take_for(@me) else panic("a job never excludes its owner")
+    if @machines.start_own(Run { job, started: now }) is some(guest) {
+      @events.push(:evicted(guest))
+      @send_home(guest.job, now)
+    }
+
+    @events.push(:started(job))
+  }
+}
+
+fn Node.send_home(edit self, job: Job, now: Seconds) {
+  @events.push(:sent(job, job.owner))
+  @post.send(job.owner, :send_home(job), now)
+}
+
+fn Node.receive(edit self, packet: Packet, now: Seconds) {
+  claim if (old self).puts_own_work_first() { @puts_own_work_first() }
+
+  // A receipt is booked as it arrives, even if an earlier message is missing. The ledger ignores
+  // repeats.
+  if packet.content is :message(:receipt(receipt)) { @ledger.book_received(packet.from, receipt) }
+
+  for message in @post.receive(packet) { @handle(packet.from, message, now) }
+}
+
+fn Node.handle(edit self, from: Coop, message: Message, now: Seconds) {
+  claim if (old self).puts_own_work_first() { @puts_own_work_first() }
+
+  match message {
+    :ask(owner) => @requests.push(Request { peer: from, owner })
+    :offer(offer) => @answer_offer(from, offer, now)
+    :answer(offer, jobs) => @admit_guests(from, offer, jobs, now)
+    :send_home(job) => {
+      @backlog.add(job)
+      @start_own_jobs(now)
+    }
+    :receipt(receipt) => @events.push(:booked(receipt, from))
+  }
+}
+
+fn Node.ask_for_machines(edit self, now: Seconds) {
+  for host in copy @partners {
+    if @backlog.has_job_for(host) { @ask(host, @me, now) }
+  }
+}
+
+fn Node.ask(edit self, host: Coop, owner: Coop, now: Seconds) {
+  if not @asked.add(Request { peer: host, owner }) { return }
+  @events.push(:asked(host, owner))
+  @post.send(host, :ask(owner), now)
+}
+
+// Of those that are owed the same, this picks the one that asked first.
+fn most_owed(requests: [Request], ledger: Ledger) -> Request? {
+  requests.max_by(request => ledger.owed_to(request.owner))
+}
+
+// The favorite is offered them all. What it doesn't use goes to the next when its answer arrives.
+fn Node.offer_spare_machines(edit self, now: Seconds) {
+  // An offer goes to a requester, and we owe no other requester more.
+  claim before Post.send(_, to, message, _) {
+    message is :offer(offer)
+      and (old @requests).has(Request { peer: to, owner: offer.owner })
+      and every other in old @requests {
+        (old @ledger).owed_to(other.owner) <= (old @ledger).owed_to(offer.owner)
+      }
+  }
+
+  if @machines.spare() == 0 { return }
+  request = most_owed(@requests, @ledger) else return
+  ticket = @next_ticket
+  @next_ticket += 1
+  offer = Offer { ticket, owner: request.owner, slots: @machines.hold_spare(ticket) }
+  @events.push(:offered(request.peer, offer))
+  @post.send(request.peer, :offer(offer), now)
+}
+
+fn Node.answer_offer(edit self, host: Coop, offer: Offer, now: Seconds) {
+  var jobs = List<Job>()
+  while jobs.size < offer.slots and @backlog.take_for(host) is some(job) {
+    @events.push(:sent(job, host))
+    jobs.push(job)
+  }
+
+  if jobs.size < offer.slots {
+    @asked.swap_remove(Request { peer: host, owner: offer.owner })
+  }
+
+  @post.send(host, :answer(offer, jobs), now)
+}
+
+fn Node.admit_guests(edit self, from: Coop, offer: Offer, jobs: [Job], now: Seconds) {
+  if jobs.size < offer.slots {
+    @requests.retain(request => request != Request { peer: from, owner: offer.owner })
+  }
+
+  still_held = @machines.release(offer.ticket)
+  for at, job in jobs {
+    invariant @machines.lendable() >= still_held - at
+
+    if at < still_held {
+      @machines.start_guest(Run { job, started: now })
+      @events.push(:started(job))
+    } else {
+      @events.push(:turned_away(job))
+      @send_home(job, now)
+    }
+  }
+}

@@ -1,0 +1,163 @@
+const a = Coop(0)
+const b = Coop(1)
+const c = Coop(2)
+
+// Three nodes, on a network where every packet takes one second.
+type Bench {
+  nodes: List<Node>,
+  now: Seconds = 0,
+  submitted: List<Job> = [],
+  job_count: Int = 0,
+  in_flight: List<Packet> = [],
+  events: List<(Coop, Event)> = [],
+}
+
+// Each pair has a node's machines and its lending limit.
+fn Bench.new(capacities: [(Size, Size)]) -> Bench {
+  var nodes = List<Node>()
+  for at, (machines, lending_limit) in capacities {
+    partners = [a, b, c].filter(coop => coop != Coop(at))
+    nodes.push(Node.new(Settings {
+      me: Coop(at),
+      partners,
+      machines,
+      lending_limit,
+      retry_after: 3,
+    }))
+  }
+
+  Bench { nodes }
+}
+
+fn Bench.submit(
+  edit self,
+  owner: Coop,
+  takes: Seconds,
+  take excludes: List<Coop> = [],
+) -> ignorable Job {
+  @job_count += 1
+  job = Job { owner, number: @job_count, takes, excludes }
+  @submitted.push(job)
+  job
+}
+
+fn Bench.pass(edit self, seconds: Seconds) {
+  for _ in 0..seconds {
+    submitted = replace(edit @submitted, [])
+    arrived = replace(edit @in_flight, [])
+    for at in 0..@nodes.size {
+      output = @nodes[at].step(
+        @now,
+        submitted.filter(job => job.owner == Coop(at)),
+        arrived.filter(packet => packet.to == Coop(at)),
+      )
+      @in_flight += output.packets
+      for event in output.events { @events.push((Coop(at), event)) }
+    }
+
+    @now += 1
+  }
+}
+
+// The places where a job was started, in order.
+fn Bench.starts(self, job: Job) -> List<Coop> {
+  @events.filter(((_, event)) => event == :started(job)).map(((coop, _)) => coop)
+}
+
+fn Bench.owed(self, by: Coop, to: Coop) -> Seconds { @nodes[Int(by)].ledger.owed_to(to) }
+
+test "a waiting job runs as a guest, and both sides book the favor" {
+  var bench = Bench.new([(1, 0), (1, 1), (1, 0)])
+  local = bench.submit(a, 100)
+  guest = bench.submit(a, 20)
+  bench.pass(30)
+  expect bench.starts(local) == [a] and bench.starts(guest) == [b]
+  expect bench.owed(a, b) == 20 and bench.owed(b, a) == -20
+}
+
+test "a host keeps to its limit" {
+  var bench = Bench.new([(1, 0), (5, 2), (1, 0)])
+  for _ in 0..6 { bench.submit(a, 100) }
+  bench.pass(30)
+  expect bench.nodes[1].machines.guests.size == 2
+}
+
+test "a job waits at home sooner than go where it's excluded" {
+  var bench = Bench.new([(1, 0), (2, 2), (1, 0)])
+  bench.submit(a, 50)
+  private = bench.submit(a, 10, [b])
+  public = bench.submit(a, 10)
+  bench.pass(60)
+  expect bench.starts(private) == [a] and bench.starts(public) == [b]
+}
+
+test "a spare machine goes to the one who helped, though the other asked first" {
+  var bench = Bench.new([(1, 1), (1, 0), (1, 1)])
+  bench.submit(a, 60)
+  bench.submit(a, 10)
+  bench.pass(20)
+  expect bench.owed(a, c) == 10
+
+  bench.submit(b, 200)
+  bench.submit(c, 200)
+  stranger = bench.submit(b, 50)
+  bench.pass(10)
+  helper = bench.submit(c, 50)
+  bench.pass(50)
+  expect bench.starts(helper) == [a] and bench.starts(stranger).is_empty()
+  bench.pass(50)
+  expect bench.starts(stranger) == [a]
+}
+
+test "of two that are owed the same, the one who asked first is served first" {
+  var bench = Bench.new([(1, 1), (1, 0), (1, 0)])
+  bench.submit(a, 30)
+  bench.submit(b, 200)
+  bench.submit(c, 200)
+  first = bench.submit(c, 50)
+  bench.pass(10)
+  second = bench.submit(b, 50)
+  bench.pass(40)
+  expect bench.starts(first) == [a] and bench.starts(second).is_empty()
+}
+
+test "local work takes a guest's machine at once, and the lost work earns nothing" {
+  var bench = Bench.new([(1, 0), (1, 1), (1, 0)])
+  bench.submit(a, 60)
+  guest = bench.submit(a, 40)
+  bench.pass(20)
+  local = bench.submit(b, 200)
+  bench.pass(1)
+  expect bench.starts(local) == [b]
+  bench.pass(100)
+  expect bench.starts(guest) == [b, a]
+  expect bench.owed(a, b) == 0 and bench.owed(b, a) == 0
+}
+
+test "a guest is turned away if local work took its machine while it traveled" {
+  var bench = Bench.new([(1, 0), (1, 1), (1, 0)])
+  bench.submit(a, 60)
+  guest = bench.submit(a, 40)
+  bench.pass(2)
+  bench.submit(b, 200)
+  bench.pass(100)
+  expect bench.events.has((b, :turned_away(guest)))
+  expect bench.starts(guest) == [a]
+}
+
+test "a receipt that's lost and then repeated is charged once" {
+  var bench = Bench.new([(1, 0), (1, 1), (1, 0)])
+  bench.submit(a, 100)
+  bench.submit(a, 20)
+  while bench.owed(b, a) == 0 { bench.pass(1) }
+  lost = bench.in_flight.filter(packet => packet.content is :message(:receipt(_)))
+  bench.in_flight.clear()
+  bench.pass(2)
+  expect lost.size == 1 and bench.owed(a, b) == 0
+
+  bench.pass(2)
+  expect bench.owed(a, b) == 20
+  bench.in_flight += lost + lost
+  bench.pass(10)
+  expect bench.owed(a, b) == 20 and bench.owed(b, a) == -20
+}
