@@ -12,6 +12,7 @@ pub data Settings {
   machines: Size,
   lending_limit: Size,
   retry_after: Seconds,  // how long to wait for an ack
+  onward_wait: Seconds,  // how long to look for another host before a displaced guest goes home
 }
 
 // What a node did, for whoever is watching. No other node sees these.
@@ -30,12 +31,17 @@ pub data Output { packets: List<Packet>, events: List<Event> }
 // A standing request for machines to run an owner's jobs, and the other node that's party to it.
 pub data Request { peer: Coop, owner: Coop }
 
+// A guest that has lost its machine, and waits for another host to make an offer.
+type Displaced { job: Job, goes_home_at: Seconds }
+
 pub type Node {
   me: Coop,
   partners: List<Coop>,
+  onward_wait: Seconds,
   pub readonly machines: Machines,
   pub readonly ledger: Ledger = Ledger.new(),
   backlog: Backlog = Backlog.new(),
+  displaced: List<Displaced> = [],  // oldest first
   post: Post,
   requests: List<Request> = [],  // made to us, oldest first
   asked: Set<Request> = Set(),   // made by us
@@ -47,6 +53,7 @@ pub fn Node.new(settings: Settings) -> Node {
   Node {
     me: settings.me,
     partners: settings.partners,
+    onward_wait: settings.onward_wait,
     machines: Machines.new(settings.machines, settings.lending_limit),
     post: Post.new(settings.me, settings.retry_after),
   }
@@ -69,6 +76,7 @@ pub fn Node.step(edit self, now: Seconds, submitted: [Job], arrived: [Packet]) -
   for job in submitted { @backlog.add(job) }
   @start_own_jobs(now)
   for packet in arrived { @receive(packet, now) }
+  @send_unplaced_guests_home(now)
   @ask_for_machines(now)
   @offer_spare_machines(now)
   Output { packets: @post.flush(now), events: replace(edit @events, []) }
@@ -76,7 +84,9 @@ pub fn Node.step(edit self, now: Seconds, submitted: [Job], arrived: [Packet]) -
 
 // When the node next needs a step, even if nothing reaches it.
 pub fn Node.next_wake(self) -> Seconds? {
-  [@machines.next_end(), @post.next_retry()].filter_map(time => time).min()
+  [@machines.next_end(), @post.next_retry(), @displaced.first()?.goes_home_at]
+    .filter_map(time => time)
+    .min()
 }
 
 fn Node.finish_runs(edit self, now: Seconds) {
@@ -97,11 +107,25 @@ fn Node.start_own_jobs(edit self, now: Seconds) {
     job = @backlog.take_for(@me) else panic("a job never excludes its owner")
     if @machines.start_own(Run { job, started: now }) is some(guest) {
       @events.push(:evicted(guest))
-      @send_home(guest.job, now)
+      @displace(guest.job, now)
     }
 
     @events.push(:started(job))
   }
+}
+
+// Asks the other hosts that the guest may go to, in its owner's name.
+fn Node.displace(edit self, job: Job, now: Seconds) {
+  hosts = @partners.filter(host => host != job.owner and job.may_visit(host))
+  if hosts.is_empty() { return @send_home(job, now) }
+  for host in hosts { @ask(host, job.owner, now) }
+  @displaced.push(Displaced { job, goes_home_at: now + @onward_wait })
+}
+
+fn Node.send_unplaced_guests_home(edit self, now: Seconds) {
+  unplaced = @displaced.filter(guest => guest.goes_home_at <= now)
+  @displaced.retain(guest => guest.goes_home_at > now)
+  for guest in unplaced { @send_home(guest.job, now) }
 }
 
 fn Node.send_home(edit self, job: Job, now: Seconds) {
@@ -173,7 +197,7 @@ fn Node.offer_spare_machines(edit self, now: Seconds) {
 
 fn Node.answer_offer(edit self, host: Coop, offer: Offer, now: Seconds) {
   var jobs = List<Job>()
-  while jobs.size < offer.slots and @backlog.take_for(host) is some(job) {
+  while jobs.size < offer.slots and @take_job(offer.owner, host) is some(job) {
     @events.push(:sent(job, host))
     jobs.push(job)
   }
@@ -183,6 +207,13 @@ fn Node.answer_offer(edit self, host: Coop, offer: Offer, now: Seconds) {
   }
 
   @post.send(host, :answer(offer, jobs), now)
+}
+
+// Removes the owner's next job that is waiting here, and may go to `host`.
+fn Node.take_job(edit self, owner: Coop, host: Coop) -> Job? {
+  if owner == @me { return @backlog.take_for(host) }
+  at = try @displaced.find_where(guest => guest.job.owner == owner and guest.job.may_visit(host))
+  @displaced.remove(at).job
 }
 
 fn Node.admit_guests(edit self, from: Coop, offer: Offer, jobs: [Job], now: Seconds) {
@@ -199,7 +230,7 @@ fn Node.admit_guests(edit self, from: Coop, offer: Offer, jobs: [Job], now: Seco
       @events.push(:started(job))
     } else {
       @events.push(:turned_away(job))
-      @send_home(job, now)
+      @displace(job, now)
     }
   }
 }

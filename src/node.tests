@@ -23,6 +23,7 @@ fn Bench.new(capacities: [(Size, Size)]) -> Bench {
       machines,
       lending_limit,
       retry_after: 3,
+      onward_wait: 9,
     }))
   }
 
@@ -160,4 +161,41 @@ test "a receipt that's lost and then repeated is charged once" {
   bench.in_flight += lost + lost
   bench.pass(10)
   expect bench.owed(a, b) == 20 and bench.owed(b, a) == -20
+}
+
+test "an evicted guest goes straight onward, and only the host that finishes it is credited" {
+  var bench = Bench.new([(1, 0), (1, 1), (1, 1)])
+  bench.submit(a, 200)
+  bench.submit(c, 10)
+  guest = bench.submit(a, 40)
+  bench.pass(20)
+  bench.submit(b, 200)
+  bench.pass(60)
+  expect bench.starts(guest) == [b, c]
+  expect bench.events.has((b, :sent(guest, c))) and not bench.events.has((b, :sent(guest, a)))
+  expect bench.owed(a, b) == 0 and bench.owed(a, c) == 40 and bench.owed(b, c) == 0
+}
+
+test "a host obeys each guest's own exclusions when it sends guests onward" {
+  var bench = Bench.new([(1, 0), (2, 2), (2, 2)])
+  bench.submit(a, 100)
+  for _ in 0..2 { bench.submit(c, 10) }
+  public = bench.submit(a, 40)
+  private = bench.submit(a, 40, [c])
+  bench.pass(20)
+  for _ in 0..2 { bench.submit(b, 200) }
+  bench.pass(100)
+  expect bench.starts(public) == [b, c] and bench.starts(private) == [b, a]
+}
+
+test "an evicted guest goes home if nobody offers in time" {
+  var bench = Bench.new([(1, 0), (1, 1), (1, 0)])
+  bench.submit(a, 200)
+  guest = bench.submit(a, 40)
+  bench.pass(20)
+  bench.submit(b, 200)
+  bench.pass(9)
+  expect bench.nodes[1].next_wake() == 29 and not bench.events.has((b, :sent(guest, a)))
+  bench.pass(1)
+  expect bench.events.has((b, :sent(guest, a)))
 }
