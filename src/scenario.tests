@@ -1,0 +1,79 @@
+const sample = """
+  \{"seed": 5,
+   "network": \{"loss_percent": 10, "repeat_percent": 20, "min_delay": "2s", "max_delay": "1m"},
+   "cooperatives": [
+    \{"name": "Ñandú", "machines": 2, "lending_limit": 1, "excludes": ["Yerba"], "jobs": [
+      \{"at": "1d", "over": "1h", "count": 50, "takes": "20m"},
+      \{"at": "5m", "takes": "90s", "excludes": ["ceibo", "Yerba"]}]},
+    \{"name": "Ceibo", "machines": 3, "lending_limit": 0},
+    \{"name": "Yerba", "machines": 1, "lending_limit": 1}]}
+  """
+
+fn problem_with(before: Str, after: Str) -> Text {
+  _ = parse(sample.replace(before, after)) catch e { return e.message }
+  "none"
+}
+
+test "a scenario is read, and a job has its own exclusions and its cooperative's" {
+  scenario = parse(sample)
+  expect scenario.seed == 5
+  expect scenario.network
+    == Conditions { loss_percent: 10, repeat_percent: 20, min_delay: 2, max_delay: 60 }
+  expect scenario.members.map(member => (member.machines, member.lending_limit))
+    == [(2, 1), (3, 0), (1, 1)]
+  expect scenario.members[0].batches == [
+    Batch { at: 86_400, over: 3600, count: 50, takes: 1200, excludes: [Coop(2)] },
+    Batch { at: 300, over: 0, count: 1, takes: 90, excludes: [Coop(1), Coop(2)] },
+  ]
+}
+
+test "the network is sound unless the scenario says otherwise" {
+  expect parse(`{"cooperatives": [{"name": "A", "machines": 1, "lending_limit": 0}]}`).network
+    == Conditions { loss_percent: 0, repeat_percent: 0, min_delay: 1, max_delay: 1 }
+}
+
+test "jobs are spread over their period, and numbered in order" {
+  scenario = parse(sample)
+  submissions = scenario.submissions(Coop(0))
+  expect submissions[0] == Submission {
+    at: 300,
+    job: Job { owner: Coop(0), number: 1, takes: 90, excludes: [Coop(1), Coop(2)] },
+  }
+
+  expect submissions.size == 51 and submissions.map(each => each.at).is_sorted()
+  for at, each in submissions[1..] {
+    expect 86_400 <= each.at <= 90_000
+    expect each.job == Job { owner: Coop(0), number: at + 2, takes: 1200, excludes: [Coop(2)] }
+  }
+
+  expect scenario.submissions(Coop(0)) == submissions
+  expect Scenario { ..scenario, seed: 6 }.submissions(Coop(0)) != submissions
+}
+
+test "a mistake in a scenario is named" {
+  expect problem_with(`["Yerba"]`, `["Yerva"]`)
+    == `Ñandú excludes "Yerva", which isn't a cooperative`
+  expect problem_with(`"ceibo"`, `"ÑANDÚ"`) == "Ñandú excludes itself"
+  expect problem_with(`"Ceibo"`, `"yerba"`) == "two cooperatives are named Yerba"
+  expect problem_with(`"excludes": ["Yerba"]`, `"exclude": ["Yerba"]`).contains("exclude")
+  expect problem_with(`"Ceibo"`, `" "`).contains("can't be blank")
+  expect problem_with(`"Ceibo"`, `"Cei\nbo"`).contains("control characters")
+  expect problem_with(`"machines": 3`, `"machines": 0`).contains("cooperatives[1].machines")
+  expect problem_with(`"lending_limit": 0`, `"lending_limit": -1`).contains("lending_limit")
+  expect problem_with(`"90s"`, `"0s"`).contains("a job takes at least 1s")
+  expect problem_with(`"90s"`, `"soon"`).contains("as in 90s")
+  expect problem_with(`"loss_percent": 10`, `"loss_percent": 100`).contains("0 to 99")
+  expect problem_with(`"2s"`, `"0s"`).contains("min_delay must be at least 1s")
+  expect problem_with(`"2s"`, `"2m"`).contains("max_delay is below min_delay")
+  expect problem_with(sample, `{"cooperatives": []}`).contains("at least one cooperative")
+}
+
+test "a damaged scenario is read or refused, and never panics" (position: u16, new_byte: u8?) {
+  var source = copy sample.bytes
+  at = Int(position) % source.size
+  if new_byte is some(byte) { source[at] = byte } else { source.truncate(at) }
+  _ = parse(source) catch e {
+    expect not e.message.is_empty()
+    return
+  }
+}
