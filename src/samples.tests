@@ -1,0 +1,48 @@
+// Generated scenarios, small and crowded enough that cooperatives compete for machines.
+import random
+import ./jobs { Coop }
+import ./network { Conditions }
+import ./scenario { Batch, Member, Scenario }
+
+// The seed chooses the cooperatives and their jobs, as well as the network's faults.
+pub fn crowded(seed: Int, loss_percent: Int) -> Scenario {
+  var rng = random.new(seed), members = List<Member>()
+  count = rng.between(1, 5)
+  for me in 0..count {
+    var batches = List<Batch>()
+    for _ in 0..rng.between(0, 4) {
+      others = List.filled_by(count, at => Coop(at)).filter(coop => coop != Coop(me))
+      var excludes = List<Coop>()
+      for other in others {
+        if rng.chance(0.2) { excludes.push(other) }
+      }
+
+      batches.push(Batch {
+        at: rng.below(600),
+        over: rng.below(3) * 40,
+        count: rng.below(10),
+        takes: rng.between(1, 150),
+        excludes,
+      })
+    }
+
+    members.push(Member {
+      name: "coop {me}",
+      machines: rng.between(1, 3),
+      lending_limit: rng.between(0, 4),
+      batches,
+    })
+  }
+
+  min_delay = rng.between(1, 3)
+  network = Conditions {
+    loss_percent,
+    repeat_percent: rng.below(3) * 50,
+    min_delay,
+    max_delay: min_delay + rng.below(6),
+  }
+
+  Scenario { seed, network, members }
+}
+
+pub type Loss = Int where 0 <= it <= 60
