@@ -1,0 +1,176 @@
+// Checks the rules in NOTES.md after every step of whole runs. The auditor sees only packets, and
+// jobs that start and stop. It keeps its own books, and calls none of the nodes' code.
+import ./jobs { Coop, Job, Seconds }
+import ./messages { Message }
+import ./node { Event }
+import ./post { Packet }
+import ./samples { Loss, crowded }
+import ./scenario { Scenario }
+import ./simulation { Step }
+
+type Place = waiting(Coop) | running(Coop, since: Seconds) | traveling(Coop) | done(Coop)
+
+type Ask { from: Coop, host: Coop, owner: Coop }
+
+type Auditor {
+  scenario: Scenario,
+  places: Map<Job, Place> = Map(),
+  sent: Set<(Coop, Coop, Int)> = Set(),
+  arrived: Map<(Coop, Coop, Int), Message> = Map(),
+  read_count: Map<(Coop, Coop), Int> = Map(),
+  asks_sent: Set<Ask> = Set(),
+  asks_heard: Set<Ask> = Set(),
+  receipted: Set<(Coop, Int)> = Set(),
+}
+
+fn jobs_in(message: Message) -> List<Job> {
+  match message {
+    :answer(_, jobs) => jobs
+    :send_home(job) => [job]
+    :ask(_) | :offer(_) | :receipt(_) => []
+  }
+}
+
+fn track_asks(edit asks: Set<Ask>, packet: Packet, message: Message) {
+  if message is :ask(owner) {
+    expect asks.add(Ask { from: packet.from, host: packet.to, owner })
+  }
+
+  if message is :answer(offer, jobs) and jobs.size < offer.slots {
+    asks.swap_remove(Ask { from: packet.from, host: packet.to, owner: offer.owner })
+  }
+}
+
+// Rule 7: a job can only leave the one place where it is.
+fn Auditor.move(edit self, job: Job, from: Place, to: Place) {
+  expect @places.get(job) == from
+  @places[job] = to
+}
+
+fn Auditor.helped(self, host: Coop, owner: Coop, needs_receipt: Bool = false) -> Seconds {
+  var total = 0
+  for job, place in @places {
+    is_known = not needs_receipt or @receipted.has((owner, job.number))
+    if job.owner == owner and host != owner and place == :done(host) and is_known {
+      total += job.takes
+    }
+  }
+
+  total
+}
+
+fn Auditor.owed(self, by: Coop, to: Coop) -> Seconds {
+  @helped(to, by, needs_receipt: true) - @helped(by, to)
+}
+
+fn Auditor.see_arrival(edit self, packet: Packet) {
+  :message(content) = packet.content else return
+  if content is :receipt(receipt) { @receipted.add((packet.to, receipt.job)) }
+  @arrived[(packet.from, packet.to, packet.number)] = content
+
+  var next = @read_count.get((packet.from, packet.to)) else 0
+  while @arrived.get((packet.from, packet.to, next)) is some(message) {
+    track_asks(edit @asks_heard, packet, message)
+    for job in jobs_in(message) { @move(job, :traveling(packet.to), :waiting(packet.to)) }
+    next += 1
+  }
+
+  @read_count[(packet.from, packet.to)] = next
+}
+
+fn Auditor.see_event(edit self, event: Event, coop: Coop, now: Seconds) {
+  match event {
+    :started(job) => @move(job, :waiting(coop), :running(coop, now))
+    :finished(run) => @move(run.job, :running(coop, now - run.job.takes), :done(coop))
+    :evicted(run) => {
+      expect run.job.owner != coop
+      @move(run.job, :running(coop, run.started), :waiting(coop))
+    }
+    else => {}
+  }
+}
+
+fn Auditor.see_departure(edit self, packet: Packet) {
+  :message(message) = packet.content else return
+
+  // Rule 6. The job has to be one that was submitted, with the exclusions that it had then.
+  for job in jobs_in(message) { expect @places.has(job) and not job.excludes.has(packet.to) }
+  if not @sent.add((packet.from, packet.to, packet.number)) { return }
+
+  track_asks(edit @asks_sent, packet, message)
+  for job in jobs_in(message) { @move(job, :waiting(packet.from), :traveling(packet.to)) }
+
+  // Rule 3.
+  if message is :offer(offer) {
+    expect @asks_heard.has(Ask { from: packet.to, host: packet.from, owner: offer.owner })
+    for ask in @asks_heard {
+      if ask.host == packet.from {
+        expect @owed(ask.host, ask.owner) <= @owed(ask.host, offer.owner)
+      }
+    }
+  }
+}
+
+fn Auditor.see(edit self, step: Step) {
+  me = step.coop
+  for job in step.submitted { expect @places.put(job, :waiting(me)) is none }
+  for packet in step.arrived {
+    expect packet.to == me
+    @see_arrival(packet)
+  }
+
+  for event in step.output.events { @see_event(event, me, step.now) }
+  for packet in step.output.packets { @see_departure(packet) }
+
+  // Rule 2.
+  member = @scenario.members[Int(me)]
+  running = @places.keys().filter(job => @places[job] is :running(at, _) and at == me)
+  own = running.count(job => job.owner == me)
+  expect running.size <= member.machines and running.size - own <= member.lending_limit
+
+  // Rule 1. And a job that waits has asked everyone who could help.
+  for job, place in @places {
+    if job.owner != me or place != :waiting(me) { continue }
+    expect own == member.machines
+    for at in 0..@scenario.members.size {
+      host = Coop(at)
+      expect host == me
+        or job.excludes.has(host)
+        or @asks_sent.has(Ask { from: me, host, owner: me })
+    }
+  }
+}
+
+fn audit(scenario: Scenario) -> simulation.Outcome {
+  var auditor = Auditor { scenario }
+  outcome = simulation.run(scenario, step => auditor.see(step))
+
+  for a, member in scenario.members {
+    // Rule 7.
+    finished = auditor.places.count((job, place) => job.owner == Coop(a) and place is :done(_))
+    expect finished == member.batches.sum(batch => batch.count)
+    expect outcome.stats[a].waits.size == finished
+
+    // Rules 4 and 5.
+    for b in 0..scenario.members.size {
+      expect outcome.ledgers[a].given_to(Coop(b)) == auditor.helped(Coop(a), Coop(b))
+      expect outcome.ledgers[b].received_from(Coop(a)) == auditor.helped(Coop(a), Coop(b))
+    }
+  }
+
+  outcome
+}
+
+test "every rule holds at every step" (seed: Int, loss: Loss) { _ = audit(crowded(seed, loss)) }
+
+test "every rule holds when nine packets in ten are lost" {
+  for seed in 0..10 { _ = audit(crowded(seed, 90)) }
+}
+
+test "the samples send guests onward and home, and lose and repeat receipts" {
+  outcomes = List.filled_by(100, seed => audit(crowded(seed, 20)))
+  stats = outcomes.flat_map(outcome => outcome.stats)
+  expect stats.sum(each => each.sent_onward) > 10 and stats.sum(each => each.sent_home) > 10
+  expect outcomes.sum(outcome => outcome.receipts.lost) > 10
+  expect outcomes.sum(outcome => outcome.receipts.repeated) > 10
+}
