@@ -89,7 +89,7 @@ fn read_member(entry: CoopEntry, me: Coop, directory: Map<Text, Coop>) -> Member
       over: jobs.over.seconds,
       count: jobs.count,
       takes: jobs.takes.seconds,
-      excludes: always_excluded.union(excluded).keys().sorted(),
+      excludes: excluded.union(copy always_excluded).keys().sorted(),
     }
   })
 
