@@ -2,6 +2,7 @@
 import cli
 import io
 import system
+import ./narration
 import ./network { LossPercent, Percent }
 import ./report
 import ./scenario { Scenario }
@@ -14,6 +15,7 @@ data Options {
   seed: Int?,          // decides when jobs arrive, and which packets go wrong
   loss: LossPercent?,  // the percentage of packets that are lost
   repeat: Percent?,    // the percentage of the rest that arrive twice
+  trace: Bool,         // print what each node does, before the report
 }
 
 Options is cli.Cli { file as "FILE" }
@@ -40,7 +42,11 @@ fn main() -> u8 {
   }
 
   io.with_stdout(print => {
-    pooled = simulation.run(loaded, _ => {})
+    pooled = simulation.run(loaded, step => {
+      if options.trace { print(narration.narrate(loaded, step)) }
+    })
+
+    if options.trace { print("\n") }
     print(report.render(loaded, pooled, simulation.run_alone(loaded)))
   }) catch e {
     return complain(3, "the output is incomplete: {e.text()}")

@@ -46,6 +46,44 @@ test "a scenario is read from a file or from standard input" with scenarios {
   })
 }
 
+const detour_trace = """
+  [0s] Hornero submits Hornero#1
+  [0s] Hornero submits Hornero#2
+  [0s] Hornero starts Hornero#1
+  [0s] Hornero asks Ceibo for machines
+  [0s] Hornero asks Ñandú for machines
+  [0s] Ñandú submits Ñandú#1
+  [0s] Ñandú starts Ñandú#1
+  [1s] Ceibo offers Hornero 1 machine
+  [2s] Hornero sends Hornero#2 to Ceibo
+  [3s] Ceibo starts Hornero#2
+  [5m] Ñandú finishes Ñandú#1
+  [5m] Ñandú offers Hornero 1 machine
+  [5m 1s] Hornero declines Ñandú's offer
+  [10m] Ceibo submits Ceibo#1
+  [10m] Ceibo evicts Hornero#2
+  [10m] Ceibo asks Ñandú for machines, for a job of Hornero's
+  [10m] Ceibo starts Ceibo#1
+  [10m 1s] Ñandú offers Ceibo 1 machine, for a job of Hornero's
+  [10m 2s] Ceibo sends Hornero#2 onward to Ñandú
+  [10m 3s] Ñandú starts Hornero#2
+  [30m 3s] Ñandú finishes Hornero#2
+  [30m 3s] Ñandú offers Ceibo 1 machine, for a job of Hornero's
+  [30m 4s] Hornero has Ñandú's receipt for Hornero#2: 20m
+  [30m 4s] Ceibo declines Ñandú's offer
+  [40m] Ceibo finishes Ceibo#1
+  [40m] Ceibo offers Hornero 1 machine
+  [40m 1s] Hornero declines Ceibo's offer
+  [1h] Hornero finishes Hornero#1
+  """
+
+test "a trace tells each step, and leaves the report as it was" with scenarios {
+  with_tool(() => {
+    expect run_command("detour.json --trace")
+      == CommandResult { stdout: "{detour_trace}\n\n{detour_report}" }
+  })
+}
+
 test "a seed repeats a run, and another seed changes it" with scenarios {
   with_tool(() => {
     first = run_command("month.json").stdout

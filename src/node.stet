@@ -23,6 +23,7 @@ pub type Event =
   | turned_away(Job)  // Local work took its machine while it was on its way.
   | asked(host: Coop, owner: Coop)
   | offered(to: Coop, Offer)
+  | declined(host: Coop)
   | sent(Job, to: Coop)
   | booked(Receipt, host: Coop)
 
@@ -202,6 +203,7 @@ fn Node.answer_offer(edit self, host: Coop, offer: Offer, now: Seconds) {
     jobs.push(job)
   }
 
+  if jobs.is_empty() { @events.push(:declined(host)) }
   if jobs.size < offer.slots {
     @asked.swap_remove(Request { peer: host, owner: offer.owner })
   }

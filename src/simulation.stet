@@ -104,7 +104,12 @@ fn World.count(edit self, event: Event, coop: Coop, now: Seconds) {
       edit stats = @sites[Int(job.owner)].stats
       if to == job.owner { stats.sent_home += 1 } else { stats.sent_onward += 1 }
     }
-    :started(_) | :turned_away(_) | :asked(_, _) | :offered(_, _) | :booked(_, _) => {}
+    :started(_)
+      | :turned_away(_)
+      | :asked(_, _)
+      | :offered(_, _)
+      | :declined(_)
+      | :booked(_, _) => {}
   }
 }
 
