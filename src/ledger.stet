@@ -38,7 +38,17 @@ pub fn Ledger.received_from(self, partner: Coop) -> Seconds {
 
 // This is negative if the partner owes us.
 pub fn Ledger.owed_to(self, partner: Coop) -> Seconds {
+  claim result
+    == @account(partner).received.jobs.values().sum() - @account(partner).given.jobs.values().sum()
+
   @received_from(partner) - @given_to(partner)
+}
+
+// The later tally has this job, and forgets none, so that a late repeat is still recognized.
+spec fn adds_job(earlier: Tally, later: Tally, job: JobNumber) -> Bool {
+  every number: JobNumber {
+    later.jobs.has(number) == (number == job or earlier.jobs.has(number))
+  }
 }
 
 pub fn Ledger.book_given(edit self, owner: Coop, receipt: Receipt) {
@@ -46,8 +56,8 @@ pub fn Ledger.book_given(edit self, owner: Coop, receipt: Receipt) {
   claim @given_to(owner)
     == (old self).given_to(owner)
       + if (old self).account(owner).given.jobs.has(receipt.job) { 0 } else { receipt.seconds }
-  claim @account(owner).given.jobs.has(receipt.job)
-  claim @received_from(owner) == (old self).received_from(owner)
+  claim adds_job((old self).account(owner).given, @account(owner).given, receipt.job)
+  claim @account(owner).received == (old self).account(owner).received
   claim every other: Coop {
     other == owner or @accounts.get(other) == (old @accounts).get(other)
   }
@@ -60,8 +70,8 @@ pub fn Ledger.book_received(edit self, host: Coop, receipt: Receipt) {
   claim @received_from(host)
     == (old self).received_from(host)
       + if (old self).account(host).received.jobs.has(receipt.job) { 0 } else { receipt.seconds }
-  claim @account(host).received.jobs.has(receipt.job)
-  claim @given_to(host) == (old self).given_to(host)
+  claim adds_job((old self).account(host).received, @account(host).received, receipt.job)
+  claim @account(host).given == (old self).account(host).given
   claim every other: Coop {
     other == host or @accounts.get(other) == (old @accounts).get(other)
   }
