@@ -1,8 +1,9 @@
 const a = Coop(0)
 const b = Coop(1)
 const c = Coop(2)
+const d = Coop(3)
 
-// Three nodes, on a network where every packet takes one second.
+// A few nodes, on a network where every packet takes one second.
 type Bench {
   nodes: List<Node>,
   now: Seconds = 0,
@@ -16,7 +17,7 @@ type Bench {
 fn Bench.new(capacities: [(Size, Size)]) -> Bench {
   var nodes = List<Node>()
   for at, (machines, lending_limit) in capacities {
-    partners = [a, b, c].filter(coop => coop != Coop(at))
+    partners = [a, b, c, d][..capacities.size].filter(coop => coop != Coop(at))
     nodes.push(Node.new(Settings {
       me: Coop(at),
       partners,
@@ -198,4 +199,17 @@ test "an evicted guest goes home if nobody offers in time" {
   expect bench.nodes[1].next_wake() == 29 and not bench.events.has((b, :sent(guest, a)))
   bench.pass(1)
   expect bench.events.has((b, :sent(guest, a)))
+}
+
+test "an offer that one guest prompted isn't filled with another that excludes that host" {
+  // Both guests wait at b, since either could go to d. But only c has machines to offer.
+  var bench = Bench.new([(1, 0), (2, 2), (2, 2), (1, 0)])
+  bench.submit(a, 100)
+  for _ in 0..2 { bench.submit(c, 10) }
+  public = bench.submit(a, 40)
+  private = bench.submit(a, 40, [c])
+  bench.pass(20)
+  for _ in 0..2 { bench.submit(b, 200) }
+  bench.pass(100)
+  expect bench.starts(public) == [b, c] and bench.starts(private) == [b, a]
 }
