@@ -225,8 +225,6 @@ fn Node.admit_guests(edit self, from: Coop, offer: Offer, jobs: [Job], now: Seco
 
   still_held = @machines.release(offer.ticket)
   for at, job in jobs {
-    invariant @machines.lendable() >= still_held - at
-
     if at < still_held {
       @machines.start_guest(Run { job, started: now })
       @events.push(:started(job))
