@@ -16,3 +16,22 @@
 5. Once the receipts have arrived, our tally and our partner's agree.
 6. Our job never travels to a cooperative that we excluded, even when a host sends it onward.
 7. No job is lost, and none runs in two places or finishes twice.
+
+## Other rules
+- A cooperative's jobs start in the order that they were submitted, and one that comes home gets
+  its old place back. A host gets the oldest job that may go there.
+- A job is only sent away when all of its owner's machines are busy. The owner doesn't call it back
+  if one of them comes free.
+- A debt is between two cooperatives: the machine time received from a partner, less that given to
+  it. Guests that are still running don't count, and nor do receipts that haven't arrived.
+- Of requesters that are owed the same, the one whose standing request is oldest goes first.
+- A guest is never evicted for another guest, however much that one's owner is owed.
+- Local work takes an idle machine first, then one held for a guest, then the newest guest's.
+- A displaced guest is ranked by what its owner is owed, and its owner pays. The host that passes
+  it on neither earns nor owes anything.
+- A message is sent again after twice `max_delay` plus 1s. A displaced guest goes home after three
+  times that long with no offer, or at once if it excludes every other host.
+- An exclusion works one way: a cooperative still hosts the jobs of one that it excludes.
+- Names are compared without regard to case. A repeated name, an unknown name in `excludes`, an
+  unknown field and a cooperative that excludes itself are all refused.
+- A `lending_limit` above `machines` is allowed, and means that every idle machine may be lent.
