@@ -15,7 +15,8 @@ and shows the help that each cooperative gave and received.
 
 `--seed`, `--loss` and `--repeat` override the scenario, and `-` reads it from standard input. The
 same scenario and seed always give the same report. The exit code is 1 for a mistake in the
-scenario, 2 for a bad option or a file that can't be read, and 3 if output was lost.
+scenario, 2 for a bad option or a file that can't be read, 3 if output was lost, and 141 if its
+reader went away. If memory runs out, it's 102, with a stack trace.
 
 The first example begins like this. Yerba and Tero have the same machines and the same busy week,
 but Tero never lends, so it's served second.
@@ -53,6 +54,8 @@ travel, and any work that was lost to an eviction.
 - `machines` is at least 1, and `lending_limit` is the most of them that are lent at one time.
 - An entry in `jobs` is `count` jobs (1 by default). Each needs one machine for `takes`, and is
   submitted at a random time from `at` to `at` + `over` (exactly `at` by default).
+- A scenario has at most 5,000,000 jobs in all. They're kept in memory, and that many take about
+  1.3 GB if they all wait at once, or more if they have long lists of exclusions.
 - `excludes` names the cooperatives that all of an owner's jobs, or one entry's, must never visit.
 - Times are whole seconds, up to 100 years, written as in `90s`, `1h30m` or `2w`.
 - `seed` (1) and `network` (no faults, and a delay of 1s) are optional. The loss is at most 99%.

@@ -6,6 +6,9 @@ import ./jobs { Coop, Job, Seconds }
 import ./network { Conditions, LossPercent, Percent }
 import ./spans { Span }
 
+// A run keeps every job in memory, at some 250 bytes each, so this many fit in 2 GB.
+const max_jobs = 5_000_000
+
 pub type MachineCount = Size where it >= 1, "must be at least 1"
 
 pub data Scenario { seed: Int, network: Conditions, members: List<Member> }
@@ -58,6 +61,11 @@ fn is_name(text: Str) -> Bool {
 }
 
 pub fn parse(source: [u8]) -> Scenario {
+  // However its jobs are split among entries and cooperatives, a scenario is within the limit.
+  claim if succeeds {
+    result.members.sum(member => member.batches.sum(batch => batch.count)) <= 5_000_000
+  }
+
   file = json.decode_strict<ScenarioFile>(source) catch e { fail Invalid { message: "{e}" } }
 
   var directory = Map<Text, Coop>()
@@ -69,6 +77,11 @@ pub fn parse(source: [u8]) -> Scenario {
 
   var members = List<Member>()
   for at, entry in file.cooperatives { members.push(read_member(entry, Coop(at), directory)) }
+  job_count = members.sum(member => member.batches.sum(batch => i128(batch.count)))
+  if job_count > max_jobs {
+    fail Invalid { message: "a scenario can have at most {max_jobs.with_commas()} jobs in all" }
+  }
+
   network = Conditions {
     loss_percent: file.network.loss_percent,
     repeat_percent: file.network.repeat_percent,

@@ -68,6 +68,18 @@ test "a mistake in a scenario is named" {
   expect problem_with(sample, `{"cooperatives": []}`).contains("at least one cooperative")
 }
 
+test "the limit on jobs counts every entry of every cooperative" {
+  too_many = "a scenario can have at most 5,000,000 jobs in all"
+  expect problem_with(`"count": 50`, `"count": 4999999`) == "none"
+  expect problem_with(`"count": 50`, `"count": 5000000`) == too_many
+  expect problem_with(`"Ceibo"`, `"Ceibo", "jobs": [{"at": "0s", "takes": "1s", "count": 4999950}]`)
+    == too_many
+
+  // These add up to 2^64, which is too large for an Int.
+  huge = List.filled(256, Text(`{"at": "0s", "takes": "1s", "count": 72057594037927936}`))
+  expect problem_with(`"Ceibo"`, "\"Ceibo\", \"jobs\": [{huge.join(",")}]") == too_many
+}
+
 test "a damaged scenario is read or refused, and never panics" (position: u16, new_byte: u8?) {
   var source = copy sample.bytes
   at = Int(position) % source.size

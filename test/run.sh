@@ -1,5 +1,5 @@
 #!/bin/sh
-# Runs the built program, $PROGRAM, on a large scenario and on a bad one.
+# Runs the built program, $PROGRAM, on large scenarios and on bad ones.
 set -eu
 
 expect_text() {
@@ -27,3 +27,21 @@ echo '{"cooperatives": []}' | "$PROGRAM" - > out 2> err || code=$?
 [ "$code" = 1 ]
 [ ! -s out ]
 expect_text err 'needs at least one cooperative'
+
+# Billions of jobs are refused before any memory is set aside for them.
+sed 's/"count": 100000,/"count": 1000000000,/' large.json > huge.json
+code=0
+"$PROGRAM" huge.json > out 2> err || code=$?
+[ "$code" = 1 ]
+[ ! -s out ]
+expect_text err 'at most 5,000,000 jobs'
+
+cat > largest.json <<'END'
+{"cooperatives": [
+  {"name": "Uno", "machines": 8, "lending_limit": 0, "jobs": [
+    {"at": "0s", "over": "52w", "count": 5000000, "takes": "30s"}]},
+  {"name": "Dos", "machines": 2, "lending_limit": 2}]}
+END
+"$PROGRAM" largest.json > out
+expect_text out 'Finished 5,000,000 jobs'
+expect_text out 'Private tallies, which all agree'
