@@ -9,7 +9,9 @@
 - **Can a node crash or lie?** We assume not. The spec only names lost and repeated messages.
 
 ## Rules that must always hold
-1. Our own jobs never wait while a guest has one of our machines, or one is idle or held for a guest.
+1. Our own jobs never wait at home while a guest has one of our machines, or one is idle or held for
+   a guest. This stops when a job is sent away: it isn't called back, so it may be traveling, or
+   waiting at a host, while one of our machines is idle. It applies again once the job is home.
 2. We never lend more machines at once than our limit, and a machine runs one job at a time.
 3. A spare machine is offered to the requester that we owe the most.
 4. A finished job earns credit once, however often its receipt arrives.

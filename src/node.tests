@@ -201,6 +201,18 @@ test "an evicted guest goes home if nobody offers in time" {
   expect bench.events.has((b, :sent(guest, a)))
 }
 
+test "a job that's away waits while its owner is idle, and starts as soon as it's home" {
+  var bench = Bench.new([(1, 0), (1, 1), (1, 0)])
+  bench.submit(a, 10)
+  guest = bench.submit(a, 40)
+  bench.pass(20)
+  bench.submit(b, 200)
+  bench.pass(10)
+  expect bench.nodes[0].machines.own.is_empty() and bench.starts(guest) == [b]
+  bench.pass(1)
+  expect bench.starts(guest) == [b, a]
+}
+
 test "an offer that one guest prompted isn't filled with another that excludes that host" {
   // Both guests wait at b, since either could go to d. But only c has machines to offer.
   var bench = Bench.new([(1, 0), (2, 2), (2, 2), (1, 0)])
