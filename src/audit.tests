@@ -1,6 +1,7 @@
-// Checks the rules in NOTES.md after every step of whole runs. The auditor sees only packets, and
-// jobs that start and stop. It keeps its own books, and calls none of the nodes' code.
-import ./jobs { Coop, Job, Seconds }
+// Checks rules 1 to 7 in NOTES.md after every step of whole runs. The auditor keeps its own books,
+// from packets and from jobs that start and stop, and compares the nodes' ledgers with them.
+import ./jobs { Coop, Job, JobNumber, Seconds }
+import ./ledger { Ledger, Tally }
 import ./messages { Message }
 import ./node { Event }
 import ./post { Packet }
@@ -12,6 +13,9 @@ type Place = waiting(Coop) | running(Coop, since: Seconds) | traveling(Coop) | d
 
 type Ask { from: Coop, host: Coop, owner: Coop }
 
+type Favor { host: Coop, owner: Coop }
+type Receipts = Map<JobNumber, Seconds>
+
 type Auditor {
   scenario: Scenario,
   places: Map<Job, Place> = Map(),
@@ -20,7 +24,9 @@ type Auditor {
   read_count: Map<(Coop, Coop), Int> = Map(),
   asks_sent: Set<Ask> = Set(),
   asks_heard: Set<Ask> = Set(),
-  receipted: Set<(Coop, Int)> = Set(),
+  receipts_sent: Map<Favor, Receipts> = Map(),
+  receipts_arrived: Map<Favor, Receipts> = Map(),
+  guests_finished: Map<Favor, Receipts> = Map(),
 }
 
 fn jobs_in(message: Message) -> List<Job> {
@@ -47,25 +53,27 @@ fn Auditor.move(edit self, job: Job, from: Place, to: Place) {
   @places[job] = to
 }
 
-fn Auditor.helped(self, host: Coop, owner: Coop, needs_receipt: Bool = false) -> Seconds {
+fn Auditor.helped(self, host: Coop, owner: Coop) -> Seconds {
   var total = 0
   for job, place in @places {
-    is_known = not needs_receipt or @receipted.has((owner, job.number))
-    if job.owner == owner and host != owner and place == :done(host) and is_known {
-      total += job.takes
-    }
+    if job.owner == owner and host != owner and place == :done(host) { total += job.takes }
   }
 
   total
 }
 
 fn Auditor.owed(self, by: Coop, to: Coop) -> Seconds {
-  @helped(to, by, needs_receipt: true) - @helped(by, to)
+  known = @receipts_arrived.get(Favor { host: to, owner: by }) else Map()
+  known.values().sum() - @helped(by, to)
 }
 
 fn Auditor.see_arrival(edit self, packet: Packet) {
   :message(content) = packet.content else return
-  if content is :receipt(receipt) { @receipted.add((packet.to, receipt.job)) }
+  if content is :receipt(receipt) {
+    favor = Favor { host: packet.from, owner: packet.to }
+    @receipts_arrived.get_or_insert(favor, Map()).put(receipt.job, receipt.seconds)
+  }
+
   @arrived[(packet.from, packet.to, packet.number)] = content
 
   var next = @read_count.get((packet.from, packet.to)) else 0
@@ -81,7 +89,13 @@ fn Auditor.see_arrival(edit self, packet: Packet) {
 fn Auditor.see_event(edit self, event: Event, coop: Coop, now: Seconds) {
   match event {
     :started(job) => @move(job, :waiting(coop), :running(coop, now))
-    :finished(run) => @move(run.job, :running(coop, now - run.job.takes), :done(coop))
+    :finished(run) => {
+      @move(run.job, :running(coop, now - run.job.takes), :done(coop))
+      if run.job.owner != coop {
+        favor = Favor { host: coop, owner: run.job.owner }
+        @guests_finished.get_or_insert(favor, Map()).put(run.job.number, run.job.takes)
+      }
+    }
     :evicted(run) => {
       expect run.job.owner != coop
       @move(run.job, :running(coop, run.started), :waiting(coop))
@@ -100,6 +114,12 @@ fn Auditor.see_departure(edit self, packet: Packet) {
   track_asks(edit @asks_sent, packet, message)
   for job in jobs_in(message) { @move(job, :waiting(packet.from), :traveling(packet.to)) }
 
+  // Rule 4: a job gets one receipt.
+  if message is :receipt(receipt) {
+    favor = Favor { host: packet.from, owner: packet.to }
+    expect @receipts_sent.get_or_insert(favor, Map()).put(receipt.job, receipt.seconds) is none
+  }
+
   // Rule 3.
   if message is :offer(offer) {
     expect @asks_heard.has(Ask { from: packet.to, host: packet.from, owner: offer.owner })
@@ -111,9 +131,35 @@ fn Auditor.see_departure(edit self, packet: Packet) {
   }
 }
 
+fn expect_tally(tally: Tally, receipts: Receipts) {
+  expect tally.jobs == receipts and tally.total == receipts.values().sum()
+}
+
+// Rules 4 and 5. Two partners' tallies differ only by the receipts that are on their way.
+fn Auditor.check_ledger(self, me: Coop, ledger: Ledger) {
+  for at in 0..@scenario.members.size {
+    account = ledger.account(Coop(at))
+    given = Favor { host: me, owner: Coop(at) }
+    received = Favor { host: Coop(at), owner: me }
+    expect_tally(account.given, @guests_finished.get(given) else Map())
+    expect_tally(account.given, @receipts_sent.get(given) else Map())
+    expect_tally(account.received, @receipts_arrived.get(received) else Map())
+  }
+}
+
+// Rules 6 and 7: each job is one that its owner's entry asks for, with that entry's exclusions.
+fn Auditor.see_submission(edit self, job: Job, coop: Coop, now: Seconds) {
+  expect job.owner == coop and @places.put(job, :waiting(coop)) is none
+  expect @scenario.members[Int(coop)].batches.any(batch => {
+    batch.at <= now <= batch.at + batch.over
+      and batch.takes == job.takes
+      and batch.excludes == job.excludes
+  })
+}
+
 fn Auditor.see(edit self, step: Step) {
   me = step.coop
-  for job in step.submitted { expect @places.put(job, :waiting(me)) is none }
+  for job in step.submitted { @see_submission(job, me, step.now) }
   for packet in step.arrived {
     expect packet.to == me
     @see_arrival(packet)
@@ -121,6 +167,7 @@ fn Auditor.see(edit self, step: Step) {
 
   for event in step.output.events { @see_event(event, me, step.now) }
   for packet in step.output.packets { @see_departure(packet) }
+  @check_ledger(me, step.ledger)
 
   // Rule 2.
   member = @scenario.members[Int(me)]
@@ -128,7 +175,7 @@ fn Auditor.see(edit self, step: Step) {
   own = running.count(job => job.owner == me)
   expect running.size <= member.machines and running.size - own <= member.lending_limit
 
-  // Rule 1. And a job that waits has asked everyone who could help.
+  // Rule 1. And a job that waits at home has asked everyone who could help.
   for job, place in @places {
     if job.owner != me or place != :waiting(me) { continue }
     expect own == member.machines

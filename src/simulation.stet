@@ -25,8 +25,15 @@ pub data Outcome {
   other_packets: Traffic,
 }
 
-// One step of one node.
-pub data Step { now: Seconds, coop: Coop, submitted: [Job], arrived: [Packet], output: read Output }
+// One step of one node, and its ledger afterward.
+pub data Step {
+  now: Seconds,
+  coop: Coop,
+  submitted: [Job],
+  arrived: [Packet],
+  output: read Output,
+  ledger: read Ledger,
+}
 
 type Site {
   node: Node,
@@ -85,7 +92,7 @@ fn World.step<E>(edit self, coop: Coop, now: Seconds, watch: fn(Step) fails E) {
   if submitted.is_empty() and site.inbox.is_empty() and site.wake != now { return }
 
   output = site.node.step(now, submitted, site.inbox)
-  watch(Step { now, coop, submitted, arrived: site.inbox, output })
+  watch(Step { now, coop, submitted, arrived: site.inbox, output, ledger: site.node.ledger })
   site.inbox.clear()
   site.wake = site.node.next_wake()
   for packet in output.packets { @network.send(packet, now) }
