@@ -22,6 +22,8 @@
 ## Other rules
 - A cooperative's jobs start in the order that they were submitted, and one that comes home gets
   its old place back. A host gets the oldest job that may go there.
+- Within one second, a node finishes its runs, starts waiting jobs, and then reads its packets. So a
+  job that comes home in the second that a machine comes free is too late for that machine.
 - A job is only sent away when all of its owner's machines are busy. The owner doesn't call it back
   if one of them comes free.
 - A debt is between two cooperatives: the machine time received from a partner, less that given to

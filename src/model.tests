@@ -1,0 +1,239 @@
+// Runs a plain model beside each node, and expects the same events and packets at every step. It
+// covers the finer rules in NOTES.md, such as who goes first and when a guest goes home. It keeps
+// everything in lists that it searches, and calls none of the nodes' code.
+import ./jobs { Coop, Job, Seconds }
+import ./ledger { Receipt }
+import ./machines { Run }
+import ./messages { Message, Offer }
+import ./node { Event, Request }
+import ./post { Content, Packet }
+import ./samples { Loss, crowded }
+import ./scenario { Member, Scenario }
+import ./simulation { Step }
+
+type Numbered { peer: Coop, number: Int, content: Content }
+type Unacked { packet: Numbered, last_sent: Seconds }
+type Displaced { job: Job, since: Seconds }
+
+type Model {
+  me: Coop,
+  member: Member,
+  partners: List<Coop>,
+  retry_after: Seconds,
+  now: Seconds = 0,
+  waiting: List<Job> = [],
+  displaced: List<Displaced> = [],
+  running: List<Run> = [],  // in the order that they started
+  held: List<Int> = [],     // a ticket for each machine that's held
+  offer_count: Int = 0,
+  requests: List<Request> = [],
+  asked: List<Request> = [],
+  debts: Map<Coop, Seconds> = Map(),
+  sent_counts: Map<Coop, Int> = Map(),
+  read_counts: Map<Coop, Int> = Map(),
+  unacked: List<Unacked> = [],
+  arrived: Map<(Coop, Int), Message> = Map(),
+  events: List<Event> = [],
+  packets: List<Numbered> = [],
+}
+
+fn Model.new(scenario: Scenario, me: Coop) -> Model {
+  Model {
+    me,
+    member: scenario.members[Int(me)],
+    partners: List.filled_by(scenario.members.size, at => Coop(at)).filter(coop => coop != me),
+    retry_after: 2 * scenario.network.max_delay + 1,
+  }
+}
+
+fn Model.send(edit self, to: Coop, take message: Message) {
+  packet = Numbered { peer: to, number: @sent_counts.get(to) else 0, content: :message(message) }
+  @sent_counts.increment(to)
+  @packets.push(packet)
+  @unacked.push(Unacked { packet, last_sent: @now })
+}
+
+fn Model.ask(edit self, host: Coop, owner: Coop) {
+  if @asked.has(Request { peer: host, owner }) { return }
+  @asked.push(Request { peer: host, owner })
+  @events.push(:asked(host, owner))
+  @send(host, :ask(owner))
+}
+
+fn Model.start(edit self, job: Job) {
+  @running.push(Run { job, started: @now })
+  @events.push(:started(job))
+}
+
+fn Model.send_home(edit self, job: Job) {
+  @events.push(:sent(job, job.owner))
+  @send(job.owner, :send_home(job))
+}
+
+fn Model.displace(edit self, job: Job) {
+  hosts = @partners.filter(host => host != job.owner and not job.excludes.has(host))
+  for host in hosts { @ask(host, job.owner) }
+  if hosts.is_empty() { @send_home(job) } else { @displaced.push(Displaced { job, since: @now }) }
+}
+
+fn Model.finish_runs(edit self) {
+  ended = @running.filter(run => run.started + run.job.takes == @now)
+  @running.retain(run => not ended.has(run))
+  for run in ended.sorted_by(run => run.job.owner != @me) {
+    @events.push(:finished(run))
+    if run.job.owner == @me { continue }
+    @debts.get_or_insert(run.job.owner, 0) -= run.job.takes
+    @send(run.job.owner, :receipt(Receipt { job: run.job.number, seconds: run.job.takes }))
+  }
+}
+
+// The oldest job goes first. It takes an idle machine, then a held one, then the newest guest's.
+fn Model.start_own_jobs(edit self) {
+  @waiting.sort_by(job => job.number)
+  while @waiting.size > 0 and @running.count(run => run.job.owner == @me) < @member.machines {
+    if @running.size == @member.machines {
+      newest = @running.find_last_where(run => run.job.owner != @me) else panic("one is a guest")
+      guest = @running.remove(newest)
+      @events.push(:evicted(guest))
+      @displace(guest.job)
+    } else if @running.size + @held.size == @member.machines {
+      @held.pop()
+    }
+
+    job = @waiting.remove(0)
+    @start(job)
+  }
+}
+
+fn Model.answer(edit self, host: Coop, offer: Offer) {
+  here = @waiting + @displaced.map(guest => guest.job)
+  var jobs = here.filter(job => job.owner == offer.owner and not job.excludes.has(host))
+  jobs.truncate(offer.slots)
+  @waiting.retain(job => not jobs.has(job))
+  @displaced.retain(guest => not jobs.has(guest.job))
+  for job in jobs { @events.push(:sent(job, host)) }
+  if jobs.is_empty() { @events.push(:declined(host)) }
+  if jobs.size < offer.slots {
+    @asked.retain(request => request != Request { peer: host, owner: offer.owner })
+  }
+
+  @send(host, :answer(offer, jobs))
+}
+
+fn Model.admit(edit self, from: Coop, offer: Offer, jobs: [Job]) {
+  if jobs.size < offer.slots {
+    @requests.retain(request => request != Request { peer: from, owner: offer.owner })
+  }
+
+  for job in jobs {
+    if @held.find(offer.ticket) is some(at) {
+      @held.remove(at)
+      @start(job)
+    } else {
+      @events.push(:turned_away(job))
+      @displace(job)
+    }
+  }
+
+  @held.retain(ticket => ticket != offer.ticket)
+}
+
+fn Model.receive(edit self, packet: Packet) {
+  from = packet.from
+  :message(content) = packet.content else {
+    @unacked.retain(sent => (sent.packet.peer, sent.packet.number) != (from, packet.number))
+    return
+  }
+
+  @packets.push(Numbered { peer: from, number: packet.number, content: :ack })
+  is_new = @arrived.put((from, packet.number), content) is none
+  if is_new and content is :receipt(receipt) { @debts.get_or_insert(from, 0) += receipt.seconds }
+
+  while @arrived.get((from, @read_counts.get(from) else 0)) is some(message) {
+    @read_counts.increment(from)
+    match message {
+      :ask(owner) => @requests.push(Request { peer: from, owner })
+      :offer(offer) => @answer(from, offer)
+      :answer(offer, jobs) => @admit(from, offer, jobs)
+      :send_home(job) => @waiting.push(job)
+      :receipt(receipt) => @events.push(:booked(receipt, from))
+    }
+
+    @start_own_jobs()
+  }
+}
+
+// The requester that's owed the most goes first, and of those the one that has waited longest.
+fn Model.offer(edit self) {
+  lent = @held.size + @running.count(run => run.job.owner != @me)
+  slots = min(@member.machines - @running.size - @held.size, @member.lending_limit - lent)
+  ranked = @requests.sorted_by(request => -(@debts.get(request.owner) else 0))
+  if slots == 0 or ranked.is_empty() { return }
+
+  offer = Offer { ticket: @offer_count, owner: ranked[0].owner, slots }
+  @offer_count += 1
+  @held.grow_by(slots, offer.ticket)
+  @events.push(:offered(ranked[0].peer, offer))
+  @send(ranked[0].peer, :offer(offer))
+}
+
+fn Model.step(edit self, submitted: [Job], arrived: [Packet]) {
+  @finish_runs()
+  @waiting.extend(submitted)
+  @start_own_jobs()
+  for packet in arrived { @receive(packet) }
+  while @displaced.find_where(guest => @now == guest.since + 3 * @retry_after) is some(at) {
+    guest = @displaced.remove(at)
+    @send_home(guest.job)
+  }
+
+  for host in copy @partners {
+    if @waiting.any(job => not job.excludes.has(host)) { @ask(host, @me) }
+  }
+
+  @offer()
+  for edit sent in @unacked {
+    if @now == sent.last_sent + @retry_after {
+      @packets.push(sent.packet)
+      sent.last_sent = @now
+    }
+  }
+}
+
+// The times at which the node has to act, even if nothing reaches it.
+fn Model.deadlines(self) -> List<Seconds> {
+  @running.map(run => run.started + run.job.takes)
+    + @displaced.map(guest => guest.since + 3 * @retry_after)
+    + @unacked.map(sent => sent.last_sent + @retry_after)
+}
+
+fn Model.follow(edit self, step: Step) {
+  expect @deadlines().all(deadline => step.now <= deadline)
+  (@now, @events, @packets) = (step.now, [], [])
+  @step(step.submitted, step.arrived)
+  expect step.output.events == @events
+
+  // The order of packets doesn't matter, since the network changes it.
+  packets = step.output.packets.map(packet => {
+    Numbered { peer: packet.to, number: packet.number, content: packet.content }
+  })
+
+  expect packets.size == @packets.size and Set.of(packets) == Set.of(@packets)
+}
+
+fn compare(scenario: Scenario) {
+  var models = List.filled_by(scenario.members.size, at => Model.new(scenario, Coop(at)))
+  _ = simulation.run(scenario, step => models[Int(step.coop)].follow(step))
+  for model in models {
+    expect model.deadlines().is_empty() and model.waiting.is_empty()
+  }
+}
+
+test "each node does just what the model does" (seed: Int, loss: Loss) {
+  compare(crowded(seed, loss))
+}
+
+test "each node does just what the model does, on a fixed set of samples" {
+  loss = each(0, 20, 50)
+  for seed in 0..60 { compare(crowded(1000 * loss + seed, loss)) }
+}
