@@ -20,13 +20,32 @@ fn is_older(a: Job, b: Job) -> Bool { a.number < b.number }
 // One cooperative's waiting jobs. Jobs with the same exclusions share a lane, so finding work for a
 // host never means passing over a long run of jobs that can't go there.
 pub type Backlog { lanes: List<Heap<Job>> = [] }
+  claim every lane in @lanes { is_lane(lane.items()) }
+
+spec fn is_lane(jobs: [Job]) -> Bool {
+  jobs.size > 0
+    and is_heap(jobs, is_older)
+    and every job in jobs { job.excludes == jobs[0].excludes }
+}
+
+pub spec fn Backlog.copies(self, job: Job) -> Int { @lanes.sum(lane => lane.items().count_of(job)) }
 
 pub fn Backlog.new() -> Backlog { Backlog {} }
 
-pub fn Backlog.is_empty(self) -> Bool { @lanes.is_empty() }
+pub fn Backlog.is_empty(self) -> Bool {
+  claim if result {
+    every job: Job { @copies(job) == 0 }
+  }
+
+  @lanes.is_empty()
+}
 
 // A job that comes home gets its old place back.
 pub fn Backlog.add(edit self, take job: Job) {
+  claim every other: Job {
+    @copies(other) == (old self).copies(other) + Int(other == old job)
+  }
+
   if @lanes.find_where(lane => front(lane).excludes == job.excludes) is some(at) {
     @lanes[at].push(job, is_older)
   } else {
@@ -41,6 +60,16 @@ pub fn Backlog.has_job_for(self, coop: Coop) -> Bool {
 // Removes the oldest job that may run at `coop`.
 pub fn Backlog.take_for(edit self, coop: Coop) -> Job? {
   claim if result is some(job) { not job.excludes.has(coop) }
+
+  // The job that's returned is removed, and no other is.
+  claim every job: Job { @copies(job) == (old self).copies(job) - Int(result == job) }
+
+  // No job that may run there is passed over for a newer one, or for none.
+  claim every job: Job {
+    if (old self).copies(job) > 0 and not job.excludes.has(coop) {
+      result is some(taken) and taken.number <= job.number
+    }
+  }
 
   at = try @lanes.find_min_by(lane => (not front(lane).may_visit(coop), front(lane).number))
   if not front(@lanes[at]).may_visit(coop) { return none }
