@@ -17,6 +17,13 @@ pub type Message =
   | send_home(Job)
   | receipt(Receipt)
 
+// A message, and the node that it went to or came from.
+pub data Letter { peer: Coop, message: Message }
+
+pub spec fn messages_with(letters: [Letter], peer: Coop) -> [Message] {
+  letters.filter(letter => letter.peer == peer).map(letter => letter.message)
+}
+
 // No job in the message is one whose owner excluded this cooperative.
 pub spec fn may_go_to(message: Message, coop: Coop) -> Bool {
   match message {
