@@ -26,6 +26,10 @@ pub fn Machines.new(count: Size, lending_limit: Size) -> Machines {
   Machines { count, lending_limit }
 }
 
+pub spec fn Machines.copies(self, job: Job) -> Int {
+  @own.count(run => run.job == job) + @guests.count(run => run.job == job)
+}
+
 fn Machines.lent(self) -> Int { @guests.size + @holds.sum(hold => hold.slots) }
 
 fn Machines.idle(self) -> Int { @count - @own.size - @lent() }
@@ -92,10 +96,25 @@ pub fn Machines.release(edit self, ticket: Ticket) -> Size {
 
 // Removes and returns the runs that have ended.
 pub fn Machines.finish(edit self, now: Seconds) -> List<Run> {
+  claim result == (old @own + old @guests).filter(run => run.started + run.job.takes <= now)
+  claim every job: Job {
+    @copies(job) + result.count(run => run.job == job) == (old self).copies(job)
+  }
+
+  proof split_by_end(@own, now)
+  proof split_by_end(@guests, now)
   ended = @own.filter(run => run.ends() <= now) + @guests.filter(run => run.ends() <= now)
   @own.retain(run => run.ends() > now)
   @guests.retain(run => run.ends() > now)
   ended
+}
+
+proof fn split_by_end(runs: [Run], now: Seconds) {
+  claim every job: Job {
+    runs.filter(run => run.started + run.job.takes <= now).count(run => run.job == job)
+        + runs.filter(run => run.started + run.job.takes > now).count(run => run.job == job)
+      == runs.count(run => run.job == job)
+  }
 }
 
 pub fn Machines.next_end(self) -> Seconds? {

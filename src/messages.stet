@@ -24,6 +24,18 @@ pub spec fn messages_with(letters: [Letter], peer: Coop) -> [Message] {
   letters.filter(letter => letter.peer == peer).map(letter => letter.message)
 }
 
+pub spec fn cargo(message: Message) -> [Job] {
+  match message {
+    :answer(_, jobs) => jobs
+    :send_home(job) => [job]
+    :ask(_) | :offer(_) | :receipt(_) => []
+  }
+}
+
+pub spec fn copies_in(letters: [Letter], job: Job) -> Int {
+  letters.sum(letter => cargo(letter.message).count_of(job))
+}
+
 // No job in the message is one whose owner excluded this cooperative.
 pub spec fn may_go_to(message: Message, coop: Coop) -> Bool {
   match message {

@@ -3,7 +3,7 @@
 import ./jobs { Backlog, Coop, Job, Seconds }
 import ./ledger { Ledger, Receipt }
 import ./machines { Machines, Run, Ticket }
-import ./messages { Message, Offer }
+import ./messages { Message, Offer, cargo, copies_in }
 import ./post { Packet, Post }
 
 pub data Settings {
@@ -48,6 +48,7 @@ pub type Node {
   asked: Set<Request> = Set(),   // made by us
   next_ticket: Ticket = 0,
   events: List<Event> = [],
+  pub readonly finished: ProofOnly<List<Run>> = proof_only([]),  // every run that has ended here
 }
 
 pub fn Node.new(settings: Settings) -> Node {
@@ -65,6 +66,24 @@ spec fn Node.puts_own_work_first(self) -> Bool {
   @backlog.is_empty() or @machines.own.size == @machines.count
 }
 
+// How many times this job is waiting or running here.
+pub spec fn Node.copies(self, job: Job) -> Int {
+  @backlog.copies(job) + @machines.copies(job) + @displaced.count(guest => guest.job == job)
+}
+
+// The times that a job is here, finished here or was sent away, less the times that it arrived.
+pub spec fn Node.balance(self, job: Job) -> Int {
+  @copies(job)
+    + @finished.count(run => run.job == job)
+    + copies_in(@post.sent, job)
+    - copies_in(@post.delivered, job)
+}
+
+// The node has taken on these jobs, and hasn't lost, copied or altered any.
+spec fn Node.took_on(self, earlier: Node, jobs: [Job]) -> Bool {
+  every job: Job { @balance(job) == earlier.balance(job) + jobs.count_of(job) }
+}
+
 // Handles everything that reaches the node in one second. Offers come last, so that requests that
 // arrive together are ranked together, and by tallies that are up to date.
 pub fn Node.step(edit self, now: Seconds, submitted: [Job], arrived: [Packet]) -> Output {
@@ -73,10 +92,28 @@ pub fn Node.step(edit self, now: Seconds, submitted: [Job], arrived: [Packet]) -
   // A machine that could be lent isn't left idle while someone asks for it.
   claim @requests.is_empty() or @machines.lendable() == 0
 
+  // Each job that was here, was submitted or arrived is now here, finished or sent away, just once.
+  claim @took_on(old self, submitted)
+
+  // The runs that finish are those whose time is up.
+  claim @finished
+    == old @finished
+      + (old @machines.own + old @machines.guests).filter(run => run.started + run.job.takes <= now)
+
   @finish_runs(now)
-  for job in submitted { @backlog.add(job) }
+  for at, job in submitted {
+    invariant @took_on(old self, submitted[..at])
+
+    @backlog.add(job)
+  }
+
   @start_own_jobs(now)
-  for packet in arrived { @receive(packet, now) }
+  for packet in arrived {
+    invariant @took_on(old self, submitted)
+
+    @receive(packet, now)
+  }
+
   @send_unplaced_guests_home(now)
   @ask_for_machines(now)
   @offer_spare_machines(now)
@@ -91,7 +128,16 @@ pub fn Node.next_wake(self) -> Seconds? {
 }
 
 fn Node.finish_runs(edit self, now: Seconds) {
-  for run in @machines.finish(now) {
+  claim @took_on(old self, [])
+  claim @finished
+    == old @finished
+      + (old @machines.own + old @machines.guests).filter(run => run.started + run.job.takes <= now)
+
+  ended = @machines.finish(now)
+  @finished = proof_only(@finished + ended)
+  for run in ended {
+    invariant @took_on(old self, [])
+
     @events.push(:finished(run))
     if run.job.owner != @me {
       receipt = Receipt { job: run.job.number, seconds: run.job.takes }
@@ -103,8 +149,11 @@ fn Node.finish_runs(edit self, now: Seconds) {
 
 fn Node.start_own_jobs(edit self, now: Seconds) {
   claim @puts_own_work_first()
+  claim @took_on(old self, [])
 
   while @machines.has_room_for_own() and not @backlog.is_empty() {
+    invariant @took_on(old self, [])
+
     job = @backlog.take_for(@me) else panic("a job never excludes its owner")
     if @machines.start_own(Run { job, started: now }) is some(guest) {
       @events.push(:evicted(guest))
@@ -117,16 +166,31 @@ fn Node.start_own_jobs(edit self, now: Seconds) {
 
 // Asks the other hosts that the guest may go to, in its owner's name.
 fn Node.displace(edit self, job: Job, now: Seconds) {
+  claim @took_on(old self, [job])
+
   hosts = @partners.filter(host => host != job.owner and job.may_visit(host))
   if hosts.is_empty() { return @send_home(job, now) }
-  for host in hosts { @ask(host, job.owner, now) }
+  for host in hosts {
+    invariant @took_on(old self, [])
+
+    @ask(host, job.owner, now)
+  }
+
   @displaced.push(Displaced { job, goes_home_at: now + @onward_wait })
 }
 
 fn Node.send_unplaced_guests_home(edit self, now: Seconds) {
+  claim @took_on(old self, [])
+
   unplaced = @displaced.filter(guest => guest.goes_home_at <= now)
   @displaced.retain(guest => guest.goes_home_at > now)
-  for guest in unplaced { @send_home(guest.job, now) }
+  for at, guest in unplaced {
+    invariant every job: Job {
+      @balance(job) + unplaced[at..].count(each => each.job == job) == (old self).balance(job)
+    }
+
+    @send_home(guest.job, now)
+  }
 }
 
 fn Node.send_home(edit self, job: Job, now: Seconds) {
@@ -136,16 +200,25 @@ fn Node.send_home(edit self, job: Job, now: Seconds) {
 
 fn Node.receive(edit self, packet: Packet, now: Seconds) {
   claim if (old self).puts_own_work_first() { @puts_own_work_first() }
+  claim @took_on(old self, [])
 
   // A receipt is booked as it arrives, even if an earlier message is missing. The ledger ignores
   // repeats.
   if packet.content is :message(:receipt(receipt)) { @ledger.book_received(packet.from, receipt) }
 
-  for message in @post.receive(packet) { @handle(packet.from, message, now) }
+  ready = @post.receive(packet)
+  for at, message in ready {
+    invariant every job: Job {
+      @balance(job) + ready[at..].sum(each => cargo(each).count_of(job)) == (old self).balance(job)
+    }
+
+    @handle(packet.from, message, now)
+  }
 }
 
 fn Node.handle(edit self, from: Coop, message: Message, now: Seconds) {
   claim if (old self).puts_own_work_first() { @puts_own_work_first() }
+  claim @took_on(old self, cargo(message))
 
   match message {
     :ask(owner) => @requests.push(Request { peer: from, owner })
@@ -160,6 +233,8 @@ fn Node.handle(edit self, from: Coop, message: Message, now: Seconds) {
 }
 
 fn Node.ask_for_machines(edit self, now: Seconds) {
+  claim @took_on(old self, [])
+
   for host in copy @partners {
     if @backlog.has_job_for(host) { @ask(host, @me, now) }
   }
@@ -197,8 +272,12 @@ fn Node.offer_spare_machines(edit self, now: Seconds) {
 }
 
 fn Node.answer_offer(edit self, host: Coop, offer: Offer, now: Seconds) {
+  claim @took_on(old self, [])
+
   var jobs = List<Job>()
   while jobs.size < offer.slots and @take_job(offer.owner, host) is some(job) {
+    invariant (old self).took_on(self, jobs)
+
     @events.push(:sent(job, host))
     jobs.push(job)
   }
@@ -219,6 +298,8 @@ fn Node.take_job(edit self, owner: Coop, host: Coop) -> Job? {
 }
 
 fn Node.admit_guests(edit self, from: Coop, offer: Offer, jobs: [Job], now: Seconds) {
+  claim @took_on(old self, jobs)
+
   if jobs.size < offer.slots {
     @requests.retain(request => request != Request { peer: from, owner: offer.owner })
   }
