@@ -54,6 +54,10 @@ pub fn Backlog.add(edit self, take job: Job) {
 }
 
 pub fn Backlog.has_job_for(self, coop: Coop) -> Bool {
+  claim every job: Job {
+    if @copies(job) > 0 and not job.excludes.has(coop) { result }
+  }
+
   @lanes.any(lane => front(lane).may_visit(coop))
 }
 

@@ -3,7 +3,7 @@
 import ./jobs { Backlog, Coop, Job, Seconds }
 import ./ledger { Ledger, Receipt }
 import ./machines { Machines, Run, Ticket }
-import ./messages { Message, Offer, cargo, copies_in }
+import ./messages { Letter, Message, Offer, cargo, copies_in }
 import ./post { Packet, Post }
 
 pub data Settings {
@@ -32,6 +32,22 @@ pub data Output { packets: List<Packet>, events: List<Event> }
 // A standing request for machines to run an owner's jobs, and the other node that's party to it.
 pub data Request { peer: Coop, owner: Coop }
 
+// The requests that these letters make and don't end, oldest first.
+spec fn standing(letters: [Letter]) -> [Request] {
+  last = letters.last() else return []
+  updated(standing(letters[..letters.size - 1]), last.peer, last.message)
+}
+
+spec fn updated(requests: [Request], peer: Coop, message: Message) -> [Request] {
+  match message {
+    :ask(owner) => requests + [Request { peer, owner }]
+    :answer(offer, jobs) if jobs.size < offer.slots => {
+      requests.filter(request => request != Request { peer, owner: offer.owner })
+    }
+    else => requests
+  }
+}
+
 // A guest that has lost its machine, and waits for another host to make an offer.
 type Displaced { job: Job, goes_home_at: Seconds }
 
@@ -50,6 +66,8 @@ pub type Node {
   events: List<Event> = [],
   pub readonly finished: ProofOnly<List<Run>> = proof_only([]),  // every run that has ended here
 }
+  // We only rely on a request that we did send, and haven't ended.
+  claim every request in @asked { standing(@post.sent).has(request) }
 
 pub fn Node.new(settings: Settings) -> Node {
   Node {
@@ -64,6 +82,18 @@ pub fn Node.new(settings: Settings) -> Node {
 // If one of our jobs is waiting, every machine is running another of ours.
 spec fn Node.puts_own_work_first(self) -> Bool {
   @backlog.is_empty() or @machines.own.size == @machines.count
+}
+
+// A request that was made to us keeps its place until its maker ends it.
+pub spec fn Node.lists_every_request(self) -> Bool { @requests == standing(@post.delivered) }
+
+// We have a standing request at this host, if a job that's waiting at home may go there.
+spec fn Node.has_asked(self, host: Coop) -> Bool {
+  every job: Job {
+    if @backlog.copies(job) > 0 and not job.excludes.has(host) {
+      @asked.has(Request { peer: host, owner: @me })
+    }
+  }
 }
 
 // How many times this job is waiting or running here.
@@ -87,7 +117,10 @@ spec fn Node.took_on(self, earlier: Node, jobs: [Job]) -> Bool {
 // Handles everything that reaches the node in one second. Offers come last, so that requests that
 // arrive together are ranked together, and by tallies that are up to date.
 pub fn Node.step(edit self, now: Seconds, submitted: [Job], arrived: [Packet]) -> Output {
+  proved require @lists_every_request()
+  claim @lists_every_request()
   claim @puts_own_work_first()
+  claim every host in @partners { @has_asked(host) }
 
   // A machine that could be lent isn't left idle while someone asks for it.
   claim @requests.is_empty() or @machines.lendable() == 0
@@ -109,7 +142,7 @@ pub fn Node.step(edit self, now: Seconds, submitted: [Job], arrived: [Packet]) -
 
   @start_own_jobs(now)
   for packet in arrived {
-    invariant @took_on(old self, submitted)
+    invariant @took_on(old self, submitted) and @lists_every_request()
 
     @receive(packet, now)
   }
@@ -201,6 +234,7 @@ fn Node.send_home(edit self, job: Job, now: Seconds) {
 fn Node.receive(edit self, packet: Packet, now: Seconds) {
   claim if (old self).puts_own_work_first() { @puts_own_work_first() }
   claim @took_on(old self, [])
+  claim if (old self).lists_every_request() { @lists_every_request() }
 
   // A receipt is booked as it arrives, even if an earlier message is missing. The ledger ignores
   // repeats.
@@ -212,6 +246,10 @@ fn Node.receive(edit self, packet: Packet, now: Seconds) {
       @balance(job) + ready[at..].sum(each => cargo(each).count_of(job)) == (old self).balance(job)
     }
 
+    invariant if (old self).lists_every_request() {
+      @requests == standing(@post.delivered[..old @post.delivered.size + at])
+    }
+
     @handle(packet.from, message, now)
   }
 }
@@ -219,6 +257,7 @@ fn Node.receive(edit self, packet: Packet, now: Seconds) {
 fn Node.handle(edit self, from: Coop, message: Message, now: Seconds) {
   claim if (old self).puts_own_work_first() { @puts_own_work_first() }
   claim @took_on(old self, cargo(message))
+  claim @requests == updated(old @requests, from, message)
 
   match message {
     :ask(owner) => @requests.push(Request { peer: from, owner })
@@ -234,8 +273,11 @@ fn Node.handle(edit self, from: Coop, message: Message, now: Seconds) {
 
 fn Node.ask_for_machines(edit self, now: Seconds) {
   claim @took_on(old self, [])
+  claim every host in @partners { @has_asked(host) }
 
-  for host in copy @partners {
+  for at, host in copy @partners {
+    invariant every earlier in @partners[..at] { @has_asked(earlier) }
+
     if @backlog.has_job_for(host) { @ask(host, @me, now) }
   }
 }
@@ -248,6 +290,11 @@ fn Node.ask(edit self, host: Coop, owner: Coop, now: Seconds) {
 
 // Of those that are owed the same, this picks the one that asked first.
 fn most_owed(requests: [Request], ledger: Ledger) -> Request? {
+  claim if result is some(chosen) {
+    requests.first_where(request => ledger.owed_to(request.owner) >= ledger.owed_to(chosen.owner))
+      == chosen
+  }
+
   requests.max_by(request => ledger.owed_to(request.owner))
 }
 

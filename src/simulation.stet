@@ -43,6 +43,7 @@ type Site {
   wake: Seconds? = none,
   stats: JobStats = JobStats {},
 }
+  claim @node.lists_every_request()
 
 fn Site.new(scenario: Scenario, me: Coop) -> Site {
   member = scenario.members[Int(me)]
