@@ -44,11 +44,12 @@ pub fn Ledger.owed_to(self, partner: Coop) -> Seconds {
   @received_from(partner) - @given_to(partner)
 }
 
-// The later tally has this job, and forgets none, so that a late repeat is still recognized.
-spec fn adds_job(earlier: Tally, later: Tally, job: JobNumber) -> Bool {
-  every number: JobNumber {
-    later.jobs.has(number) == (number == job or earlier.jobs.has(number))
-  }
+// The later tally has this job, and forgets or changes none, so a late repeat is still recognized.
+spec fn adds_job(earlier: Tally, later: Tally, receipt: Receipt) -> Bool {
+  later.jobs.get(receipt.job) == (earlier.jobs.get(receipt.job) else receipt.seconds)
+    and every other: JobNumber {
+      other == receipt.job or later.jobs.get(other) == earlier.jobs.get(other)
+    }
 }
 
 pub fn Ledger.book_given(edit self, owner: Coop, receipt: Receipt) {
@@ -56,10 +57,10 @@ pub fn Ledger.book_given(edit self, owner: Coop, receipt: Receipt) {
   claim @given_to(owner)
     == (old self).given_to(owner)
       + if (old self).account(owner).given.jobs.has(receipt.job) { 0 } else { receipt.seconds }
-  claim adds_job((old self).account(owner).given, @account(owner).given, receipt.job)
-  claim @account(owner).received == (old self).account(owner).received
+  claim adds_job((old self).account(owner).given, @account(owner).given, receipt)
+  claim identical(@account(owner).received, (old self).account(owner).received)
   claim every other: Coop {
-    other == owner or @accounts.get(other) == (old @accounts).get(other)
+    other == owner or identical(@accounts.get(other), (old @accounts).get(other))
   }
 
   @accounts.get_or_insert(owner, Account.new()).given.book(receipt)
@@ -70,10 +71,10 @@ pub fn Ledger.book_received(edit self, host: Coop, receipt: Receipt) {
   claim @received_from(host)
     == (old self).received_from(host)
       + if (old self).account(host).received.jobs.has(receipt.job) { 0 } else { receipt.seconds }
-  claim adds_job((old self).account(host).received, @account(host).received, receipt.job)
-  claim @account(host).given == (old self).account(host).given
+  claim adds_job((old self).account(host).received, @account(host).received, receipt)
+  claim identical(@account(host).given, (old self).account(host).given)
   claim every other: Coop {
-    other == host or @accounts.get(other) == (old @accounts).get(other)
+    other == host or identical(@accounts.get(other), (old @accounts).get(other))
   }
 
   @accounts.get_or_insert(host, Account.new()).received.book(receipt)
@@ -110,7 +111,7 @@ pub fn tallies_agree(host: Coop, owner: Coop, issued: [Receipt], arrived: [Recei
 }
 
 // The tally has the jobs of these receipts, and no others.
-spec fn lists(tally: Tally, receipts: [Receipt]) -> Bool {
+pub spec fn lists(tally: Tally, receipts: [Receipt]) -> Bool {
   (every receipt in receipts { tally.jobs.has(receipt.job) })
     and every job, seconds in tally.jobs { receipts.has(Receipt { job, seconds }) }
 }

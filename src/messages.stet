@@ -24,6 +24,14 @@ pub spec fn messages_with(letters: [Letter], peer: Coop) -> [Message] {
   letters.filter(letter => letter.peer == peer).map(letter => letter.message)
 }
 
+pub spec fn receipts_to(letters: [Letter], owner: Coop) -> [Receipt] {
+  letters.flat_map(letter => if letter.peer == owner and letter.message is :receipt(receipt) {
+    [receipt]
+  } else {
+    []
+  })
+}
+
 pub spec fn cargo(message: Message) -> [Job] {
   match message {
     :answer(_, jobs) => jobs

@@ -1,9 +1,9 @@
 // The rules that each cooperative's node follows. A node knows only its own state and what arrives
 // in packets. It uses no ports: its caller tells it the time, and carries its packets.
 import ./jobs { Backlog, Coop, Job, Seconds }
-import ./ledger { Ledger, Receipt }
+import ./ledger { Ledger, Receipt, lists }
 import ./machines { Machines, Run, Ticket }
-import ./messages { Letter, Message, Offer, cargo, copies_in }
+import ./messages { Letter, Message, Offer, cargo, copies_in, receipts_to }
 import ./post { Packet, Post }
 
 pub data Settings {
@@ -68,6 +68,31 @@ pub type Node {
 }
   // We only rely on a request that we did send, and haven't ended.
   claim every request in @asked { standing(@post.sent).has(request) }
+  // Each guest that finishes here gets one receipt, for its whole time, and we send no others.
+  claim every owner: Coop { receipts_to(@post.sent, owner) == @receipts_due(owner) }
+  // The ledger has the receipts that we sent and those that reached us, and nothing else.
+  claim every owner: Coop {
+    lists(@ledger.account(owner).given, receipts_to(@post.sent, owner))
+  }
+  claim every host: Coop {
+    lists(@ledger.account(host).received, receipts_from(@post.heard, host))
+  }
+
+pub spec fn Node.receipts_due(self, owner: Coop) -> [Receipt] {
+  @finished
+    .filter(run => run.job.owner == owner and owner != @me)
+    .map(run => Receipt { job: run.job.number, seconds: run.job.takes })
+}
+
+pub spec fn receipts_from(packets: [Packet], host: Coop) -> [Receipt] {
+  packets.flat_map(
+    packet => if packet.from == host and packet.content is :message(:receipt(receipt)) {
+      [receipt]
+    } else {
+      []
+    }
+  )
+}
 
 pub fn Node.new(settings: Settings) -> Node {
   Node {
@@ -167,15 +192,27 @@ fn Node.finish_runs(edit self, now: Seconds) {
       + (old @machines.own + old @machines.guests).filter(run => run.started + run.job.takes <= now)
 
   ended = @machines.finish(now)
-  @finished = proof_only(@finished + ended)
-  for run in ended {
-    invariant @took_on(old self, [])
+  for at, run in ended {
+    invariant @finished == old @finished + ended[..at]
+    invariant every job: Job { copies_in(@post.sent, job) == copies_in(old @post.sent, job) }
 
-    @events.push(:finished(run))
-    if run.job.owner != @me {
-      receipt = Receipt { job: run.job.number, seconds: run.job.takes }
-      @ledger.book_given(run.job.owner, receipt)
-      @post.send(run.job.owner, :receipt(receipt), now)
+    @finish_run(run, now)
+  }
+}
+
+fn Node.finish_run(edit self, run: Run, now: Seconds) {
+  claim @finished == old @finished + [run]
+  claim every job: Job { copies_in(@post.sent, job) == copies_in(old @post.sent, job) }
+
+  @finished = proof_only(@finished + [run])
+  @events.push(:finished(run))
+  if run.job.owner != @me {
+    receipt = Receipt { job: run.job.number, seconds: run.job.takes }
+    @ledger.book_given(run.job.owner, receipt)
+    @post.send(run.job.owner, :receipt(receipt), now)
+    prove every owner: Coop {
+      receipts_to(@post.sent, owner)
+        == receipts_to(old @post.sent, owner) + if owner == run.job.owner { [receipt] } else { [] }
     }
   }
 }
