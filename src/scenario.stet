@@ -18,6 +18,10 @@ pub data Member { name: Text, machines: MachineCount, lending_limit: Size, batch
 // Jobs that are alike. Each is submitted at a random time from `at` to `at + over`.
 pub data Batch { at: Seconds, over: Seconds, count: Size, takes: Seconds, excludes: List<Coop> }
 
+pub spec fn Batch.describes(self, job: Job) -> Bool {
+  job.takes == @takes and job.excludes == @excludes
+}
+
 pub data Submission { at: Seconds, job: Job }
 
 pub data Invalid { message: Text }
@@ -60,23 +64,69 @@ fn is_name(text: Str) -> Bool {
   not unicode.trim(text).is_empty() and not text.chars.any(char => char.is_unsafe_to_print())
 }
 
+spec fn Member.is_as_written(self, entry: CoopEntry, all: [CoopEntry]) -> Bool {
+  (@name, @machines, @lending_limit) == (entry.name, entry.machines, entry.lending_limit)
+    and @batches.size == entry.jobs.size
+    and every at, batch in @batches { batch.is_as_written(entry.jobs[at], entry, all) }
+}
+
+// A batch excludes just the cooperatives that its own entry or its owner's names.
+spec fn Batch.is_as_written(self, jobs: JobEntry, owner: CoopEntry, all: [CoopEntry]) -> Bool {
+  (@at, @over, @count, @takes)
+      == (jobs.at.seconds, jobs.over.seconds, jobs.count, jobs.takes.seconds)
+    and every coop, other in all {
+      @excludes.has(Coop(coop))
+        == (is_named(other, owner.excludes) or is_named(other, jobs.excludes))
+    }
+}
+
+spec fn is_named(entry: CoopEntry, names: [Text]) -> Bool {
+  names.any(name => unicode.name_key(name) == unicode.name_key(entry.name))
+}
+
+spec fn is_directory_of(directory: Map<Text, Coop>, all: [CoopEntry]) -> Bool {
+  (every at, entry in all { directory.get(unicode.name_key(entry.name)) == Coop(at) })
+    and every key, coop in directory {
+      all.get(Int(coop)) is some(entry) and unicode.name_key(entry.name) == key
+    }
+}
+
 pub fn parse(source: [u8]) -> Scenario {
   // However its jobs are split among entries and cooperatives, a scenario is within the limit.
   claim if succeeds {
     result.members.sum(member => member.batches.sum(batch => batch.count)) <= 5_000_000
   }
 
+  // Each cooperative has the machines, limit, jobs and exclusions that the file gives it.
+  claim if succeeds {
+    json.decode_strict<ScenarioFile>(source) returns written
+      and result.members.size == written.cooperatives.size
+      and every at, entry in written.cooperatives {
+        result.members[at].is_as_written(entry, written.cooperatives)
+      }
+  }
+
   file = json.decode_strict<ScenarioFile>(source) catch e { fail Invalid { message: "{e}" } }
 
   var directory = Map<Text, Coop>()
   for at, entry in file.cooperatives {
+    invariant is_directory_of(directory, file.cooperatives[..at])
+
     if directory.put(unicode.name_key(entry.name), Coop(at)) is not none {
       fail Invalid { message: "two cooperatives are named {entry.name}" }
     }
   }
 
   var members = List<Member>()
-  for at, entry in file.cooperatives { members.push(read_member(entry, Coop(at), directory)) }
+  for at, entry in file.cooperatives {
+    invariant members.size == at
+    invariant every done, member in members {
+      member.is_as_written(file.cooperatives[done], file.cooperatives)
+    }
+
+    members.push(read_member(entry, Coop(at), directory))
+  }
+
   job_count = members.sum(member => member.batches.sum(batch => i128(batch.count)))
   if job_count > max_jobs {
     fail Invalid { message: "a scenario can have at most {max_jobs.with_commas()} jobs in all" }
@@ -93,20 +143,40 @@ pub fn parse(source: [u8]) -> Scenario {
 }
 
 fn read_member(entry: CoopEntry, me: Coop, directory: Map<Text, Coop>) -> Member {
+  claim every all: List<CoopEntry> {
+    if succeeds and is_directory_of(directory, all) { result.is_as_written(entry, all) }
+  }
+
   // A misspelled exclusion would protect nothing, so it's refused.
   always_excluded = look_up_excluded(entry.excludes, entry.name, me, directory)
-  batches = entry.jobs.map(jobs => {
-    excluded = look_up_excluded(jobs.excludes, entry.name, me, directory)
-    Batch {
-      at: jobs.at.seconds,
-      over: jobs.over.seconds,
-      count: jobs.count,
-      takes: jobs.takes.seconds,
-      excludes: excluded.union(copy always_excluded).keys().sorted(),
+  var batches = List<Batch>()
+  for at, jobs in entry.jobs {
+    invariant batches.size == at
+    invariant every all: List<CoopEntry> {
+      if is_directory_of(directory, all) {
+        every done, batch in batches { batch.is_as_written(entry.jobs[done], entry, all) }
+      }
     }
-  })
+
+    excluded = look_up_excluded(jobs.excludes, entry.name, me, directory)
+    batches.push(read_batch(jobs, excluded, always_excluded))
+  }
 
   Member { name: entry.name, machines: entry.machines, lending_limit: entry.lending_limit, batches }
+}
+
+fn read_batch(jobs: JobEntry, excluded: Set<Coop>, always_excluded: Set<Coop>) -> Batch {
+  claim every coop: Coop {
+    result.excludes.has(coop) == (excluded.has(coop) or always_excluded.has(coop))
+  }
+
+  Batch {
+    at: jobs.at.seconds,
+    over: jobs.over.seconds,
+    count: jobs.count,
+    takes: jobs.takes.seconds,
+    excludes: excluded.union(always_excluded).keys().sorted(),
+  }
 }
 
 fn look_up_excluded(
@@ -115,8 +185,18 @@ fn look_up_excluded(
   me: Coop,
   directory: Map<Text, Coop>,
 ) -> Set<Coop> {
+  claim every all: List<CoopEntry> {
+    if succeeds and is_directory_of(directory, all) {
+      every coop, other in all { result.has(Coop(coop)) == is_named(other, names) }
+    }
+  }
+
   var excluded = Set<Coop>()
-  for name in names {
+  for at, name in names {
+    invariant every coop: Coop {
+      excluded.has(coop) == names[..at].any(each => directory.get(unicode.name_key(each)) == coop)
+    }
+
     coop = directory.get(unicode.name_key(name)) else fail Invalid {
       message: "{my_name} excludes {json.quote(name)}, which isn't a cooperative",
     }
@@ -134,17 +214,70 @@ pub fn Scenario.network_rng(self) -> random.Rng { random.stream(@seed, 0) }
 
 fn Scenario.jobs_rng(self, owner: Coop) -> random.Rng { random.stream(@seed, 1 + Int(owner)) }
 
+// How many of these batches' jobs have the same length and exclusions as this one.
+pub spec fn count_alike(batches: [Batch], job: Job) -> Int {
+  batches.sum(batch => if batch.takes == job.takes and batch.excludes == job.excludes {
+    batch.count
+  } else {
+    0
+  })
+}
+
+spec fn count_submitted(submissions: [Submission], job: Job) -> Int {
+  submissions.count(each => each.job.takes == job.takes and each.job.excludes == job.excludes)
+}
+
 // Returns a cooperative's jobs, numbered from 1 in the order that they're submitted.
 pub fn Scenario.submissions(self, owner: Coop) -> List<Submission> {
+  require 0 <= Int(owner) < @members.size
+  claim every at, each in result { each.job.owner == owner and each.job.number == at + 1 }
+
+  // The jobs are those that the batches ask for, with the same lengths and exclusions.
+  claim every job: Job {
+    count_submitted(result, job) == count_alike(@members[Int(owner)].batches, job)
+  }
+
+  batches = @members[Int(owner)].batches
   var rng = @jobs_rng(owner), submissions = List<Submission>()
-  for batch in @members[Int(owner)].batches {
-    job = Job { owner, number: 0, takes: batch.takes, excludes: batch.excludes }
-    for _ in 0..batch.count {
-      submissions.push(Submission { at: batch.at + rng.between(0, batch.over), job })
+  for at, batch in batches {
+    invariant every each in submissions { each.job.owner == owner }
+    invariant every job: Job {
+      count_submitted(submissions, job) == count_alike(batches[..at], job)
     }
+
+    batch.draw(owner, edit rng, edit submissions)
   }
 
   submissions.sort_by_int(submission => submission.at)
-  for at in 0..submissions.size { submissions[at].job.number = at + 1 }
+  for at in 0..submissions.size {
+    invariant every done, each in submissions {
+      each.job.owner == owner and (done >= at or each.job.number == done + 1)
+    }
+
+    invariant every job: Job {
+      count_submitted(submissions, job) == count_alike(batches, job)
+    }
+
+    submissions[at].job.number = at + 1
+  }
+
   submissions
+}
+
+fn Batch.draw(self, owner: Coop, edit rng: random.Rng, edit submissions: List<Submission>) {
+  claim every job: Job {
+    count_submitted(submissions, job)
+      == count_submitted(old submissions, job) + count_alike([self], job)
+  }
+
+  job = Job { owner, number: 0, takes: @takes, excludes: @excludes }
+  for done in 0..@count {
+    invariant every other: Job {
+      count_submitted(submissions, other)
+        == count_submitted(old submissions, other)
+          + count_alike([Batch { ..self, count: done }], other)
+    }
+
+    submissions.push(Submission { at: @at + rng.between(0, @over), job })
+  }
 }
