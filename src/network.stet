@@ -34,7 +34,16 @@ pub fn Network.new(conditions: Conditions, take rng: random.Rng) -> Network {
   Network { conditions, rng }
 }
 
+pub spec fn Network.carries(self, packet: Packet) -> Bool {
+  @in_flight.items().any(each => each.packet == packet)
+}
+
 pub fn Network.send(edit self, packet: Packet, now: Seconds) {
+  // The network never invents or alters a packet.
+  claim every other: Packet {
+    if @carries(other) { other == packet or (old self).carries(other) }
+  }
+
   edit traffic = if packet.content is :message(:receipt(_)) { @receipts } else { @others }
   traffic.sent += 1
   if @rng.below(100) < @conditions.loss_percent {
@@ -60,6 +69,11 @@ pub fn Network.next_arrival(self) -> Seconds? { @in_flight.peek()?.arrives }
 
 // Removes and returns the next packet, if it has arrived by now.
 pub fn Network.deliver(edit self, now: Seconds) -> Packet? {
+  claim if result is some(packet) { (old self).carries(packet) }
+  claim every packet: Packet {
+    if @carries(packet) { (old self).carries(packet) }
+  }
+
   if (try @next_arrival()) > now { return none }
   @in_flight.pop(arrives_before)?.packet
 }

@@ -52,20 +52,21 @@ spec fn updated(requests: [Request], peer: Coop, message: Message) -> [Request] 
 type Displaced { job: Job, goes_home_at: Seconds }
 
 pub type Node {
-  me: Coop,
-  partners: List<Coop>,
+  pub readonly me: Coop,
+  pub readonly partners: List<Coop>,
   onward_wait: Seconds,
   pub readonly machines: Machines,
   pub readonly ledger: Ledger = Ledger.new(),
   backlog: Backlog = Backlog.new(),
   displaced: List<Displaced> = [],  // oldest first
-  post: Post,
+  pub readonly post: Post,
   requests: List<Request> = [],  // made to us, oldest first
   asked: Set<Request> = Set(),   // made by us
   next_ticket: Ticket = 0,
   events: List<Event> = [],
   pub readonly finished: ProofOnly<List<Run>> = proof_only([]),  // every run that has ended here
 }
+  claim @post.me == @me
   // We only rely on a request that we did send, and haven't ended.
   claim every request in @asked { standing(@post.sent).has(request) }
   // Each guest that finishes here gets one receipt, for its whole time, and we send no others.
@@ -135,8 +136,9 @@ pub spec fn Node.balance(self, job: Job) -> Int {
 }
 
 // The node has taken on these jobs, and hasn't lost, copied or altered any.
-spec fn Node.took_on(self, earlier: Node, jobs: [Job]) -> Bool {
-  every job: Job { @balance(job) == earlier.balance(job) + jobs.count_of(job) }
+pub spec fn Node.took_on(self, earlier: Node, jobs: [Job]) -> Bool {
+  earlier.post.sent.is_prefix_of(@post.sent)
+    and every job: Job { @balance(job) == earlier.balance(job) + jobs.count_of(job) }
 }
 
 // Handles everything that reaches the node in one second. Offers come last, so that requests that
@@ -158,6 +160,10 @@ pub fn Node.step(edit self, now: Seconds, submitted: [Job], arrived: [Packet]) -
     == old @finished
       + (old @machines.own + old @machines.guests).filter(run => run.started + run.job.takes <= now)
 
+  // Every packet goes through the post, in both directions.
+  claim @post.heard == old @post.heard + arrived
+  claim every packet in result.packets { @post.wrote(packet) }
+
   @finish_runs(now)
   for at, job in submitted {
     invariant @took_on(old self, submitted[..at])
@@ -166,7 +172,8 @@ pub fn Node.step(edit self, now: Seconds, submitted: [Job], arrived: [Packet]) -
   }
 
   @start_own_jobs(now)
-  for packet in arrived {
+  for at, packet in arrived {
+    invariant @post.heard == old @post.heard + arrived[..at]
     invariant @took_on(old self, submitted) and @lists_every_request()
 
     @receive(packet, now)
@@ -272,6 +279,7 @@ fn Node.receive(edit self, packet: Packet, now: Seconds) {
   claim if (old self).puts_own_work_first() { @puts_own_work_first() }
   claim @took_on(old self, [])
   claim if (old self).lists_every_request() { @lists_every_request() }
+  claim @post.heard == old @post.heard + [packet]
 
   // A receipt is booked as it arrives, even if an earlier message is missing. The ledger ignores
   // repeats.
@@ -346,6 +354,9 @@ fn Node.offer_spare_machines(edit self, now: Seconds) {
       }
   }
 
+  claim @requests.is_empty() or @machines.lendable() == 0
+  claim @took_on(old self, [])
+
   if @machines.spare() == 0 { return }
   request = most_owed(@requests, @ledger) else return
   ticket = @next_ticket
@@ -360,7 +371,9 @@ fn Node.answer_offer(edit self, host: Coop, offer: Offer, now: Seconds) {
 
   var jobs = List<Job>()
   while jobs.size < offer.slots and @take_job(offer.owner, host) is some(job) {
-    invariant (old self).took_on(self, jobs)
+    invariant every each: Job {
+      @copies(each) + jobs.count_of(each) == (old self).copies(each)
+    }
 
     @events.push(:sent(job, host))
     jobs.push(job)

@@ -73,6 +73,20 @@ fn Site.take_submitted(edit self, now: Seconds) -> List<Job> {
 }
 
 type World { sites: List<Site>, network: Network, last_finish: Seconds = 0 }
+  claim every at, site in @sites { site.node.me == Coop(at) }
+  // Each packet was written by the node that it's from, and only reaches the one that it's for.
+  claim every packet: Packet {
+    if @network.carries(packet) { is_genuine(@sites, packet) }
+  }
+  claim every site in @sites {
+    every packet in site.node.post.heard + site.inbox {
+      packet.to == site.node.me and is_genuine(@sites, packet)
+    }
+  }
+
+spec fn is_genuine(sites: [Site], packet: Packet) -> Bool {
+  sites.get(Int(packet.from)) is some(sender) and sender.node.post.wrote(packet)
+}
 
 fn earlier(a: Seconds?, b: Seconds?) -> Seconds? {
   if a is some(first) and b is some(second) { min(first, second) } else { a else b }
@@ -93,6 +107,10 @@ fn World.step<E>(edit self, coop: Coop, now: Seconds, watch: fn(Step) fails E) {
   if submitted.is_empty() and site.inbox.is_empty() and site.wake != now { return }
 
   output = site.node.step(now, submitted, site.inbox)
+  prove every packet: Packet {
+    if (old @sites)[Int(coop)].node.post.wrote(packet) { site.node.post.wrote(packet) }
+  }
+
   watch(Step { now, coop, submitted, arrived: site.inbox, output, ledger: site.node.ledger })
   site.inbox.clear()
   site.wake = site.node.next_wake()
