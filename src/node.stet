@@ -185,8 +185,15 @@ pub fn Node.step(edit self, now: Seconds, submitted: [Job], arrived: [Packet]) -
   Output { packets: @post.flush(now), events: replace(edit @events, []) }
 }
 
+// It has no job left, and all of its messages have been acknowledged.
+pub spec fn Node.is_at_rest(self) -> Bool {
+  @post.next_retry() is none and every job: Job { @copies(job) == 0 }
+}
+
 // When the node next needs a step, even if nothing reaches it.
 pub fn Node.next_wake(self) -> Seconds? {
+  claim if result is none and @puts_own_work_first() and @machines.count > 0 { @is_at_rest() }
+
   [@machines.next_end(), @post.next_retry(), @displaced.first()?.goes_home_at]
     .filter_map(time => time)
     .min()

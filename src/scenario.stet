@@ -227,15 +227,18 @@ spec fn count_submitted(submissions: [Submission], job: Job) -> Int {
   submissions.count(each => each.job.takes == job.takes and each.job.excludes == job.excludes)
 }
 
+// These are the jobs that the member's batches ask for, with the same lengths and exclusions.
+pub spec fn Member.asks_for(self, submissions: [Submission], me: Coop) -> Bool {
+  (every at, each in submissions { each.job.owner == me and each.job.number == at + 1 })
+    and every job: Job {
+      count_submitted(submissions, job) == count_alike(@batches, job)
+    }
+}
+
 // Returns a cooperative's jobs, numbered from 1 in the order that they're submitted.
 pub fn Scenario.submissions(self, owner: Coop) -> List<Submission> {
   require 0 <= Int(owner) < @members.size
-  claim every at, each in result { each.job.owner == owner and each.job.number == at + 1 }
-
-  // The jobs are those that the batches ask for, with the same lengths and exclusions.
-  claim every job: Job {
-    count_submitted(result, job) == count_alike(@members[Int(owner)].batches, job)
-  }
+  claim @members[Int(owner)].asks_for(result, owner)
 
   batches = @members[Int(owner)].batches
   var rng = @jobs_rng(owner), submissions = List<Submission>()

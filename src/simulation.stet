@@ -1,10 +1,16 @@
 // Runs a scenario: submits each job to its node and carries the nodes' packets, skipping from one
 // second in which something happens to the next. It makes none of the nodes' decisions.
+part proofs/simulation
+
 import ./jobs { Coop, Job, Seconds }
 import ./ledger { Ledger }
+import ./messages { Letter, cargo, copies_in, messages_with }
 import ./network { Network, Traffic }
 import ./node { Event, Node, Output, Settings }
-import ./post { Packet }
+import ./post {
+  Packet, delivers_everything, delivers_once_and_in_order, delivers_what_it_heard,
+  has_heard_from_every_peer,
+}
 import ./scenario { Member, Scenario, Submission }
 
 // What became of one cooperative's jobs.
@@ -46,6 +52,8 @@ type Site {
   claim @node.lists_every_request()
 
 fn Site.new(scenario: Scenario, me: Coop) -> Site {
+  claim result.is_set_up(scenario, me)
+
   member = scenario.members[Int(me)]
   retry_after = 2 * scenario.network.max_delay + 1  // just over the slowest round trip
   settings = Settings {
@@ -63,8 +71,16 @@ fn Site.new(scenario: Scenario, me: Coop) -> Site {
 fn Site.next_submission(self) -> Seconds? { @submissions.get(@submitted_count)?.at }
 
 fn Site.take_submitted(edit self, now: Seconds) -> List<Job> {
+  claim every job: Job {
+    @times_submitted(job) == (old self).times_submitted(job) + result.count_of(job)
+  }
+
   var jobs = List<Job>()
   while @next_submission() == now {
+    invariant every job: Job {
+      @times_submitted(job) == (old self).times_submitted(job) + jobs.count_of(job)
+    }
+
     jobs.push(@submissions[@submitted_count].job)
     @submitted_count += 1
   }
@@ -72,8 +88,18 @@ fn Site.take_submitted(edit self, now: Seconds) -> List<Job> {
   jobs
 }
 
-type World { sites: List<Site>, network: Network, last_finish: Seconds = 0 }
-  claim every at, site in @sites { site.node.me == Coop(at) }
+type World {
+  scenario: ProofOnly<Scenario>,
+  sites: List<Site>,
+  network: Network,
+  last_finish: Seconds = 0,
+}
+  claim @sites.size == @scenario.members.size
+  claim every at, site in @sites { site.is_set_up(@scenario, Coop(at)) }
+  claim every site in @sites {
+    every job: Job { site.node.balance(job) == site.times_submitted(job) }
+  }
+  claim every site in @sites { site.wake is not none or site.node.is_at_rest() }
   // Each packet was written by the node that it's from, and only reaches the one that it's for.
   claim every packet: Packet {
     if @network.carries(packet) { is_genuine(@sites, packet) }
@@ -84,8 +110,32 @@ type World { sites: List<Site>, network: Network, last_finish: Seconds = 0 }
     }
   }
 
-spec fn is_genuine(sites: [Site], packet: Packet) -> Bool {
-  sites.get(Int(packet.from)) is some(sender) and sender.node.post.wrote(packet)
+spec fn World.times_submitted(self, job: Job) -> Int {
+  @sites.sum(site => site.times_submitted(job))
+}
+
+spec fn World.times_at_nodes(self, job: Job) -> Int { @sites.sum(site => site.node.copies(job)) }
+
+spec fn World.times_traveling(self, job: Job) -> Int {
+  @sites.sum(site => copies_in(site.node.post.sent, job))
+    - @sites.sum(site => copies_in(site.node.post.delivered, job))
+}
+
+spec fn World.times_finished(self, job: Job) -> Int {
+  @sites.sum(site => site.node.finished.count(run => run.job == job))
+}
+
+// Between any two steps, a job that has been submitted is in exactly one place: at a node, on its
+// way to one, or finished. Any other job is nowhere.
+proof fn is_in_one_place(world: World, job: Job) {
+  claim world.times_at_nodes(job) + world.times_traveling(job) + world.times_finished(job)
+    == world.times_submitted(job)
+  claim world.times_traveling(job) >= 0 and world.times_submitted(job) <= 1
+
+  sent_jobs_arrive(world, job)
+  is_submitted_once(world, job)
+  balances_add_up(world.sites, job)
+  prove world.sites.sum(site => site.node.balance(job)) == world.times_submitted(job)
 }
 
 fn earlier(a: Seconds?, b: Seconds?) -> Seconds? {
@@ -93,6 +143,8 @@ fn earlier(a: Seconds?, b: Seconds?) -> Seconds? {
 }
 
 fn World.next_time(self) -> Seconds? {
+  claim if result is none { @is_at_rest() }
+
   var next = @network.next_arrival()
   for site in @sites {
     next = earlier(next, earlier(site.wake, site.next_submission()))
@@ -111,9 +163,9 @@ fn World.step<E>(edit self, coop: Coop, now: Seconds, watch: fn(Step) fails E) {
     if (old @sites)[Int(coop)].node.post.wrote(packet) { site.node.post.wrote(packet) }
   }
 
+  site.wake = site.node.next_wake()
   watch(Step { now, coop, submitted, arrived: site.inbox, output, ledger: site.node.ledger })
   site.inbox.clear()
-  site.wake = site.node.next_wake()
   for packet in output.packets { @network.send(packet, now) }
   for event in output.events { @count(event, coop, now) }
 }
@@ -139,9 +191,31 @@ fn World.count(edit self, event: Event, coop: Coop, now: Seconds) {
   }
 }
 
+fn World.outcome(self) -> Outcome {
+  proved require @is_at_rest()
+
+  // Each job that the scenario asks for has finished, and only once.
+  claim every site in @sites {
+    every each in site.submissions { @times_finished(each.job) == 1 }
+  } by {
+    finishes_once(self, each.job)
+  }
+
+  Outcome {
+    stats: @sites.map(site => site.stats),
+    ledgers: @sites.map(site => site.node.ledger),
+    last_finish: @last_finish,
+    receipts: @network.receipts,
+    other_packets: @network.others,
+  }
+}
+
 // Runs until every job has finished and every message has been acknowledged.
 pub fn run<E>(scenario: Scenario, watch: fn(Step) fails E) -> Outcome {
+  claim if succeeds { result.ledgers.size == scenario.members.size }
+
   var world = World {
+    scenario: proof_only(scenario),
     sites: List.filled_by(scenario.members.size, at => Site.new(scenario, Coop(at))),
     network: Network.new(scenario.network, scenario.network_rng()),
   }
@@ -154,13 +228,7 @@ pub fn run<E>(scenario: Scenario, watch: fn(Step) fails E) -> Outcome {
     for at in 0..world.sites.size { world.step(Coop(at), now, watch) }
   }
 
-  Outcome {
-    stats: world.sites.map(site => site.stats),
-    ledgers: world.sites.map(site => site.node.ledger),
-    last_finish: world.last_finish,
-    receipts: world.network.receipts,
-    other_packets: world.network.others,
-  }
+  world.outcome()
 }
 
 // What would have happened to the same jobs with no pool.

@@ -43,3 +43,24 @@ spec fn are_taken(
     and (every number, message in left { all.get(number) == message })
     and every number, _ in all { number < first + taken.size or left.has(number) }
 }
+
+pub proof fn delivers_what_it_heard(post: Post) {
+  claim every letter in post.delivered {
+    post.heard.any(
+      packet => packet.from == letter.peer and packet.content == :message(letter.message)
+    )
+  } by {
+    prove post.tracks_heard(letter.peer)
+    prove messages_with(post.delivered, letter.peer).has(letter.message)
+  }
+}
+
+pub proof fn has_heard_from_every_peer(post: Post) {
+  require post.next_retry() is none
+
+  claim every letter in post.sent { post.heard.any(packet => packet.from == letter.peer) } by {
+    prove post.tracks_sent(letter.peer)
+    prove messages_with(post.sent, letter.peer).has(letter.message)
+    prove post.has_heard(letter.peer, 0, :ack)
+  }
+}

@@ -1,0 +1,178 @@
+// How the rules for a whole run follow from those for each node. Only proofs use this.
+part of simulation
+
+spec fn is_genuine(sites: [Site], packet: Packet) -> Bool {
+  sites.get(Int(packet.from)) is some(sender) and sender.node.post.wrote(packet)
+}
+
+spec fn Site.is_set_up(self, scenario: Scenario, me: Coop) -> Bool {
+  scenario.members.get(Int(me)) is some(member)
+    and @node.me == me
+    and @node.machines.count == member.machines
+    and @node.machines.lending_limit == member.lending_limit
+    and (every at in 0..scenario.members.size { @node.partners.has(Coop(at)) == (Coop(at) != me) })
+    and member.asks_for(@submissions, me)
+}
+
+spec fn Site.times_submitted(self, job: Job) -> Int {
+  @submissions.first_items(@submitted_count).count(each => each.job == job)
+}
+
+spec fn World.is_at_rest(self) -> Bool {
+  every site in @sites {
+    site.wake is none and site.submitted_count >= site.submissions.size
+  }
+}
+
+proof fn link_is_reliable(world: World, from: Site, to: Site) {
+  require world.sites.any(site => identical(site, from)),
+    world.sites.any(site => identical(site, to))
+
+  spec sent = messages_with(from.node.post.sent, to.node.me)
+  spec delivered = messages_with(to.node.post.delivered, from.node.me)
+  claim to.node.post.hears_truly(from.node.post)
+  claim delivered.is_prefix_of(sent)
+  claim if world.is_at_rest() { delivered == sent }
+
+  delivers_once_and_in_order(from.node.post, to.node.post)
+  if world.is_at_rest() { delivers_everything(from.node.post, to.node.post) }
+}
+
+spec fn copies_with(letters: [Letter], peer: Coop, job: Job) -> Int {
+  messages_with(letters, peer).sum(message => cargo(message).count_of(job))
+}
+
+// A node's letters can be added up peer by peer.
+proof fn sum_by_peer(sites: [Site], letters: [Letter], job: Job) {
+  require every at, site in sites { Int(site.node.me) == at }
+
+  spec by_peer = sites.sum(site => copies_with(letters, site.node.me, job))
+  claim by_peer <= copies_in(letters, job)
+  claim if every letter in letters { 0 <= Int(letter.peer) < sites.size } {
+    by_peer == copies_in(letters, job)
+  }
+
+  if letters.last() is some(last) {
+    rest = letters[..letters.size - 1]
+    sum_by_peer(sites, rest, job)
+    prove every peer: Coop {
+      copies_with(letters, peer, job)
+        == copies_with(rest, peer, job)
+          + if peer == last.peer { cargo(last.message).count_of(job) } else { 0 }
+    }
+
+    if 0 <= Int(last.peer) < sites.size {
+      sum_differs_at(
+        sites,
+        Int(last.peer),
+        site => copies_with(letters, site.node.me, job),
+        site => copies_with(rest, site.node.me, job),
+      )
+    }
+  }
+}
+
+// A job never arrives more often than it was sent. At rest, it has arrived every time.
+proof fn sent_jobs_arrive(world: World, job: Job) {
+  claim world.times_traveling(job) >= 0
+  claim if world.is_at_rest() { world.times_traveling(job) == 0 }
+
+  sites = world.sites
+  prove every from in sites {
+    every to in sites {
+      copies_with(to.node.post.delivered, from.node.me, job)
+        <= copies_with(from.node.post.sent, to.node.me, job)
+    }
+  } by {
+    link_is_reliable(world, from, to)
+  }
+
+  prove every site in sites {
+    copies_in(site.node.post.delivered, job)
+      == sites.sum(from => copies_with(site.node.post.delivered, from.node.me, job))
+  } by {
+    delivers_what_it_heard(site.node.post)
+    sum_by_peer(sites, site.node.post.delivered, job)
+  }
+
+  sum_by_rows_or_columns(
+    sites,
+    sites,
+    (to, from) => copies_with(to.node.post.delivered, from.node.me, job),
+    to => copies_in(to.node.post.delivered, job),
+    from => arrivals_from(sites, from, job),
+  )
+  prove every from in sites {
+    arrivals_from(sites, from, job) <= copies_in(from.node.post.sent, job)
+  } by {
+    sum_by_peer(sites, from.node.post.sent, job)
+  }
+
+  if world.is_at_rest() {
+    prove every from in sites {
+      every to in sites {
+        copies_with(to.node.post.delivered, from.node.me, job)
+          == copies_with(from.node.post.sent, to.node.me, job)
+      }
+    } by {
+      link_is_reliable(world, from, to)
+    }
+
+    prove every from in sites {
+      arrivals_from(sites, from, job) == copies_in(from.node.post.sent, job)
+    } by {
+      has_heard_from_every_peer(from.node.post)
+      sum_by_peer(sites, from.node.post.sent, job)
+    }
+  }
+}
+
+spec fn arrivals_from(sites: [Site], from: Site, job: Job) -> Int {
+  sites.sum(to => copies_with(to.node.post.delivered, from.node.me, job))
+}
+
+// Only its owner submits a job, and only under its number.
+proof fn is_submitted_once(world: World, job: Job) {
+  claim world.times_submitted(job) == Int(
+    world.sites.get(Int(job.owner)) is some(owner)
+      and job.number <= owner.submitted_count
+      and owner.submissions.get(job.number - 1) is some(each)
+      and each.job == job
+  )
+
+  prove every at, site in world.sites { at == Int(job.owner) or site.times_submitted(job) == 0 }
+
+  if world.sites.get(Int(job.owner)) is some(owner) {
+    sum_differs_at(world.sites, Int(job.owner), site => site.times_submitted(job), _ => 0)
+    done = owner.submissions.first_items(owner.submitted_count)
+    if 1 <= job.number <= done.size {
+      count_differs_at(done, job.number - 1, each => each.job == job, _ => false)
+    }
+  }
+}
+
+proof fn balances_add_up(sites: [Site], job: Job) {
+  claim sites.sum(site => site.node.balance(job))
+    == sites.sum(site => site.node.copies(job))
+      + sites.sum(site => site.node.finished.count(run => run.job == job))
+      + sites.sum(site => copies_in(site.node.post.sent, job))
+      - sites.sum(site => copies_in(site.node.post.delivered, job))
+}
+
+// The job is exactly the one that its owner has under that number.
+spec fn is_as_submitted(sites: [Site], job: Job) -> Bool {
+  sites.get(Int(job.owner)) is some(owner)
+    and owner.submissions.get(job.number - 1) is some(each)
+    and each.job == job
+}
+
+proof fn finishes_once(world: World, job: Job) {
+  require world.is_at_rest()
+
+  claim world.times_finished(job) == Int(is_as_submitted(world.sites, job))
+
+  is_in_one_place(world, job)
+  is_submitted_once(world, job)
+  sent_jobs_arrive(world, job)
+  prove world.times_at_nodes(job) == 0
+}
