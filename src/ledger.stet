@@ -81,33 +81,18 @@ pub fn Ledger.book_received(edit self, host: Coop, receipt: Receipt) {
 }
 
 // If each of a host's receipts has arrived, in any order and any number of times, the two sides'
-// tallies are the same. Nothing calls this: it states that rule for the prover.
-pub fn tallies_agree(host: Coop, owner: Coop, issued: [Receipt], arrived: [Receipt]) -> Bool {
-  proved require every a in issued {
+// tallies are the same.
+pub proof fn tallies_agree(given: Tally, received: Tally, issued: [Receipt], arrived: [Receipt]) {
+  require lists(given, issued), lists(received, arrived)
+  require every a in issued {
     every b in issued { a.job != b.job or a == b }
   }
 
-  proved require every receipt in issued { arrived.has(receipt) }
-  proved require every receipt in arrived { issued.has(receipt) }
-  claim result
+  require every receipt in issued { arrived.has(receipt) }
+  require every receipt in arrived { issued.has(receipt) }
+  claim given.jobs == received.jobs and given.total == received.total
 
-  var hosts = Ledger.new(), owners = Ledger.new()
-  for at, receipt in issued {
-    invariant lists(hosts.account(owner).given, issued[..at])
-
-    hosts.book_given(owner, receipt)
-  }
-
-  for at, receipt in arrived {
-    invariant lists(owners.account(host).received, arrived[..at])
-
-    owners.book_received(host, receipt)
-  }
-
-  given = hosts.account(owner).given
-  received = owners.account(host).received
-  proof permutation_of_equal_maps(given.jobs, received.jobs)
-  given.jobs == received.jobs and hosts.given_to(owner) == owners.received_from(host)
+  permutation_of_equal_maps(given.jobs, received.jobs)
 }
 
 // The tally has the jobs of these receipts, and no others.

@@ -3,10 +3,10 @@
 part proofs/simulation
 
 import ./jobs { Coop, Job, Seconds }
-import ./ledger { Ledger }
-import ./messages { Letter, cargo, copies_in, messages_with }
+import ./ledger { Ledger, Receipt, tallies_agree }
+import ./messages { Letter, cargo, copies_in, messages_with, receipts_to }
 import ./network { Network, Traffic }
-import ./node { Event, Node, Output, Settings }
+import ./node { Event, Node, Output, Settings, receipts_from }
 import ./post {
   Packet, delivers_everything, delivers_once_and_in_order, delivers_what_it_heard,
   has_heard_from_every_peer,
@@ -29,6 +29,17 @@ pub data Outcome {
   last_finish: Seconds,
   receipts: Traffic,
   other_packets: Traffic,
+}
+
+// What each host says that it gave is what the owner says that it received, job by job.
+spec fn all_agree(ledgers: [Ledger]) -> Bool {
+  every host, hosts in ledgers {
+    every owner, owners in ledgers {
+      given = hosts.account(Coop(owner)).given
+      received = owners.account(Coop(host)).received
+      given.jobs == received.jobs and given.total == received.total
+    }
+  }
 }
 
 // One step of one node, and its ledger afterward.
@@ -201,6 +212,8 @@ fn World.outcome(self) -> Outcome {
     finishes_once(self, each.job)
   }
 
+  claim all_agree(result.ledgers) by { ledgers_agree(self) }
+
   Outcome {
     stats: @sites.map(site => site.stats),
     ledgers: @sites.map(site => site.node.ledger),
@@ -212,7 +225,9 @@ fn World.outcome(self) -> Outcome {
 
 // Runs until every job has finished and every message has been acknowledged.
 pub fn run<E>(scenario: Scenario, watch: fn(Step) fails E) -> Outcome {
-  claim if succeeds { result.ledgers.size == scenario.members.size }
+  claim if succeeds {
+    result.ledgers.size == scenario.members.size and all_agree(result.ledgers)
+  }
 
   var world = World {
     scenario: proof_only(scenario),

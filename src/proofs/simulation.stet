@@ -24,9 +24,10 @@ spec fn World.is_at_rest(self) -> Bool {
   }
 }
 
+spec fn World.has(self, site: Site) -> Bool { @sites.any(each => identical(each, site)) }
+
 proof fn link_is_reliable(world: World, from: Site, to: Site) {
-  require world.sites.any(site => identical(site, from)),
-    world.sites.any(site => identical(site, to))
+  require world.has(from), world.has(to)
 
   spec sent = messages_with(from.node.post.sent, to.node.me)
   spec delivered = messages_with(to.node.post.delivered, from.node.me)
@@ -175,4 +176,62 @@ proof fn finishes_once(world: World, job: Job) {
   is_submitted_once(world, job)
   sent_jobs_arrive(world, job)
   prove world.times_at_nodes(job) == 0
+}
+
+proof fn receipts_arrive(world: World, host: Site, owner: Site) {
+  require world.is_at_rest(), world.has(host), world.has(owner)
+
+  spec issued = receipts_to(host.node.post.sent, owner.node.me)
+  spec arrived = receipts_from(owner.node.post.heard, host.node.me)
+  claim every receipt in issued { arrived.has(receipt) }
+  claim every receipt in arrived { issued.has(receipt) }
+
+  link_is_reliable(world, host, owner)
+  delivers_what_it_heard(owner.node.post)
+  receipts_are_messages(host.node.post.sent, owner.node.me)
+}
+
+proof fn receipts_are_messages(letters: [Letter], owner: Coop) {
+  claim every receipt: Receipt {
+    receipts_to(letters, owner).has(receipt) == messages_with(letters, owner).has(:receipt(receipt))
+  }
+}
+
+// A receipt is for the time that the owner's job of that number takes, so no two conflict.
+proof fn receipts_are_right(world: World, host: Site, owner: Site) {
+  require world.is_at_rest(), world.has(host), world.has(owner)
+
+  claim every receipt in receipts_to(host.node.post.sent, owner.node.me) {
+    owner.submissions.get(receipt.job - 1) is some(each) and each.job.takes == receipt.seconds
+  }
+
+  prove every run in host.node.finished { is_as_submitted(world.sites, run.job) } by {
+    finishes_once(world, run.job)
+    prove world.times_finished(run.job) > 0
+  }
+
+  prove receipts_to(host.node.post.sent, owner.node.me) == host.node.receipts_due(owner.node.me)
+}
+
+spec fn Site.agrees_with(self, owner: Site) -> Bool {
+  given = @node.ledger.account(owner.node.me).given
+  received = owner.node.ledger.account(@node.me).received
+  given.jobs == received.jobs and given.total == received.total
+}
+
+proof fn ledgers_agree(world: World) {
+  require world.is_at_rest()
+
+  claim every host in world.sites {
+    every owner in world.sites { host.agrees_with(owner) }
+  } by {
+    receipts_arrive(world, host, owner)
+    receipts_are_right(world, host, owner)
+    tallies_agree(
+      host.node.ledger.account(owner.node.me).given,
+      owner.node.ledger.account(host.node.me).received,
+      receipts_to(host.node.post.sent, owner.node.me),
+      receipts_from(owner.node.post.heard, host.node.me),
+    )
+  }
 }
