@@ -2,8 +2,8 @@
 // Since jobs travel in messages, this is what keeps a job from being lost or run in two places.
 part proofs/post
 
-import ./jobs { Coop, Seconds }
-import ./messages { Letter, Message, may_go_to, messages_with }
+import ./jobs { Coop, Job, Seconds }
+import ./messages { Letter, Message, cargo, may_go_to, messages_with }
 
 pub type Content = message(Message) | ack
 
@@ -16,6 +16,10 @@ pub type Packet {
 }
   // Nothing else crosses the network, so a job never travels to a cooperative that it excludes.
   claim if @content is :message(message) { may_go_to(message, @to) }
+
+pub spec fn Packet.cargo(self) -> [Job] {
+  if @content is :message(message) { cargo(message) } else { [] }
+}
 
 type Link {
   next_to_send: Int = 0,

@@ -120,6 +120,14 @@ type World {
       packet.to == site.node.me and is_genuine(@sites, packet)
     }
   }
+  // A job travels just as its owner submitted it, so never to a cooperative that the owner
+  // excluded.
+  claim every packet: Packet {
+    if @network.carries(packet) { has_true_cargo(@sites, packet) }
+  }
+  claim every site in @sites {
+    every packet in site.node.post.heard + site.inbox { has_true_cargo(@sites, packet) }
+  }
 
 spec fn World.times_submitted(self, job: Job) -> Int {
   @sites.sum(site => site.times_submitted(job))
@@ -164,7 +172,25 @@ fn World.next_time(self) -> Seconds? {
   next
 }
 
+fn World.send(edit self, packets: [Packet], now: Seconds) {
+  proved require every packet in packets {
+    is_genuine(@sites, packet) and has_true_cargo(@sites, packet)
+  }
+
+  claim @scenario == old @scenario
+
+  for packet in packets { @network.send(packet, now) }
+}
+
+fn World.deliver(edit self, now: Seconds) {
+  claim @scenario == old @scenario
+
+  while @network.deliver(now) is some(packet) { @sites[Int(packet.to)].inbox.push(packet) }
+}
+
 fn World.step<E>(edit self, coop: Coop, now: Seconds, watch: fn(Step) fails E) {
+  claim @scenario == old @scenario
+
   edit site = @sites[Int(coop)]
   submitted = site.take_submitted(now)
   if submitted.is_empty() and site.inbox.is_empty() and site.wake != now { return }
@@ -174,14 +200,22 @@ fn World.step<E>(edit self, coop: Coop, now: Seconds, watch: fn(Step) fails E) {
     if (old @sites)[Int(coop)].node.post.wrote(packet) { site.node.post.wrote(packet) }
   }
 
+  prove every packet in output.packets {
+    every job in packet.cargo() { is_as_submitted(old @sites, job) }
+  } by {
+    sends_only_what_it_got(site, packet, job)
+  }
+
   site.wake = site.node.next_wake()
   watch(Step { now, coop, submitted, arrived: site.inbox, output, ledger: site.node.ledger })
   site.inbox.clear()
-  for packet in output.packets { @network.send(packet, now) }
+  @send(output.packets, now)
   for event in output.events { @count(event, coop, now) }
 }
 
 fn World.count(edit self, event: Event, coop: Coop, now: Seconds) {
+  claim @scenario == old @scenario
+
   match event {
     :finished(run) => {
       edit owner = @sites[Int(run.job.owner)]
@@ -236,10 +270,7 @@ pub fn run<E>(scenario: Scenario, watch: fn(Step) fails E) -> Outcome {
   }
 
   while world.next_time() is some(now) {
-    while world.network.deliver(now) is some(packet) {
-      world.sites[Int(packet.to)].inbox.push(packet)
-    }
-
+    world.deliver(now)
     for at in 0..world.sites.size { world.step(Coop(at), now, watch) }
   }
 

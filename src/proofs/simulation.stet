@@ -5,6 +5,25 @@ spec fn is_genuine(sites: [Site], packet: Packet) -> Bool {
   sites.get(Int(packet.from)) is some(sender) and sender.node.post.wrote(packet)
 }
 
+spec fn has_true_cargo(sites: [Site], packet: Packet) -> Bool {
+  every job in packet.cargo() {
+    is_as_submitted(sites, job) and not job.excludes.has(packet.to)
+  }
+}
+
+proof fn sends_only_what_it_got(site: Site, packet: Packet, job: Job) {
+  require site.node.balance(job) == site.times_submitted(job)
+  require site.node.post.wrote(packet), packet.cargo().has(job)
+
+  claim site.submissions.any(each => each.job == job)
+    or site.node.post.heard.any(heard => heard.cargo().has(job))
+
+  prove site.node.post.sent.any(letter => cargo(letter.message).has(job))
+  prove copies_in(site.node.post.sent, job) > 0
+
+  delivers_what_it_heard(site.node.post)
+}
+
 spec fn Site.is_set_up(self, scenario: Scenario, me: Coop) -> Bool {
   scenario.members.get(Int(me)) is some(member)
     and @node.me == me
