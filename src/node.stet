@@ -3,8 +3,8 @@
 import ./jobs { Backlog, Coop, Job, Seconds }
 import ./ledger { Ledger, Receipt, lists }
 import ./machines { Machines, Run, Ticket }
-import ./messages { Letter, Message, Offer, cargo, copies_in, receipts_to }
-import ./post { Packet, Post }
+import ./messages { Letter, Message, Offer, cargo, copies_in, may_go_to, receipts_to }
+import ./post { Packet, Post, delivers_what_it_heard }
 
 pub data Settings {
   me: Coop,
@@ -66,7 +66,10 @@ pub type Node {
   events: List<Event> = [],
   pub readonly finished: ProofOnly<List<Run>> = proof_only([]),  // every run that has ended here
 }
-  claim @post.me == @me
+  claim @post.me == @me and every packet in @post.heard { packet.to == @me }
+  // No guest passes for local work, and so gets round the limit or eviction.
+  claim every job: Job { @backlog.copies(job) == 0 or job.owner == @me }
+  claim every run in @machines.own { run.job.owner == @me }
   // We only rely on a request that we did send, and haven't ended.
   claim every request in @asked { standing(@post.sent).has(request) }
   // Each guest that finishes here gets one receipt, for its whole time, and we send no others.
@@ -144,6 +147,7 @@ pub spec fn Node.took_on(self, earlier: Node, jobs: [Job]) -> Bool {
 // Handles everything that reaches the node in one second. Offers come last, so that requests that
 // arrive together are ranked together, and by tallies that are up to date.
 pub fn Node.step(edit self, now: Seconds, submitted: [Job], arrived: [Packet]) -> Output {
+  proved require submitted.all(job => job.owner == @me), arrived.all(packet => packet.to == @me)
   proved require @lists_every_request()
   claim @lists_every_request()
   claim @puts_own_work_first()
@@ -151,6 +155,9 @@ pub fn Node.step(edit self, now: Seconds, submitted: [Job], arrived: [Packet]) -
 
   // A machine that could be lent isn't left idle while someone asks for it.
   claim @requests.is_empty() or @machines.lendable() == 0
+
+  // Machines are only set aside for guests where the requesters are ranked.
+  claim never uses Machines.hold_spare except [Node.offer_spare_machines]
 
   // Each job that was here, was submitted or arrived is now here, finished or sent away, just once.
   claim @took_on(old self, submitted)
@@ -283,6 +290,7 @@ fn Node.send_home(edit self, job: Job, now: Seconds) {
 }
 
 fn Node.receive(edit self, packet: Packet, now: Seconds) {
+  proved require packet.to == @me
   claim if (old self).puts_own_work_first() { @puts_own_work_first() }
   claim @took_on(old self, [])
   claim if (old self).lists_every_request() { @lists_every_request() }
@@ -293,6 +301,11 @@ fn Node.receive(edit self, packet: Packet, now: Seconds) {
   if packet.content is :message(:receipt(receipt)) { @ledger.book_received(packet.from, receipt) }
 
   ready = @post.receive(packet)
+  prove every at, message in ready { may_go_to(message, @me) } by {
+    delivers_what_it_heard(@post)
+    prove @post.delivered[old @post.delivered.size + at].message == message
+  }
+
   for at, message in ready {
     invariant every job: Job {
       @balance(job) + ready[at..].sum(each => cargo(each).count_of(job)) == (old self).balance(job)
@@ -307,6 +320,7 @@ fn Node.receive(edit self, packet: Packet, now: Seconds) {
 }
 
 fn Node.handle(edit self, from: Coop, message: Message, now: Seconds) {
+  proved require may_go_to(message, @me)
   claim if (old self).puts_own_work_first() { @puts_own_work_first() }
   claim @took_on(old self, cargo(message))
   claim @requests == updated(old @requests, from, message)

@@ -207,6 +207,12 @@ fn World.step<E>(edit self, coop: Coop, now: Seconds, watch: fn(Step) fails E) {
   }
 
   site.wake = site.node.next_wake()
+  prove every packet: Packet {
+    if has_true_cargo(old @sites, packet) { has_true_cargo(@sites, packet) }
+  } by {
+    cargo_stays_true(old @sites, @sites, packet)
+  }
+
   watch(Step { now, coop, submitted, arrived: site.inbox, output, ledger: site.node.ledger })
   site.inbox.clear()
   @send(output.packets, now)

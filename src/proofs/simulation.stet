@@ -11,6 +11,13 @@ spec fn has_true_cargo(sites: [Site], packet: Packet) -> Bool {
   }
 }
 
+proof fn cargo_stays_true(before: [Site], after: [Site], packet: Packet) {
+  require before.size == after.size, has_true_cargo(before, packet)
+  require every at, site in after { site.submissions == before[at].submissions }
+
+  claim has_true_cargo(after, packet)
+}
+
 proof fn sends_only_what_it_got(site: Site, packet: Packet, job: Job) {
   require site.node.balance(job) == site.times_submitted(job)
   require site.node.post.wrote(packet), packet.cargo().has(job)
