@@ -84,6 +84,16 @@ test "a trace tells each step, and leaves the report as it was" with scenarios {
   })
 }
 
+test "a trace tells of a guest that's turned away and sent home" with scenarios {
+  with_tool(() => {
+    owner =
+      `{"name":"A","machines":1,"lending_limit":0,"jobs":[{"at":"0s","takes":"1m","count":2}]}`
+    host = `{"name":"B","machines":1,"lending_limit":1,"jobs":[{"at":"2s","takes":"1h"}]}`
+    result = run_command("- --trace", input: "\{\"cooperatives\": [{owner}, {host}]}")
+    expect result.stdout.contains("[3s] B has no machine left for A#2\n[3s] B sends A#2 home\n")
+  })
+}
+
 test "a seed repeats a run, and another seed changes it" with scenarios {
   with_tool(() => {
     first = run_command("month.json").stdout

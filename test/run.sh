@@ -28,6 +28,14 @@ echo '{"cooperatives": []}' | "$PROGRAM" - > out 2> err || code=$?
 [ ! -s out ]
 expect_text err 'needs at least one cooperative'
 
+# A report that can't be written isn't taken for a success.
+if [ -c /dev/full ]; then
+  code=0
+  "$PROGRAM" large.json > /dev/full 2> err || code=$?
+  [ "$code" = 3 ]
+  expect_text err 'the output is incomplete'
+fi
+
 # Billions of jobs are refused before any memory is set aside for them.
 sed 's/"count": 100000,/"count": 1000000000,/' large.json > huge.json
 code=0
