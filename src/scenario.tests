@@ -50,6 +50,30 @@ test "jobs are spread over their period, and numbered in order" {
   expect Scenario { ..scenario, seed: 6 }.submissions(Coop(0)) != submissions
 }
 
+test "max_delay is min_delay unless it's given" {
+  expect parse(sample.replace(`, "max_delay": "1m"`, "")).network.max_delay == 2
+}
+
+// Two cooperatives with the same 200 jobs, from time 10 on.
+fn twins(over: Seconds) -> Scenario {
+  batch = Batch { at: 10, over, count: 200, takes: 1, excludes: [] }
+  member = Member { name: "twin", machines: 1, lending_limit: 1, batches: [batch] }
+  Scenario { ..parse(sample), members: [member, member] }
+}
+
+test "a job can come in any second of its period, the first and last included" {
+  expect Set.of(twins(3).submissions(Coop(0)).map(each => each.at)) == Set.of([10, 11, 12, 13])
+}
+
+test "the network and each cooperative draw different numbers" {
+  scenario = twins(3600)
+  expect scenario.submissions(Coop(0)).map(each => each.at)
+    != scenario.submissions(Coop(1)).map(each => each.at)
+
+  var faults = scenario.network_rng(), times = scenario.jobs_rng(Coop(each(0, 1)))
+  expect faults.below(1_000_000) != times.below(1_000_000)
+}
+
 test "a mistake in a scenario is named" {
   expect problem_with(`["Yerba"]`, `["Yerva"]`)
     == `Ñandú excludes "Yerva", which isn't a cooperative`
