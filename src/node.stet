@@ -179,8 +179,7 @@ pub fn Node.step(edit self, now: Seconds, submitted: [Job], arrived: [Packet]) -
   }
 
   @start_own_jobs(now)
-  for at, packet in arrived {
-    invariant @post.heard == old @post.heard + arrived[..at]
+  for packet in arrived {
     invariant @took_on(old self, submitted) and @lists_every_request()
 
     @receive(packet, now)
@@ -213,8 +212,7 @@ fn Node.finish_runs(edit self, now: Seconds) {
       + (old @machines.own + old @machines.guests).filter(run => run.started + run.job.takes <= now)
 
   ended = @machines.finish(now)
-  for at, run in ended {
-    invariant @finished == old @finished + ended[..at]
+  for run in ended {
     invariant every job: Job { copies_in(@post.sent, job) == copies_in(old @post.sent, job) }
 
     @finish_run(run, now)

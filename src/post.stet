@@ -36,8 +36,6 @@ fn Link.take_ready(edit self) -> List<Message> {
 
   var ready = List<Message>()
   while @early.swap_remove(@next_to_deliver) is some(next) {
-    invariant @next_to_deliver == first + ready.size and are_taken(old @early, @early, first, ready)
-
     ready.push(next)
     @next_to_deliver += 1
   }
@@ -175,11 +173,6 @@ pub proof fn delivers_once_and_in_order(sender: Post, receiver: Post) {
   prove every number, message in messages_with(receiver.delivered, sender.me) {
     messages_with(sender.sent, receiver.me).get(number) == message
   }
-
-  got = messages_with(receiver.delivered, sender.me)
-  prove if got.size > 0 {
-    messages_with(sender.sent, receiver.me).get(got.size - 1) == got[got.size - 1]
-  }
 }
 
 // A sender only stops trying when everything has been delivered.
@@ -189,7 +182,9 @@ pub proof fn delivers_everything(sender: Post, receiver: Post) {
   claim messages_with(receiver.delivered, sender.me) == messages_with(sender.sent, receiver.me)
 
   delivers_once_and_in_order(sender, receiver)
-  next = messages_with(receiver.delivered, sender.me).size
   prove sender.tracks_sent(receiver.me) and receiver.tracks_heard(sender.me)
+
+  // The message that the receiver waits for has no ack, so it would still be due for a retry.
+  next = messages_with(receiver.delivered, sender.me).size
   prove not sender.has_heard(receiver.me, next, :ack)
 }

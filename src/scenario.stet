@@ -192,11 +192,7 @@ fn look_up_excluded(
   }
 
   var excluded = Set<Coop>()
-  for at, name in names {
-    invariant every coop: Coop {
-      excluded.has(coop) == names[..at].any(each => directory.get(unicode.name_key(each)) == coop)
-    }
-
+  for name in names {
     coop = directory.get(unicode.name_key(name)) else fail Invalid {
       message: "{my_name} excludes {json.quote(name)}, which isn't a cooperative",
     }
@@ -252,17 +248,7 @@ pub fn Scenario.submissions(self, owner: Coop) -> List<Submission> {
   }
 
   submissions.sort_by_int(submission => submission.at)
-  for at in 0..submissions.size {
-    invariant every done, each in submissions {
-      each.job.owner == owner and (done >= at or each.job.number == done + 1)
-    }
-
-    invariant every job: Job {
-      count_submitted(submissions, job) == count_alike(batches, job)
-    }
-
-    submissions[at].job.number = at + 1
-  }
+  for at in 0..submissions.size { submissions[at].job.number = at + 1 }
 
   submissions
 }

@@ -51,7 +51,6 @@ pub proof fn delivers_what_it_heard(post: Post) {
     )
   } by {
     prove post.tracks_heard(letter.peer)
-    prove messages_with(post.delivered, letter.peer).has(letter.message)
   }
 }
 
@@ -60,7 +59,5 @@ pub proof fn has_heard_from_every_peer(post: Post) {
 
   claim every letter in post.sent { post.heard.any(packet => packet.from == letter.peer) } by {
     prove post.tracks_sent(letter.peer)
-    prove messages_with(post.sent, letter.peer).has(letter.message)
-    prove post.has_heard(letter.peer, 0, :ack)
   }
 }

@@ -82,11 +82,6 @@ proof fn sum_by_peer(sites: [Site], letters: [Letter], job: Job) {
   if letters.last() is some(last) {
     rest = letters[..letters.size - 1]
     sum_by_peer(sites, rest, job)
-    prove every peer: Coop {
-      copies_with(letters, peer, job)
-        == copies_with(rest, peer, job)
-          + if peer == last.peer { cargo(last.message).count_of(job) } else { 0 }
-    }
 
     if 0 <= Int(last.peer) < sites.size {
       sum_differs_at(
