@@ -74,20 +74,54 @@ has the finer points.
 
 ## What's proved, and what's tested
 
-Proved, for every input on which the code returns:
+### Proved
 
-- No packet carries a job to a cooperative on that job's list of exclusions.
-- After each step of a node, if its backlog has a job then all of its machines are on local work.
-- Running jobs and held machines never outnumber a node's machines. Guests and held machines never
-  outnumber its lending limit.
-- When a node offers its spare machines, it picks a request on its list, and by its tallies it owes
-  no other owner on that list more. After each step, the list is empty or nothing is left to lend.
-- A tally counts a job once, however often its receipt is booked.
-- If an owner books all of a host's receipts and no others, in any order and with any repeats, the
-  two tallies are equal.
+These hold for every scenario, however packets are lost, repeated or reordered. They don't show that
+a run ends, or that it ends without a panic. The numbers are those of the rules in NOTES.md.
 
-Only tested: that a scenario's exclusions and limits reach the jobs and nodes, that packets go where
-they're addressed, that a node's backlog and list of requests are complete, that each finished guest
-gets the right receipt and it arrives, that no job is lost or finishes twice, that a run ends, and
-the report. An independent auditor (src/audit.tests) checks every rule in NOTES.md after each step
-of generated runs.
+1. **Local work comes first.** After each step of a node, if a job is in its queue at home, all of
+   its machines are running its own jobs, and it has a standing request at each partner that the job
+   may go to. This says nothing of a job that's away. That a node never takes its own job for a
+   guest is only tested.
+2. **Limits are kept.** Running jobs and held machines never outnumber the machines that the
+   scenario gives a cooperative. Guests and held machines never outnumber its lending limit.
+3. **The one that's owed most goes first.** A node's list has every request that was delivered to it
+   and not ended. When it offers its spare machines, it picks one of those, and by its tallies it
+   owes no other owner on the list more. After each step, the list is empty or nothing is left to
+   lend. That the requester then uses the offer is only tested.
+4. **A job earns credit once.** Each guest that finishes gets one receipt, to its owner and for its
+   length, and no other receipt is sent. A ledger has just the receipts that its node sent or that
+   reached it, and counts each job once.
+5. **Tallies agree.** When a run ends, each host's tally equals the owner's, job by job.
+6. **Exclusions are obeyed.** A cooperative's jobs are those that its file asks for, with the same
+   lengths and the cooperatives that it names in `excludes`. A job on the network is exactly as its
+   owner submitted it, and is never addressed to one of those. A packet only reaches the node that
+   it's addressed to. Which of the jobs is submitted when is only tested.
+7. **No job is lost or repeated.** Messages from one node to another are delivered in order, and at
+   most once. Between any two steps, each submitted job is in exactly one place: at a node, on its
+   way to one, or finished. When a run ends, every message has been delivered, and every job has
+   finished once.
+
+It's also proved that a scenario with more than 5,000,000 jobs is refused.
+
+The proofs begin with what the JSON library decodes, and end with the nodes' state and the ledgers
+that a run returns. `stet prove --list-claims` lists the claims, and src/proofs/ has the longer
+arguments.
+
+### Only tested
+
+- That runs end, with no panic, and that a node acts at the right second.
+- Rules 1 to 7 as they look from outside. An auditor (src/audit.tests) keeps its own books from the
+  packets and events of generated runs, and checks them and the node's ledger after each step. It
+  can't see held machines, and checks at the end that all jobs and receipts got through.
+- The finer rules in NOTES.md on how nodes behave, such as oldest job first, ties between
+  requesters, which machine local work takes, and when a displaced guest goes home. A plain model
+  (src/model.tests) has to give the same events and packets as each node, at each step of generated
+  runs. Those runs have up to five cooperatives, with up to three machines each.
+- Reading JSON, the messages for a bad scenario, the network's rates and delays, the options, the
+  waiting times, the report and the trace. test/run.sh runs the built program on 5,000,000 jobs.
+
+### Checked at run time
+
+A job takes at least a second and doesn't exclude its owner, and an offer is answered only once. A
+bug that broke one of these would stop the program with exit code 101.

@@ -108,7 +108,7 @@ pub fn Node.new(settings: Settings) -> Node {
   }
 }
 
-// If one of our jobs is waiting, every machine is running another of ours.
+// If one of our jobs is waiting at home, every machine is running another of ours.
 spec fn Node.puts_own_work_first(self) -> Bool {
   @backlog.is_empty() or @machines.own.size == @machines.count
 }

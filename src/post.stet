@@ -61,7 +61,7 @@ pub type Post {
   claim every packet in @outgoing { @wrote(packet) }
   claim every peer: Coop { @tracks_sent(peer) }
   claim every peer: Coop { @tracks_heard(peer) }
-  // A message that hasn't been acknowledged will be sent again.
+  // A message that hasn't been acknowledged has a retry in the queue.
   claim every peer, link in @links {
     every number, packet in link.unacked {
       @wrote(packet) and @retries.items().any(retry => retry.to == peer and retry.number == number)
