@@ -225,3 +225,31 @@ test "an offer that one guest prompted isn't filled with another that excludes t
   bench.pass(100)
   expect bench.starts(public) == [b, c] and bench.starts(private) == [b, a]
 }
+
+test "a displaced guest whose owner helped gets its host's next machine before a stranger" {
+  var bench = Bench.new([(1, 1), (1, 1), (1, 0)])
+  bench.submit(b, 20)
+  bench.submit(b, 10)
+  bench.pass(30)
+  expect bench.owed(b, a) == 10
+
+  bench.submit(a, 500)
+  guest = bench.submit(a, 100)
+  bench.pass(10)
+  bench.submit(c, 500)
+  stranger = bench.submit(c, 500)
+  bench.pass(10)
+  bench.submit(b, 5)
+  bench.pass(20)
+  expect bench.starts(guest) == [b, b] and bench.starts(stranger).is_empty()
+}
+
+test "a guest isn't sent home from a machine that local work has already given back" {
+  var bench = Bench.new([(1, 0), (1, 1)])
+  bench.submit(a, 60)
+  guest = bench.submit(a, 40)
+  bench.pass(2)
+  bench.submit(b, 1)
+  bench.pass(2)
+  expect bench.starts(guest) == [b]
+}
