@@ -24,6 +24,7 @@ type Auditor {
   read_count: Map<(Coop, Coop), Int> = Map(),
   asks_sent: Set<Ask> = Set(),
   asks_heard: Set<Ask> = Set(),
+  displaced: Map<Job, Coop> = Map(),  // guests that have no machine, and their hosts
   receipts_sent: Map<Favor, Receipts> = Map(),
   receipts_arrived: Map<Favor, Receipts> = Map(),
   guests_finished: Map<Favor, Receipts> = Map(),
@@ -67,6 +68,13 @@ fn Auditor.owed(self, by: Coop, to: Coop) -> Seconds {
   known.values().sum() - @helped(by, to)
 }
 
+// Rule 3: nobody who wants this host's machines is owed more than the owner that gets one.
+fn Auditor.expect_most_owed(self, host: Coop, owner: Coop) {
+  asking = @asks_heard.filter(ask => ask.host == host).map(ask => ask.owner)
+  waiting = @displaced.keys().filter(job => @displaced[job] == host).map(job => job.owner)
+  for other in asking + waiting { expect @owed(host, other) <= @owed(host, owner) }
+}
+
 fn Auditor.see_arrival(edit self, packet: Packet) {
   :message(content) = packet.content else return
   if content is :receipt(receipt) {
@@ -88,7 +96,10 @@ fn Auditor.see_arrival(edit self, packet: Packet) {
 
 fn Auditor.see_event(edit self, event: Event, coop: Coop, now: Seconds) {
   match event {
-    :started(job) => @move(job, :waiting(coop), :running(coop, now))
+    :started(job) => {
+      @move(job, :waiting(coop), :running(coop, now))
+      if @displaced.swap_remove(job) is not none { @expect_most_owed(coop, job.owner) }
+    }
     :finished(run) => {
       @move(run.job, :running(coop, now - run.job.takes), :done(coop))
       if run.job.owner != coop {
@@ -99,7 +110,10 @@ fn Auditor.see_event(edit self, event: Event, coop: Coop, now: Seconds) {
     :evicted(run) => {
       expect run.job.owner != coop
       @move(run.job, :running(coop, run.started), :waiting(coop))
+      @displaced[run.job] = coop
     }
+    :turned_away(job) => @displaced[job] = coop
+    :sent(job, _) => _ = @displaced.swap_remove(job)
     else => {}
   }
 }
@@ -123,11 +137,7 @@ fn Auditor.see_departure(edit self, packet: Packet) {
   // Rule 3.
   if message is :offer(offer) {
     expect @asks_heard.has(Ask { from: packet.to, host: packet.from, owner: offer.owner })
-    for ask in @asks_heard {
-      if ask.host == packet.from {
-        expect @owed(ask.host, ask.owner) <= @owed(ask.host, offer.owner)
-      }
-    }
+    @expect_most_owed(packet.from, offer.owner)
   }
 }
 

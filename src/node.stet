@@ -153,8 +153,8 @@ pub fn Node.step(edit self, now: Seconds, submitted: [Job], arrived: [Packet]) -
   claim @puts_own_work_first()
   claim every host in @partners { @has_asked(host) }
 
-  // A machine that could be lent isn't left idle while someone asks for it.
-  claim @requests.is_empty() or @machines.lendable() == 0
+  // A machine that could be lent isn't left idle while someone asks for it, or a guest waits here.
+  claim (@requests.is_empty() and @displaced.is_empty()) or @machines.lendable() == 0
 
   // Machines are only set aside for guests where the requesters are ranked.
   claim never uses Machines.hold_spare except [Node.offer_spare_machines]
@@ -283,6 +283,9 @@ fn Node.send_unplaced_guests_home(edit self, now: Seconds) {
 }
 
 fn Node.send_home(edit self, job: Job, now: Seconds) {
+  // A guest isn't sent home from a machine that it could have had.
+  proved require @machines.lendable() == 0
+
   @events.push(:sent(job, job.owner))
   @post.send(job.owner, :send_home(job), now)
 }
@@ -362,15 +365,19 @@ fn most_owed(requests: [Request], ledger: Ledger) -> Request? {
   requests.max_by(request => ledger.owed_to(request.owner))
 }
 
+// We owe this cooperative at least as much as any owner that's asking, or has a guest waiting here.
+spec fn Node.owes_most(self, owner: Coop) -> Bool {
+  (every request in @requests { @ledger.owed_to(request.owner) <= @ledger.owed_to(owner) })
+    and every guest in @displaced { @ledger.owed_to(guest.job.owner) <= @ledger.owed_to(owner) }
+}
+
 // The favorite is offered them all. What it doesn't use goes to the next when its answer arrives.
 fn Node.offer_spare_machines(edit self, now: Seconds) {
-  // An offer goes to a requester, and we owe no other requester more.
+  // An offer goes to a requester, and we owe nobody more who wants a machine.
   claim before Post.send(_, to, message, _) {
     message is :offer(offer)
       and (old @requests).has(Request { peer: to, owner: offer.owner })
-      and every other in old @requests {
-        (old @ledger).owed_to(other.owner) <= (old @ledger).owed_to(offer.owner)
-      }
+      and (old self).owes_most(offer.owner)
   }
 
   claim @requests.is_empty() or @machines.lendable() == 0
