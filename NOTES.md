@@ -13,7 +13,8 @@
    a guest. This stops when a job is sent away: it isn't called back, so it may be traveling, or
    waiting at a host, while one of our machines is idle. It applies again once the job is home.
 2. We never lend more machines at once than our limit, and a machine runs one job at a time.
-3. A spare machine is offered to the requester that we owe the most.
+3. A spare machine goes to the requester that we owe the most. A displaced guest that's waiting here
+   counts as a request from its owner.
 4. A finished job earns credit once, however often its receipt arrives.
 5. Once the receipts have arrived, our tally and our partner's agree.
 6. Our job never travels to a cooperative that we excluded, even when a host sends it onward.
@@ -28,13 +29,14 @@
   if one of them comes free.
 - A debt is between two cooperatives: the machine time received from a partner, less that given to
   it. Guests that are still running don't count, and nor do receipts that haven't arrived.
-- Of requesters that are owed the same, the one whose standing request is oldest goes first.
+- Of requesters that are owed the same, the one whose standing request is oldest goes first. A
+  displaced guest that's already at the host goes before them.
 - A guest is never evicted for another guest, however much that one's owner is owed.
 - Local work takes an idle machine first, then one held for a guest, then the newest guest's.
 - A displaced guest is ranked by what its owner is owed, and its owner pays. The host that passes
   it on neither earns nor owes anything.
 - A message is sent again after twice `max_delay` plus 1s. A displaced guest goes home after three
-  times that long with no offer, or at once if it excludes every other host.
+  times that long with no machine, or in the same second if it excludes every other host.
 - An exclusion works one way: a cooperative still hosts the jobs of one that it excludes.
 - Names are compared without regard to case. A repeated name, an unknown name in `excludes`, an
   unknown field and a cooperative that excludes itself are all refused.

@@ -27,9 +27,9 @@ but Tero never lends, so it's served second.
     Cooperative  Jobs    Mean     Mean alone    Longest   Longest alone
     Hornero      2300      6s        25m 48s    25m 17s      2h 40m 43s
     Ceibo        1900      6s        56m 16s    23m 11s       5h 3m 19s
-    Ñandú        3400     28s     3h 26m 24s  1h 19m 6s      17h 1m 43s
-    Yerba        2200  1m 40s  3d 7h 55m 26s     27m 2s  8d 12h 21m 37s
-    Tero         2200  6m 33s  3d 6h 57m 32s  1h 1m 47s   8d 11h 13m 4s
+    Ñandú        3400     25s     3h 26m 24s  1h 19m 6s      17h 1m 43s
+    Yerba        2200  1m 53s  3d 7h 55m 26s    40m 36s  8d 12h 21m 37s
+    Tero         2200  6m 20s  3d 6h 57m 32s     1h 10m   8d 11h 13m 4s
 
 A job's wait runs from its submission to the start of the run that finished it, so it includes
 travel, and any work that was lost to an eviction.
@@ -65,8 +65,9 @@ travel, and any work that was lost to an eviction.
 1. A node with waiting jobs **asks** each cooperative that they may go to.
 2. A host with spare machines holds them, and **offers** them to the requester that it owes the most.
 3. The requester **answers** with jobs. What it doesn't use is offered to the next.
-4. If local work displaces a guest, the host asks the others in the owner's name. It sends the guest
-   **onward** if one of them offers soon, and **home** otherwise.
+4. If local work displaces a guest, the host asks the others in the owner's name. Meanwhile the guest
+   is ranked with the requesters for the host's own machines. It goes **onward** if another host
+   offers first, and **home** if no machine turns up soon.
 5. When a guest finishes, the host credits itself and sends the owner a **receipt**.
 
 Every message is sent again until it's acknowledged. The rules are in src/node.stet, and NOTES.md
@@ -86,9 +87,10 @@ a run ends, or that it ends without a panic. The numbers are those of the rules 
 2. **Limits are kept.** Running jobs and held machines never outnumber the machines that the
    scenario gives a cooperative. Guests and held machines never outnumber its lending limit.
 3. **The one that's owed most goes first.** A node's list has every request that was delivered to it
-   and not ended. When it offers its spare machines, it picks one of those, and by its tallies it
-   owes no other owner on the list more. After each step, the list is empty or nothing is left to
-   lend. That the requester then uses the offer is only tested.
+   and not ended. A spare machine is offered to one of those, or given to a displaced guest that's
+   waiting there, and by the node's tallies none of the others is owed more. After each step, nobody
+   is waiting or nothing is left to lend, and a guest only goes home when nothing is. That the
+   requester then uses the offer is only tested.
 4. **A job earns credit once.** Each guest that finishes gets one receipt, to its owner and for its
    length, and no other receipt is sent. A ledger has just the receipts that its node sent or that
    reached it, and counts each job once.

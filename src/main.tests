@@ -90,7 +90,9 @@ test "a trace tells of a guest that's turned away and sent home" with scenarios 
       `{"name":"A","machines":1,"lending_limit":0,"jobs":[{"at":"0s","takes":"1m","count":2}]}`
     host = `{"name":"B","machines":1,"lending_limit":1,"jobs":[{"at":"2s","takes":"1h"}]}`
     result = run_command("- --trace", input: "\{\"cooperatives\": [{owner}, {host}]}")
-    expect result.stdout.contains("[3s] B has no machine left for A#2\n[3s] B sends A#2 home\n")
+    expect result.stdout.contains(
+      "[3s] B no longer holds a machine for A#2\n[3s] B sends A#2 home\n"
+    )
   })
 }
 

@@ -3,7 +3,8 @@
 // A node with waiting jobs asks each cooperative that they may go to. The request stands until it's
 // used up. A host with spare machines holds them and offers them to one requester, which answers
 // with jobs. When a guest finishes, its host sends the owner a receipt. When local work displaces a
-// guest, its host asks the others in the owner's name, and sends it home if no offer comes soon.
+// guest, its host asks the others in the owner's name, and sends it home if no machine turns up
+// soon.
 import ./jobs { Coop, Job }
 import ./ledger { Receipt }
 import ./machines { Ticket }

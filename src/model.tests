@@ -13,7 +13,7 @@ import ./simulation { Step }
 
 type Numbered { peer: Coop, number: Int, content: Content }
 type Unacked { packet: Numbered, last_sent: Seconds }
-type Displaced { job: Job, since: Seconds }
+type Displaced { job: Job, stays_until: Seconds }
 
 type Model {
   me: Coop,
@@ -73,7 +73,8 @@ fn Model.send_home(edit self, job: Job) {
 fn Model.displace(edit self, job: Job) {
   hosts = @partners.filter(host => host != job.owner and not job.excludes.has(host))
   for host in hosts { @ask(host, job.owner) }
-  if hosts.is_empty() { @send_home(job) } else { @displaced.push(Displaced { job, since: @now }) }
+  stay = if hosts.is_empty() { 0 } else { 3 * @retry_after }
+  @displaced.push(Displaced { job, stays_until: @now + stay })
 }
 
 fn Model.finish_runs(edit self) {
@@ -163,11 +164,27 @@ fn Model.receive(edit self, packet: Packet) {
   }
 }
 
+fn Model.spare(self) -> Int {
+  lent = @held.size + @running.count(run => run.job.owner != @me)
+  min(@member.machines - @running.size - @held.size, @member.lending_limit - lent)
+}
+
+fn Model.debt(self, owner: Coop) -> Seconds { @debts.get(owner) else 0 }
+
+// A guest that's waiting here gets a spare machine, unless a requester is owed more.
+fn Model.restart_guests(edit self) {
+  for guest in @displaced.sorted_by(guest => -@debt(guest.job.owner)) {
+    is_outranked = @requests.any(request => @debt(request.owner) > @debt(guest.job.owner))
+    if @spare() == 0 or is_outranked { return }
+    @displaced.retain(other => other != guest)
+    @start(guest.job)
+  }
+}
+
 // The requester that's owed the most goes first, and of those the one that has waited longest.
 fn Model.offer(edit self) {
-  lent = @held.size + @running.count(run => run.job.owner != @me)
-  slots = min(@member.machines - @running.size - @held.size, @member.lending_limit - lent)
-  ranked = @requests.sorted_by(request => -(@debts.get(request.owner) else 0))
+  slots = @spare()
+  ranked = @requests.sorted_by(request => -@debt(request.owner))
   if slots == 0 or ranked.is_empty() { return }
 
   offer = Offer { ticket: @offer_count, owner: ranked[0].owner, slots }
@@ -182,16 +199,17 @@ fn Model.step(edit self, submitted: [Job], arrived: [Packet]) {
   @waiting.extend(submitted)
   @start_own_jobs()
   for packet in arrived { @receive(packet) }
-  while @displaced.find_where(guest => @now == guest.since + 3 * @retry_after) is some(at) {
-    guest = @displaced.remove(at)
-    @send_home(guest.job)
-  }
-
   for host in copy @partners {
     if @waiting.any(job => not job.excludes.has(host)) { @ask(host, @me) }
   }
 
+  @restart_guests()
   @offer()
+  while @displaced.find_where(guest => @now == guest.stays_until) is some(at) {
+    guest = @displaced.remove(at)
+    @send_home(guest.job)
+  }
+
   for edit sent in @unacked {
     if @now == sent.last_sent + @retry_after {
       @packets.push(sent.packet)
@@ -203,7 +221,7 @@ fn Model.step(edit self, submitted: [Job], arrived: [Packet]) {
 // The times at which the node has to act, even if nothing reaches it.
 fn Model.deadlines(self) -> List<Seconds> {
   @running.map(run => run.started + run.job.takes)
-    + @displaced.map(guest => guest.since + 3 * @retry_after)
+    + @displaced.map(guest => guest.stays_until)
     + @unacked.map(sent => sent.last_sent + @retry_after)
 }
 

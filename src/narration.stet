@@ -32,7 +32,7 @@ fn Narrator.tell(self, event: Event) -> Text {
     :started(job) => "starts {@job(job)}"
     :finished(run) => "finishes {@job(run.job)}"
     :evicted(run) => "evicts {@job(run.job)}"
-    :turned_away(job) => "has no machine left for {@job(job)}"
+    :turned_away(job) => "no longer holds a machine for {@job(job)}"
     :asked(host, owner) => "asks {@name(host)} for machines{@on_behalf(@me, owner)}"
     :offered(to, offer) => {
       machines = offer.slots.with_noun("machine", "machines")

@@ -12,7 +12,7 @@ pub data Settings {
   machines: Size,
   lending_limit: Size,
   retry_after: Seconds,  // how long to wait for an ack
-  onward_wait: Seconds,  // how long to look for another host before a displaced guest goes home
+  onward_wait: Seconds,  // how long to look for another machine before a displaced guest goes home
 }
 
 // What a node did, for whoever is watching. No other node sees these.
@@ -20,7 +20,7 @@ pub type Event =
   | started(Job)
   | finished(Run)
   | evicted(Run)
-  | turned_away(Job)  // Local work took its machine while it was on its way.
+  | turned_away(Job)  // Local work took the machine that was held for it.
   | asked(host: Coop, owner: Coop)
   | offered(to: Coop, Offer)
   | declined(host: Coop)
@@ -48,7 +48,7 @@ spec fn updated(requests: [Request], peer: Coop, message: Message) -> [Request] 
   }
 }
 
-// A guest that has lost its machine, and waits for another host to make an offer.
+// A guest that has lost its machine, and waits for one here or for another host's offer.
 type Displaced { job: Job, goes_home_at: Seconds }
 
 pub type Node {
@@ -144,8 +144,8 @@ pub spec fn Node.took_on(self, earlier: Node, jobs: [Job]) -> Bool {
     and every job: Job { @balance(job) == earlier.balance(job) + jobs.count_of(job) }
 }
 
-// Handles everything that reaches the node in one second. Offers come last, so that requests that
-// arrive together are ranked together, and by tallies that are up to date.
+// Handles everything that reaches the node in one second. Lending comes after the packets, so that
+// requests that arrive together are ranked together, and by tallies that are up to date.
 pub fn Node.step(edit self, now: Seconds, submitted: [Job], arrived: [Packet]) -> Output {
   proved require submitted.all(job => job.owner == @me), arrived.all(packet => packet.to == @me)
   proved require @lists_every_request()
@@ -158,6 +158,7 @@ pub fn Node.step(edit self, now: Seconds, submitted: [Job], arrived: [Packet]) -
 
   // Machines are only set aside for guests where the requesters are ranked.
   claim never uses Machines.hold_spare except [Node.offer_spare_machines]
+  claim never uses Machines.start_guest except [Node.admit_guests, Node.restart_guest]
 
   // Each job that was here, was submitted or arrived is now here, finished or sent away, just once.
   claim @took_on(old self, submitted)
@@ -185,9 +186,9 @@ pub fn Node.step(edit self, now: Seconds, submitted: [Job], arrived: [Packet]) -
     @receive(packet, now)
   }
 
-  @send_unplaced_guests_home(now)
   @ask_for_machines(now)
-  @offer_spare_machines(now)
+  @lend_spare_machines(now)
+  @send_unplaced_guests_home(now)
   Output { packets: @post.flush(now), events: replace(edit @events, []) }
 }
 
@@ -253,22 +254,25 @@ fn Node.start_own_jobs(edit self, now: Seconds) {
   }
 }
 
-// Asks the other hosts that the guest may go to, in its owner's name.
+// Asks the other hosts that the guest may go to, in its owner's name. If there are none, it only
+// stays until the end of this step.
 fn Node.displace(edit self, job: Job, now: Seconds) {
   claim @took_on(old self, [job])
 
   hosts = @partners.filter(host => host != job.owner and job.may_visit(host))
-  if hosts.is_empty() { return @send_home(job, now) }
   for host in hosts {
     invariant @took_on(old self, [])
 
     @ask(host, job.owner, now)
   }
 
-  @displaced.push(Displaced { job, goes_home_at: now + @onward_wait })
+  goes_home_at = if hosts.is_empty() { now } else { now + @onward_wait }
+  @displaced.push(Displaced { job, goes_home_at })
 }
 
 fn Node.send_unplaced_guests_home(edit self, now: Seconds) {
+  proved require @displaced.is_empty() or @machines.lendable() == 0
+  claim @displaced.size <= old @displaced.size
   claim @took_on(old self, [])
 
   unplaced = @displaced.filter(guest => guest.goes_home_at <= now)
@@ -371,8 +375,44 @@ spec fn Node.owes_most(self, owner: Coop) -> Bool {
     and every guest in @displaced { @ledger.owed_to(guest.job.owner) <= @ledger.owed_to(owner) }
 }
 
+// The position of the displaced guest that has the first right to a spare machine, if one does.
+// It's already here, so it goes before a requester that's owed the same.
+fn Node.favorite_guest(self) -> Size? {
+  at = try @displaced.find_max_by(guest => @ledger.owed_to(guest.job.owner))
+  owed = @ledger.owed_to(@displaced[at].job.owner)
+  if @requests.any(request => @ledger.owed_to(request.owner) > owed) { none } else { at }
+}
+
+// Guests that wait here are ranked along with the requesters.
+fn Node.lend_spare_machines(edit self, now: Seconds) {
+  claim (@requests.is_empty() and @displaced.is_empty()) or @machines.lendable() == 0
+  claim @took_on(old self, [])
+
+  while @machines.spare() > 0 and @favorite_guest() is some(at) {
+    invariant @took_on(old self, [])
+
+    @restart_guest(at, now)
+  }
+
+  @offer_spare_machines(now)
+}
+
+fn Node.restart_guest(edit self, at: Size, now: Seconds) {
+  proved require at < @displaced.size, @machines.lendable() > 0
+  proved require @owes_most(@displaced[at].job.owner)
+  claim @took_on(old self, [])
+
+  job = @displaced.remove(at).job
+  @machines.start_guest(Run { job, started: now })
+  @events.push(:started(job))
+}
+
 // The favorite is offered them all. What it doesn't use goes to the next when its answer arrives.
 fn Node.offer_spare_machines(edit self, now: Seconds) {
+  proved require @machines.lendable() == 0 or every guest in @displaced {
+    @requests.any(request => @ledger.owed_to(request.owner) > @ledger.owed_to(guest.job.owner))
+  }
+
   // An offer goes to a requester, and we owe nobody more who wants a machine.
   claim before Post.send(_, to, message, _) {
     message is :offer(offer)

@@ -253,3 +253,27 @@ test "a guest isn't sent home from a machine that local work has already given b
   bench.pass(2)
   expect bench.starts(guest) == [b]
 }
+
+test "a displaced guest goes before a requester that's owed the same, but not one that's owed more" {
+  has_helped = each(false, true)
+  var bench = Bench.new([(1, 0), (1, 1), (1, 1)])
+  if has_helped {
+    for _ in 0..2 { bench.submit(b, 10) }
+  }
+
+  bench.pass(30)
+
+  bench.submit(a, 500)
+  bench.submit(c, 500)
+  guest = bench.submit(a, 100)
+  bench.pass(10)
+  rival = bench.submit(c, 500)
+  bench.pass(10)
+  bench.submit(b, 5)
+  bench.pass(20)
+  if has_helped {
+    expect bench.starts(guest) == [b] and bench.starts(rival) == [b]
+  } else {
+    expect bench.starts(guest) == [b, b] and bench.starts(rival).is_empty()
+  }
+}
