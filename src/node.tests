@@ -277,3 +277,22 @@ test "a displaced guest goes before a requester that's owed the same, but not on
     expect bench.starts(guest) == [b, b] and bench.starts(rival).is_empty()
   }
 }
+
+// Two of a's jobs run at b, and both lose their machines in the same second. The first to come free
+// afterward is the one that b's shorter job has, or else c's if it lends, or else a's own.
+test "of two guests that were evicted together, the older gets the first machine" {
+  (short_job, c_lends, place) = each((5, 0, b), (500, 1, c), (500, 0, a))
+  var bench = Bench.new([(1, 0), (2, 2), (1, c_lends)])
+  bench.submit(a, 10)
+  bench.submit(c, 10)
+  older = bench.submit(a, 100)
+  newer = bench.submit(a, 100)
+  bench.pass(20)
+  bench.submit(b, 500)
+  bench.submit(b, short_job)
+  bench.events.clear()
+  bench.pass(20)
+  expect bench.events.first_where(
+    ((_, event)) => event == :started(older) or event == :started(newer)
+  ) == (place, Event.started(older))
+}
