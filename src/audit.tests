@@ -75,6 +75,22 @@ fn Auditor.expect_most_owed(self, host: Coop, owner: Coop) {
   for other in asking + waiting { expect @owed(host, other) <= @owed(host, owner) }
 }
 
+// A displaced guest that's given a place never overtakes an older job of its owner's that could
+// have had it. Going home isn't a scarce place, so there it's only compared with those that go with
+// it.
+fn Auditor.see_guest_leave(edit self, job: Job, to: Coop, events: [Event]) {
+  host = @displaced.swap_remove(job) else return
+  for other, place in @displaced {
+    is_rival = if to == job.owner {
+      events.has(:sent(other, to))
+    } else {
+      not other.excludes.has(to)
+    }
+
+    if place == host and other.owner == job.owner and is_rival { expect job.number < other.number }
+  }
+}
+
 fn Auditor.see_arrival(edit self, packet: Packet) {
   :message(content) = packet.content else return
   if content is :receipt(receipt) {
@@ -94,11 +110,13 @@ fn Auditor.see_arrival(edit self, packet: Packet) {
   @read_count[(packet.from, packet.to)] = next
 }
 
-fn Auditor.see_event(edit self, event: Event, coop: Coop, now: Seconds) {
+fn Auditor.see_event(edit self, event: Event, step: Step) {
+  (coop, now) = (step.coop, step.now)
   match event {
     :started(job) => {
       @move(job, :waiting(coop), :running(coop, now))
-      if @displaced.swap_remove(job) is not none { @expect_most_owed(coop, job.owner) }
+      if @displaced.has(job) { @expect_most_owed(coop, job.owner) }
+      @see_guest_leave(job, coop, step.output.events)
     }
     :finished(run) => {
       @move(run.job, :running(coop, now - run.job.takes), :done(coop))
@@ -113,7 +131,7 @@ fn Auditor.see_event(edit self, event: Event, coop: Coop, now: Seconds) {
       @displaced[run.job] = coop
     }
     :turned_away(job) => @displaced[job] = coop
-    :sent(job, _) => _ = @displaced.swap_remove(job)
+    :sent(job, to) => @see_guest_leave(job, to, step.output.events)
     else => {}
   }
 }
@@ -175,7 +193,7 @@ fn Auditor.see(edit self, step: Step) {
     @see_arrival(packet)
   }
 
-  for event in step.output.events { @see_event(event, me, step.now) }
+  for event in step.output.events { @see_event(event, step) }
   for packet in step.output.packets { @see_departure(packet) }
   @check_ledger(me, step.ledger)
 

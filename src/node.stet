@@ -399,7 +399,7 @@ fn Node.lend_spare_machines(edit self, now: Seconds) {
 
 fn Node.restart_guest(edit self, at: Size, now: Seconds) {
   proved require at < @displaced.size, @machines.lendable() > 0
-  proved require @owes_most(@displaced[at].job.owner)
+  proved require @owes_most(@displaced[at].job.owner), @is_oldest_guest(@displaced[at].job, @me)
   claim @took_on(old self, [])
 
   job = @displaced.remove(at).job
@@ -453,8 +453,19 @@ fn Node.answer_offer(edit self, host: Coop, offer: Offer, now: Seconds) {
   @post.send(host, :answer(offer, jobs), now)
 }
 
-// Removes the owner's next job that is waiting here, and may go to `host`.
+// No older guest of the same owner is waiting here that could go to `host` instead.
+spec fn Node.is_oldest_guest(self, job: Job, host: Coop) -> Bool {
+  every guest in @displaced {
+    if guest.job.owner == job.owner and not guest.job.excludes.has(host) {
+      job.number <= guest.job.number
+    }
+  }
+}
+
+// Removes the owner's oldest job that is waiting here, and may go to `host`.
 fn Node.take_job(edit self, owner: Coop, host: Coop) -> Job? {
+  claim if owner != @me and result is some(job) { (old self).is_oldest_guest(job, host) }
+
   if owner == @me { return @backlog.take_for(host) }
   at = try @displaced.find_where(guest => guest.job.owner == owner and guest.job.may_visit(host))
   @displaced.remove(at).job
