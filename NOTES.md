@@ -22,15 +22,19 @@
 
 ## Other rules
 - A cooperative's jobs start in the order that they were submitted, and one that comes home gets
-  its old place back. A host gets the oldest job that may go there.
-- Within one second, a node finishes its runs, starts waiting jobs, and then reads its packets. So a
-  job that comes home in the second that a machine comes free is too late for that machine.
+  its old place back. A host gets the oldest job that may go there, of those at the node that sends
+  it. Likewise, an owner's oldest displaced guest starts again first, and is the first to leave of
+  those that go home together.
+- Within one second, a node finishes its runs, starts waiting jobs, and then reads its packets one at
+  a time. So a job that comes home in the second that a machine comes free is too late for that
+  machine, and of two that come home from different hosts, the first to be read gets an idle one.
 - A job is only sent away when all of its owner's machines are busy. The owner doesn't call it back
   if one of them comes free.
 - A debt is between two cooperatives: the machine time received from a partner, less that given to
   it. Guests that are still running don't count, and nor do receipts that haven't arrived.
 - Of requesters that are owed the same, the one whose standing request is oldest goes first. A
-  displaced guest that's already at the host goes before them.
+  displaced guest that's already at the host goes before them. Among such guests, the owner of the
+  one that has waited longest goes first.
 - A guest is never evicted for another guest, however much that one's owner is owed.
 - Local work takes an idle machine first, then one held for a guest, then the newest guest's.
 - A displaced guest is ranked by what its owner is owed, and its owner pays. The host that passes

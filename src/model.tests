@@ -107,7 +107,7 @@ fn Model.start_own_jobs(edit self) {
 }
 
 fn Model.answer(edit self, host: Coop, offer: Offer) {
-  here = @waiting + @displaced.map(guest => guest.job)
+  here = @waiting + @displaced.map(guest => guest.job).sorted_by(job => job.number)
   var jobs = here.filter(job => job.owner == offer.owner and not job.excludes.has(host))
   jobs.truncate(offer.slots)
   @waiting.retain(job => not jobs.has(job))
@@ -171,13 +171,16 @@ fn Model.spare(self) -> Int {
 
 fn Model.debt(self, owner: Coop) -> Seconds { @debts.get(owner) else 0 }
 
-// A guest that's waiting here gets a spare machine, unless a requester is owed more.
+// An owner with guests waiting here gets a spare machine for the oldest, unless another is owed
+// more.
 fn Model.restart_guests(edit self) {
-  for guest in @displaced.sorted_by(guest => -@debt(guest.job.owner)) {
-    is_outranked = @requests.any(request => @debt(request.owner) > @debt(guest.job.owner))
-    if @spare() == 0 or is_outranked { return }
-    @displaced.retain(other => other != guest)
-    @start(guest.job)
+  while @spare() > 0 and not @displaced.is_empty() {
+    jobs = @displaced.map(guest => guest.job)
+    owner = jobs.sorted_by(job => -@debt(job.owner))[0].owner
+    if @requests.any(request => @debt(request.owner) > @debt(owner)) { return }
+    oldest = jobs.filter(job => job.owner == owner).sorted_by(job => job.number)[0]
+    @displaced.retain(guest => guest.job != oldest)
+    @start(oldest)
   }
 }
 
@@ -205,10 +208,11 @@ fn Model.step(edit self, submitted: [Job], arrived: [Packet]) {
 
   @restart_guests()
   @offer()
-  while @displaced.find_where(guest => @now == guest.stays_until) is some(at) {
-    guest = @displaced.remove(at)
-    @send_home(guest.job)
+  for guest in @displaced.sorted_by(guest => guest.job.number) {
+    if guest.stays_until == @now { @send_home(guest.job) }
   }
+
+  @displaced.retain(guest => guest.stays_until != @now)
 
   for edit sent in @unacked {
     if @now == sent.last_sent + @retry_after {

@@ -51,6 +51,10 @@ spec fn updated(requests: [Request], peer: Coop, message: Message) -> [Request] 
 // A guest that has lost its machine, and waits for one here or for another host's offer.
 type Displaced { job: Job, goes_home_at: Seconds }
 
+fn Displaced.suits(self, owner: Coop, host: Coop) -> Bool {
+  @job.owner == owner and @job.may_visit(host)
+}
+
 pub type Node {
   pub readonly me: Coop,
   pub readonly partners: List<Coop>,
@@ -58,7 +62,7 @@ pub type Node {
   pub readonly machines: Machines,
   pub readonly ledger: Ledger = Ledger.new(),
   backlog: Backlog = Backlog.new(),
-  displaced: List<Displaced> = [],  // oldest first
+  displaced: List<Displaced> = [],  // in the order that they lost their machines
   pub readonly post: Post,
   requests: List<Request> = [],  // made to us, oldest first
   asked: Set<Request> = Set(),   // made by us
@@ -275,7 +279,9 @@ fn Node.send_unplaced_guests_home(edit self, now: Seconds) {
   claim @displaced.size <= old @displaced.size
   claim @took_on(old self, [])
 
-  unplaced = @displaced.filter(guest => guest.goes_home_at <= now)
+  // The oldest leaves first, since the first to be home may get its owner's only idle machine.
+  var unplaced = @displaced.filter(guest => guest.goes_home_at <= now)
+  unplaced.sort_by_int(guest => guest.job.number)
   @displaced.retain(guest => guest.goes_home_at > now)
   for at, guest in unplaced {
     invariant every job: Job {
@@ -378,9 +384,10 @@ spec fn Node.owes_most(self, owner: Coop) -> Bool {
 // The position of the displaced guest that has the first right to a spare machine, if one does.
 // It's already here, so it goes before a requester that's owed the same.
 fn Node.favorite_guest(self) -> Size? {
-  at = try @displaced.find_max_by(guest => @ledger.owed_to(guest.job.owner))
-  owed = @ledger.owed_to(@displaced[at].job.owner)
-  if @requests.any(request => @ledger.owed_to(request.owner) > owed) { none } else { at }
+  owner = (try @displaced.max_by(guest => @ledger.owed_to(guest.job.owner))).job.owner
+  owed = @ledger.owed_to(owner)
+  if @requests.any(request => @ledger.owed_to(request.owner) > owed) { return none }
+  @displaced.find_min_by(guest => (guest.job.owner != owner, guest.job.number))
 }
 
 // Guests that wait here are ranked along with the requesters.
@@ -467,7 +474,8 @@ fn Node.take_job(edit self, owner: Coop, host: Coop) -> Job? {
   claim if owner != @me and result is some(job) { (old self).is_oldest_guest(job, host) }
 
   if owner == @me { return @backlog.take_for(host) }
-  at = try @displaced.find_where(guest => guest.job.owner == owner and guest.job.may_visit(host))
+  at = try @displaced.find_min_by(guest => (not guest.suits(owner, host), guest.job.number))
+  if not @displaced[at].suits(owner, host) { return none }
   @displaced.remove(at).job
 }
 
