@@ -296,3 +296,15 @@ test "of two guests that were evicted together, the older gets the first machine
     ((_, event)) => event == :started(older) or event == :started(newer)
   ) == (place, Event.started(older))
 }
+
+test "a receipt is told when it's booked, even if an earlier message is still missing" {
+  var bench = Bench.new([(1, 0), (2, 2)])
+  bench.submit(a, 100)
+  bench.submit(a, 10)
+  second = bench.submit(a, 11)
+  while bench.owed(b, a) == 0 { bench.pass(1) }
+  bench.in_flight.clear()
+  bench.pass(2)
+  expect bench.owed(a, b) == 11
+  expect bench.events.has((a, :booked(Receipt { job: second.number, seconds: 11 }, b)))
+}
