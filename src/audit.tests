@@ -27,6 +27,7 @@ type Auditor {
   displaced: Map<Job, Coop> = Map(),  // guests that have no machine, and their hosts
   receipts_sent: Map<Favor, Receipts> = Map(),
   receipts_arrived: Map<Favor, Receipts> = Map(),
+  receipts_told: Map<Favor, Receipts> = Map(),  // in events, and so in the trace
   guests_finished: Map<Favor, Receipts> = Map(),
 }
 
@@ -130,6 +131,10 @@ fn Auditor.see_event(edit self, event: Event, step: Step) {
       @move(run.job, :running(coop, run.started), :waiting(coop))
       @displaced[run.job] = coop
     }
+    :booked(receipt, host) => {
+      edit told = @receipts_told.get_or_insert(Favor { host, owner: coop }, Map())
+      expect told.put(receipt.job, receipt.seconds) is none
+    }
     :turned_away(job) => @displaced[job] = coop
     :sent(job, to) => @see_guest_leave(job, to, step.output.events)
     else => {}
@@ -172,6 +177,7 @@ fn Auditor.check_ledger(self, me: Coop, ledger: Ledger) {
     expect_tally(account.given, @guests_finished.get(given) else Map())
     expect_tally(account.given, @receipts_sent.get(given) else Map())
     expect_tally(account.received, @receipts_arrived.get(received) else Map())
+    expect_tally(account.received, @receipts_told.get(received) else Map())
   }
 }
 
