@@ -12,10 +12,11 @@ pub type Tally {
   // The total counts each job once.
   claim @total == @jobs.values().sum()
 
-fn Tally.book(edit self, receipt: Receipt) {
-  if @jobs.has(receipt.job) { return }
+fn Tally.book(edit self, receipt: Receipt) -> ignorable Bool {
+  if @jobs.has(receipt.job) { return false }
   @jobs[receipt.job] = receipt.seconds
   @total += receipt.seconds
+  true
 }
 
 pub data Account { given: Tally, received: Tally }
@@ -66,7 +67,8 @@ pub fn Ledger.book_given(edit self, owner: Coop, receipt: Receipt) {
   @accounts.get_or_insert(owner, Account.new()).given.book(receipt)
 }
 
-pub fn Ledger.book_received(edit self, host: Coop, receipt: Receipt) {
+// Returns false for a repeat.
+pub fn Ledger.book_received(edit self, host: Coop, receipt: Receipt) -> ignorable Bool {
   // A job is charged the first time that its receipt arrives, and never again.
   claim @received_from(host)
     == (old self).received_from(host)

@@ -148,7 +148,10 @@ fn Model.receive(edit self, packet: Packet) {
 
   @packets.push(Numbered { peer: from, number: packet.number, content: :ack })
   is_new = @arrived.put((from, packet.number), content) is none
-  if is_new and content is :receipt(receipt) { @debts.get_or_insert(from, 0) += receipt.seconds }
+  if is_new and content is :receipt(receipt) {
+    @debts.get_or_insert(from, 0) += receipt.seconds
+    @events.push(:booked(receipt, from))
+  }
 
   while @arrived.get((from, @read_counts.get(from) else 0)) is some(message) {
     @read_counts.increment(from)
@@ -157,7 +160,7 @@ fn Model.receive(edit self, packet: Packet) {
       :offer(offer) => @answer(from, offer)
       :answer(offer, jobs) => @admit(from, offer, jobs)
       :send_home(job) => @waiting.push(job)
-      :receipt(receipt) => @events.push(:booked(receipt, from))
+      :receipt(_) => {}
     }
 
     @start_own_jobs()

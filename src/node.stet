@@ -309,7 +309,10 @@ fn Node.receive(edit self, packet: Packet, now: Seconds) {
 
   // A receipt is booked as it arrives, even if an earlier message is missing. The ledger ignores
   // repeats.
-  if packet.content is :message(:receipt(receipt)) { @ledger.book_received(packet.from, receipt) }
+  if packet.content is :message(:receipt(receipt)) {
+    is_new = @ledger.book_received(packet.from, receipt)
+    if is_new { @events.push(:booked(receipt, packet.from)) }
+  }
 
   ready = @post.receive(packet)
   prove every at, message in ready { may_go_to(message, @me) } by {
@@ -344,7 +347,7 @@ fn Node.handle(edit self, from: Coop, message: Message, now: Seconds) {
       @backlog.add(job)
       @start_own_jobs(now)
     }
-    :receipt(receipt) => @events.push(:booked(receipt, from))
+    :receipt(_) => {}  // It was booked when it arrived.
   }
 }
 
