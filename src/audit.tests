@@ -5,7 +5,7 @@ import ./ledger { Ledger, Tally }
 import ./messages { Message }
 import ./node { Event }
 import ./post { Packet }
-import ./samples { Loss, crowded }
+import ./samples { Loss, crowded, interrupted }
 import ./scenario { Scenario }
 import ./simulation { Step }
 
@@ -243,6 +243,10 @@ fn audit(scenario: Scenario) -> simulation.Outcome {
 }
 
 test "every rule holds at every step" (seed: Int, loss: Loss) { _ = audit(crowded(seed, loss)) }
+
+test "every rule holds when short jobs keep displacing guests" (seed: Int, loss: Loss) {
+  _ = audit(interrupted(seed, loss))
+}
 
 test "every rule holds when nine packets in ten are lost" {
   for seed in 0..10 { _ = audit(crowded(seed, 90)) }

@@ -7,7 +7,7 @@ import ./machines { Run }
 import ./messages { Message, Offer }
 import ./node { Event, Request }
 import ./post { Content, Packet }
-import ./samples { Loss, crowded }
+import ./samples { Loss, crowded, interrupted }
 import ./scenario { Member, Scenario }
 import ./simulation { Step }
 
@@ -261,4 +261,9 @@ test "each node does just what the model does" (seed: Int, loss: Loss) {
 test "each node does just what the model does, on a fixed set of samples" {
   loss = each(0, 20, 50)
   for seed in 0..60 { compare(crowded(1000 * loss + seed, loss)) }
+}
+
+test "each node does just what the model does, when short jobs keep displacing guests" {
+  loss = each(0, 20, 50)
+  for seed in 0..60 { compare(interrupted(1000 * loss + seed, loss)) }
 }

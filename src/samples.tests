@@ -45,4 +45,15 @@ pub fn crowded(seed: Int, loss_percent: Int) -> Scenario {
   Scenario { seed, network, members }
 }
 
+// The same, with a run of very short jobs at each cooperative. They displace guests, and then give
+// the machines back while those guests are still there.
+pub fn interrupted(seed: Int, loss_percent: Int) -> Scenario {
+  var scenario = crowded(seed, loss_percent)
+  for edit member in scenario.members {
+    member.batches.push(Batch { at: 0, over: 800, count: 30, takes: 3, excludes: [] })
+  }
+
+  scenario
+}
+
 pub type Loss = Int where 0 <= it <= 60
