@@ -485,6 +485,9 @@ fn Node.take_job(edit self, owner: Coop, host: Coop) -> Job? {
 fn Node.admit_guests(edit self, from: Coop, offer: Offer, jobs: [Job], now: Seconds) {
   claim @took_on(old self, jobs)
 
+  // An arriving guest only takes a machine that was held, so it can't get round the ranking.
+  claim @machines.lendable() >= (old @machines).lendable()
+
   if jobs.size < offer.slots {
     @requests.retain(request => request != Request { peer: from, owner: offer.owner })
   }
