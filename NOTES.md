@@ -6,6 +6,16 @@
   so a cooperative that never lends can go on borrowing whatever nobody else wants.
 - **What does interrupted work earn?** Nothing. The spec credits finished jobs, so a guest that
   loses its machine starts again from the beginning, and only the host that finishes it is credited.
+- **Should a displaced guest go home if its owner is idle?** The spec says "home or onward". We try
+  onward first, and a host doesn't know whether the owner is busy. So the pool can be much worse
+  than working alone: an 8h job that would have waited 59s at home waited 21h, as it was evicted
+  three times while its owner's machine stood idle. Going home first would avoid that, but would
+  cost a trip whenever the owner is still busy.
+- **May a host hold all of its spare machines for one requester?** We do, for a round trip, since a
+  request doesn't say how many jobs are waiting. On a slow network, those that are owed more can
+  keep taking turns. With a delay of 1m and four of them submitting a job a minute, a fifth waited
+  3h, while the host never ran more than 33 of its 100 machines. A request could give a number
+  instead, which would tell the host more about the requester's work.
 - **Can a node crash or lie?** We assume not. The spec only names lost and repeated messages.
 
 ## Rules that must always hold
@@ -25,8 +35,8 @@
   its old place back. A host gets the oldest job that may go there, of those at the node that sends
   it. Likewise, an owner's oldest displaced guest starts again first, and is the first to leave of
   those that go home together.
-- Within one second, a node finishes its runs, starts waiting jobs, and then reads its packets one at
-  a time. So a job that comes home in the second that a machine comes free is too late for that
+- Within one second, a node finishes its runs, starts waiting jobs, and then reads its packets one
+  at a time. So a job that comes home in the second that a machine comes free is too late for that
   machine, and of two that come home from different hosts, the first to be read gets an idle one.
 - A job is only sent away when all of its owner's machines are busy. The owner doesn't call it back
   if one of them comes free.

@@ -56,6 +56,9 @@ travel, and any work that was lost to an eviction.
   submitted at a random time from `at` to `at` + `over` (exactly `at` by default).
 - A scenario has at most 5,000,000 jobs in all. They're kept in memory, and that many take about
   1.3 GB if they all wait at once, or more if they have long lists of exclusions.
+- It's made for several cooperatives. A month of 30 takes about a second, but 100 take 20s, and 300
+  take minutes. Thousands of machines at one cooperative are slow too, and so are thousands of
+  different lists of exclusions.
 - `excludes` names the cooperatives that all of an owner's jobs, or one entry's, must never visit.
 - Times are whole seconds, up to 100 years, written as in `90s`, `1h30m` or `2w`.
 - `seed` (1) and `network` (no faults, and a delay of 1s) are optional. The loss is at most 99%.
@@ -63,11 +66,12 @@ travel, and any work that was lost to an eviction.
 ## How the nodes work
 
 1. A node with waiting jobs **asks** each cooperative that they may go to.
-2. A host with spare machines holds them, and **offers** them to the requester that it owes the most.
+2. A host with spare machines holds them, and **offers** them to the requester that it owes the
+   most.
 3. The requester **answers** with jobs. What it doesn't use is offered to the next.
-4. If local work displaces a guest, the host asks the others in the owner's name. Meanwhile the guest
-   is ranked with the requesters for the host's own machines. It goes **onward** if another host
-   offers first, and **home** if no machine turns up soon.
+4. If local work displaces a guest, the host asks the others in the owner's name. Meanwhile the
+   guest is ranked with the requesters for the host's own machines. It goes **onward** if another
+   host offers first, and **home** if no machine turns up soon.
 5. When a guest finishes, the host credits itself and sends the owner a **receipt**.
 
 Every message is sent again until it's acknowledged. The rules are in src/node.stet, and NOTES.md
@@ -88,9 +92,10 @@ a run ends, or that it ends without a panic. The numbers are those of the rules 
    scenario gives a cooperative. Guests and held machines never outnumber its lending limit.
 3. **The one that's owed most goes first.** A node's list has every request that was delivered to it
    and not ended. A spare machine is offered to one of those, or given to a displaced guest that's
-   waiting there, and by the node's tallies none of the others is owed more. After each step, nobody
-   is waiting or nothing is left to lend, and a guest only goes home when nothing is. That the
-   requester then uses the offer is only tested.
+   waiting there, and by the node's tallies none of the others is owed more. No machine is spare
+   when a guest is sent home, or after a step that leaves anyone waiting. A machine that's held for
+   an offer doesn't count as spare, though it runs nothing. That the requester then uses the offer
+   is only tested.
 4. **A job earns credit once.** Each guest that finishes gets one receipt, to its owner and for its
    length, and no other receipt is sent. A ledger has just the receipts that its node sent or that
    reached it, and counts each job once.
