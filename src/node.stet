@@ -398,11 +398,7 @@ fn Node.lend_spare_machines(edit self, now: Seconds) {
   claim (@requests.is_empty() and @displaced.is_empty()) or @machines.lendable() == 0
   claim @took_on(old self, [])
 
-  while @machines.spare() > 0 and @favorite_guest() is some(at) {
-    invariant @took_on(old self, [])
-
-    @restart_guest(at, now)
-  }
+  while @machines.spare() > 0 and @favorite_guest() is some(at) { @restart_guest(at, now) }
 
   @offer_spare_machines(now)
 }

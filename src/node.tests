@@ -254,7 +254,7 @@ test "a guest isn't sent home from a machine that local work has already given b
   expect bench.starts(guest) == [b]
 }
 
-test "a displaced guest goes before a requester that's owed the same, but not one that's owed more" {
+test "a displaced guest goes before a requester, unless the requester is owed more" {
   has_helped = each(false, true)
   var bench = Bench.new([(1, 0), (1, 1), (1, 1)])
   if has_helped {
