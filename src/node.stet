@@ -439,6 +439,7 @@ fn Node.offer_spare_machines(edit self, now: Seconds) {
 }
 
 fn Node.answer_offer(edit self, host: Coop, offer: Offer, now: Seconds) {
+  claim if (old self).puts_own_work_first() { @puts_own_work_first() }
   claim @took_on(old self, [])
 
   var jobs = List<Job>()
@@ -479,6 +480,7 @@ fn Node.take_job(edit self, owner: Coop, host: Coop) -> Job? {
 }
 
 fn Node.admit_guests(edit self, from: Coop, offer: Offer, jobs: [Job], now: Seconds) {
+  claim if (old self).puts_own_work_first() { @puts_own_work_first() }
   claim @took_on(old self, jobs)
 
   // An arriving guest only takes a machine that was held, so it can't get round the ranking.
