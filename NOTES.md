@@ -1,22 +1,7 @@
 # Notes
 
 ## Open questions about the spec
-- **What is "a limit on lending"?** We take it as the most machines that a cooperative lends at one
-  time. It could also mean hours in a month, or a cap on what a partner may owe. Neither is built,
-  so a cooperative that never lends can go on borrowing whatever nobody else wants.
-- **What does interrupted work earn?** Nothing. The spec credits finished jobs, so a guest that
-  loses its machine starts again from the beginning, and only the host that finishes it is credited.
-- **Should a displaced guest go home if its owner is idle?** The spec says "home or onward". We try
-  onward first, and a host doesn't know whether the owner is busy. So the pool can be much worse
-  than working alone: an 8h job that would have waited 59s at home waited 21h, as it was evicted
-  three times while its owner's machine stood idle. Going home first would avoid that, but would
-  cost a trip whenever the owner is still busy.
-- **May a host hold all of its spare machines for one requester?** We do, for a round trip, since a
-  request doesn't say how many jobs are waiting. On a slow network, those that are owed more can
-  keep taking turns. With a delay of 1m and four of them submitting a job a minute, a fifth waited
-  3h, while the host never ran more than 33 of its 100 machines. A request could give a number
-  instead, which would tell the host more about the requester's work.
-- **Can a node crash or lie?** We assume not. The spec only names lost and repeated messages.
+None.
 
 ## Rules that must always hold
 1. Our own jobs never wait at home while a guest has one of our machines, or one is idle or held for
@@ -29,12 +14,24 @@
 5. Once the receipts have arrived, our tally and our partner's agree.
 6. Our job never travels to a cooperative that we excluded, even when a host sends it onward.
 7. No job is lost, and none runs in two places or finishes twice.
+8. A job is sent onward only if its owner, asked since the job last lost a machine, has said that it
+   has no room.
+
+They hold however messages are lost, repeated or delayed, and that includes questions and answers.
 
 ## Other rules
+- The lending limit is the most machines that a cooperative lends at one time. Nothing limits hours
+  or debts, so a cooperative that never lends can go on borrowing whatever nobody else wants.
+- Interrupted work earns nothing. A guest that loses its machine starts again from the beginning,
+  and only the host that finishes it is credited.
+- Nodes don't crash or lie.
+- A host may hold all of its spare machines for one requester, for a round trip, since a request
+  doesn't say how many jobs are waiting.
 - A cooperative's jobs start in the order that they were submitted, and one that comes home gets
   its old place back. A host gets the oldest job that may go there, of those at the node that sends
   it. Likewise, an owner's oldest displaced guest starts again first, and is the first to leave of
-  those that go home together.
+  those that go home together. The one exception is that an offer passes over a displaced guest that
+  has no "no room" answer, however old it is.
 - Within one second, a node finishes its runs, starts waiting jobs, and then reads its packets one
   at a time. So a job that comes home in the second that a machine comes free is too late for that
   machine, and of two that come home from different hosts, the first to be read gets an idle one.
@@ -49,8 +46,22 @@
 - Local work takes an idle machine first, then one held for a guest, then the newest guest's.
 - A displaced guest is ranked by what its owner is owed, and its owner pays. The host that passes
   it on neither earns nor owes anything.
-- A message is sent again after twice `max_delay` plus 1s. A displaced guest goes home after three
-  times that long with no machine, or in the same second if it excludes every other host.
+- When a guest loses its machine, or the one held for it, the host asks its owner whether it has
+  room for that job. If the guest excludes every other host, there's no question, and it goes home
+  in the same second.
+- The owner answers every question as it reads it. It has room if any of its machines isn't running
+  one of its own jobs, so one that's held or runs a guest counts. Answering reserves nothing and
+  evicts nobody.
+- If the owner has room, the guest goes home in the second that the host reads the answer. It may be
+  sent out again from there. If the owner has none, the host asks the other hosts as it reads the
+  answer, and the guest may go onward.
+- An answer is ignored if the guest has left or started again since that question, even if it has
+  been displaced once more.
+- Until it leaves, a displaced guest is ranked for its host's own machines, even in the second that
+  its answer is read.
+- A message is sent again after twice `max_delay` plus 1s. A displaced guest goes home three times
+  that long after it lost its machine, whether or not its owner has answered.
+- Each question and each answer is one message, which the report counts under Others.
 - An exclusion works one way: a cooperative still hosts the jobs of one that it excludes.
 - Names are compared without regard to case. A repeated name, an unknown name in `excludes`, an
   unknown field and a cooperative that excludes itself are all refused.
