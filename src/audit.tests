@@ -1,4 +1,4 @@
-// Checks rules 1 to 7 in NOTES.md after every step of whole runs. The auditor keeps its own books,
+// Checks rules 1 to 8 in NOTES.md after every step of whole runs. The auditor keeps its own books,
 // from packets and from jobs that start and stop, and compares the nodes' ledgers with them.
 import ./jobs { Coop, Job, JobNumber, Seconds }
 import ./ledger { Ledger, Tally }
@@ -13,6 +13,9 @@ type Place = waiting(Coop) | running(Coop, since: Seconds) | traveling(Coop) | d
 
 type Ask { from: Coop, host: Coop, owner: Coop }
 
+// A job, and how many machines it had lost when its owner was asked about it.
+type Inquiry { job: Job, losses: Int }
+
 type Favor { host: Coop, owner: Coop }
 type Receipts = Map<JobNumber, Seconds>
 
@@ -25,6 +28,10 @@ type Auditor {
   asks_sent: Set<Ask> = Set(),
   asks_heard: Set<Ask> = Set(),
   displaced: Map<Job, Coop> = Map(),  // guests that have no machine, and their hosts
+  losses: Map<Job, Int> = Map(),
+  inquiries: Map<(Coop, Coop), Deque<Inquiry>> = Map(),  // not yet answered, by host and owner
+  no_room: Set<Job> = Set(),  // Its owner was asked after its last loss, and had no room.
+  no_room_at_offer: Map<(Coop, Int), Set<Job>> = Map(),  // when each offer was read
   receipts_sent: Map<Favor, Receipts> = Map(),
   receipts_arrived: Map<Favor, Receipts> = Map(),
   receipts_told: Map<Favor, Receipts> = Map(),  // in events, and so in the trace
@@ -35,7 +42,7 @@ fn jobs_in(message: Message) -> List<Job> {
   match message {
     :answer(_, jobs) => jobs
     :send_home(job) => [job]
-    :ask(_) | :offer(_) | :receipt(_) => []
+    :ask(_) | :offer(_) | :ask_room(_) | :tell_room(_, _) | :receipt(_) => []
   }
 }
 
@@ -76,20 +83,48 @@ fn Auditor.expect_most_owed(self, host: Coop, owner: Coop) {
   for other in asking + waiting { expect @owed(host, other) <= @owed(host, owner) }
 }
 
+fn Auditor.see_loss(edit self, job: Job, host: Coop) {
+  @displaced[job] = host
+  @losses.increment(job)
+  @no_room.swap_remove(job)
+}
+
+// The guests that had a "no room" answer when the node read the offer that it fills with this job.
+fn Auditor.could_fill_offer(self, job: Job, step: Step) -> Set<Job> {
+  for packet in step.output.packets {
+    if @sent.has((packet.from, packet.to, packet.number)) { continue }
+    if packet.content is :message(:answer(offer, jobs)) and jobs.has(job) {
+      return @no_room_at_offer[(packet.to, offer.ticket)]
+    }
+  }
+
+  panic("a job only goes onward in reply to an offer")
+}
+
 // A displaced guest that's given a place never overtakes an older job of its owner's that could
 // have had it. Going home isn't a scarce place, so there it's only compared with those that go with
 // it.
-fn Auditor.see_guest_leave(edit self, job: Job, to: Coop, events: [Event]) {
+fn Auditor.see_guest_leave(edit self, job: Job, to: Coop, step: Step) {
   host = @displaced.swap_remove(job) else return
+
+  // Rule 8.
+  if to != host and to != job.owner { expect @could_fill_offer(job, step).has(job) }
+
   for other, place in @displaced {
     is_rival = if to == job.owner {
-      events.has(:sent(other, to))
+      step.output.events.has(:sent(other, to))
     } else {
-      not other.excludes.has(to)
+      not other.excludes.has(to) and (to == host or @could_fill_offer(job, step).has(other))
     }
 
     if place == host and other.owner == job.owner and is_rival { expect job.number < other.number }
   }
+}
+
+// Answers are paired with questions by their order, so a wrong serial can't fool the auditor.
+fn Auditor.see_room_told(edit self, host: Coop, owner: Coop, has_room: Bool) {
+  inquiry = @inquiries[(host, owner)].pop_front() else panic("an answer follows a question")
+  if not has_room and inquiry.losses == @losses[inquiry.job] { @no_room.add(inquiry.job) }
 }
 
 fn Auditor.see_arrival(edit self, packet: Packet) {
@@ -102,9 +137,11 @@ fn Auditor.see_arrival(edit self, packet: Packet) {
   @arrived[(packet.from, packet.to, packet.number)] = content
 
   var next = @read_count.get((packet.from, packet.to)) else 0
-  while @arrived.get((packet.from, packet.to, next)) is some(message) {
+  while copy @arrived.get((packet.from, packet.to, next)) is some(message) {
     track_asks(edit @asks_heard, packet, message)
+    if message is :offer(offer) { @no_room_at_offer[(packet.from, offer.ticket)] = @no_room }
     for job in jobs_in(message) { @move(job, :traveling(packet.to), :waiting(packet.to)) }
+    if message is :tell_room(_, has_room) { @see_room_told(packet.to, packet.from, has_room) }
     next += 1
   }
 
@@ -117,7 +154,7 @@ fn Auditor.see_event(edit self, event: Event, step: Step) {
     :started(job) => {
       @move(job, :waiting(coop), :running(coop, now))
       if @displaced.has(job) { @expect_most_owed(coop, job.owner) }
-      @see_guest_leave(job, coop, step.output.events)
+      @see_guest_leave(job, coop, step)
     }
     :finished(run) => {
       @move(run.job, :running(coop, now - run.job.takes), :done(coop))
@@ -129,14 +166,14 @@ fn Auditor.see_event(edit self, event: Event, step: Step) {
     :evicted(run) => {
       expect run.job.owner != coop
       @move(run.job, :running(coop, run.started), :waiting(coop))
-      @displaced[run.job] = coop
+      @see_loss(run.job, coop)
     }
     :booked(receipt, host) => {
       edit told = @receipts_told.get_or_insert(Favor { host, owner: coop }, Map())
       expect told.put(receipt.job, receipt.seconds) is none
     }
-    :turned_away(job) => @displaced[job] = coop
-    :sent(job, to) => @see_guest_leave(job, to, step.output.events)
+    :turned_away(job) => @see_loss(job, coop)
+    :sent(job, to) => @see_guest_leave(job, to, step)
     else => {}
   }
 }
@@ -150,6 +187,14 @@ fn Auditor.see_departure(edit self, packet: Packet) {
 
   track_asks(edit @asks_sent, packet, message)
   for job in jobs_in(message) { @move(job, :waiting(packet.from), :traveling(packet.to)) }
+
+  if message is :ask_room(question) {
+    job = @losses.keys().first_where(job => job.owner == packet.to and job.number == question.job)
+      else panic("only a job that lost a machine is asked about")
+
+    inquiry = Inquiry { job, losses: @losses[job] }
+    @inquiries.get_or_insert((packet.from, packet.to), Deque()).push_back(inquiry)
+  }
 
   // Rule 4: a job gets one receipt.
   if message is :receipt(receipt) {
@@ -253,7 +298,7 @@ test "every rule holds when nine packets in ten are lost" {
 }
 
 test "the samples send guests onward and home, and lose and repeat receipts" {
-  outcomes = List.filled_by(100, seed => audit(crowded(seed, 20)))
+  outcomes = List.filled_by(250, seed => audit(crowded(seed, 20)))
   stats = outcomes.flat_map(outcome => outcome.stats)
   expect stats.sum(each => each.sent_onward) > 10 and stats.sum(each => each.sent_home) > 10
   expect outcomes.sum(outcome => outcome.receipts.lost) > 10

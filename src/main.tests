@@ -12,13 +12,13 @@ fn with_tool(scene: fn()) {
   })
 }
 
-// Hornero's second job starts at Ceibo after 3s, is evicted at 10m, and starts at Ñandú 3s later.
+// Hornero's second job starts at Ceibo after 3s, is evicted at 10m, and starts at Ñandú 5s later.
 const detour_report = """
   Finished 4 jobs in 1h, with seed 1.
 
   Waiting times, in the pool and if each had worked alone
   Cooperative  Jobs   Mean  Mean alone  Longest  Longest alone
-  Hornero         2  5m 2s         30m   10m 3s             1h
+  Hornero         2  5m 3s         30m   10m 5s             1h
   Ceibo           1     0s          0s       0s             0s
   Ñandú           1     0s          0s       0s             0s
 
@@ -35,7 +35,7 @@ const detour_report = """
   Network, counting retries
   Packets   Sent  Lost  Repeated
   Receipts     1     0         0
-  Others      27     0         0
+  Others      31     0         0
 
   """
 
@@ -62,15 +62,17 @@ const detour_trace = """
   [5m 1s] Hornero declines Ñandú's offer
   [10m] Ceibo submits Ceibo#1
   [10m] Ceibo evicts Hornero#2
-  [10m] Ceibo asks Ñandú for machines, for a job of Hornero's
+  [10m] Ceibo asks Hornero if it has room for Hornero#2
   [10m] Ceibo starts Ceibo#1
-  [10m 1s] Ñandú offers Ceibo 1 machine, for a job of Hornero's
-  [10m 2s] Ceibo sends Hornero#2 onward to Ñandú
-  [10m 3s] Ñandú starts Hornero#2
-  [30m 3s] Ñandú finishes Hornero#2
-  [30m 3s] Ñandú offers Ceibo 1 machine, for a job of Hornero's
-  [30m 4s] Hornero has Ñandú's receipt for Hornero#2: 20m
-  [30m 4s] Ceibo declines Ñandú's offer
+  [10m 1s] Hornero tells Ceibo that it has no room for Hornero#2
+  [10m 2s] Ceibo asks Ñandú for machines, for a job of Hornero's
+  [10m 3s] Ñandú offers Ceibo 1 machine, for a job of Hornero's
+  [10m 4s] Ceibo sends Hornero#2 onward to Ñandú
+  [10m 5s] Ñandú starts Hornero#2
+  [30m 5s] Ñandú finishes Hornero#2
+  [30m 5s] Ñandú offers Ceibo 1 machine, for a job of Hornero's
+  [30m 6s] Hornero has Ñandú's receipt for Hornero#2: 20m
+  [30m 6s] Ceibo declines Ñandú's offer
   [40m] Ceibo finishes Ceibo#1
   [40m] Ceibo offers Hornero 1 machine
   [40m 1s] Hornero declines Ceibo's offer

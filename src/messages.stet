@@ -3,18 +3,24 @@
 // A node with waiting jobs asks each cooperative that they may go to. The request stands until it's
 // used up. A host with spare machines holds them and offers them to one requester, which answers
 // with jobs. When a guest finishes, its host sends the owner a receipt. When local work displaces a
-// guest, its host asks the others in the owner's name, and sends it home if no machine turns up
-// soon.
-import ./jobs { Coop, Job }
+// guest, its host asks the owner whether it has room. If so, the guest goes home. If not, the host
+// asks the others in the owner's name, and sends the guest home if no machine turns up soon.
+import ./jobs { Coop, Job, JobNumber }
 import ./ledger { Receipt }
 import ./machines { Ticket }
 
 pub data Offer { ticket: Ticket, owner: Coop, slots: Size }
 
+// Whether an owner has room for one of its jobs. A host numbers its displacements with `serial`, so
+// that an answer about an earlier one isn't taken for the latest.
+pub data Question { job: JobNumber, serial: Int }
+
 pub type Message =
   | ask(owner: Coop)  // for machines to run this owner's jobs
   | offer(Offer)
   | answer(Offer, jobs: List<Job>)  // With fewer jobs than slots, it also ends the request.
+  | ask_room(Question)
+  | tell_room(Question, has_room: Bool)
   | send_home(Job)
   | receipt(Receipt)
 
@@ -37,7 +43,7 @@ pub spec fn cargo(message: Message) -> [Job] {
   match message {
     :answer(_, jobs) => jobs
     :send_home(job) => [job]
-    :ask(_) | :offer(_) | :receipt(_) => []
+    :ask(_) | :offer(_) | :ask_room(_) | :tell_room(_, _) | :receipt(_) => []
   }
 }
 
@@ -50,6 +56,6 @@ pub spec fn may_go_to(message: Message, coop: Coop) -> Bool {
   match message {
     :answer(_, jobs) => every job in jobs { not job.excludes.has(coop) }
     :send_home(job) => job.owner == coop and not job.excludes.has(coop)
-    :ask(_) | :offer(_) | :receipt(_) => true
+    :ask(_) | :offer(_) | :ask_room(_) | :tell_room(_, _) | :receipt(_) => true
   }
 }

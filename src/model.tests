@@ -4,7 +4,7 @@
 import ./jobs { Coop, Job, Seconds }
 import ./ledger { Receipt }
 import ./machines { Run }
-import ./messages { Message, Offer }
+import ./messages { Message, Offer, Question }
 import ./node { Event, Request }
 import ./post { Content, Packet }
 import ./samples { Loss, crowded, interrupted }
@@ -13,7 +13,7 @@ import ./simulation { Step }
 
 type Numbered { peer: Coop, number: Int, content: Content }
 type Unacked { packet: Numbered, last_sent: Seconds }
-type Displaced { job: Job, stays_until: Seconds }
+type Displaced { job: Job, stays_until: Seconds, owner_is_full: Bool = false }
 
 type Model {
   me: Coop,
@@ -23,6 +23,7 @@ type Model {
   now: Seconds = 0,
   waiting: List<Job> = [],
   displaced: List<Displaced> = [],
+  losses: List<Job> = [],   // a guest for each time that one lost a machine here
   running: List<Run> = [],  // in the order that they started
   held: List<Int> = [],     // a ticket for each machine that's held
   offer_count: Int = 0,
@@ -71,10 +72,37 @@ fn Model.send_home(edit self, job: Job) {
 }
 
 fn Model.displace(edit self, job: Job) {
-  hosts = @partners.filter(host => host != job.owner and not job.excludes.has(host))
-  for host in hosts { @ask(host, job.owner) }
-  stay = if hosts.is_empty() { 0 } else { 3 * @retry_after }
-  @displaced.push(Displaced { job, stays_until: @now + stay })
+  if @partners.all(host => host == job.owner or job.excludes.has(host)) {
+    @displaced.push(Displaced { job, stays_until: @now })
+  } else {
+    @events.push(:asked_room(job))
+    @send(job.owner, :ask_room(Question { job: job.number, serial: @losses.size }))
+    @displaced.push(Displaced { job, stays_until: @now + 3 * @retry_after })
+  }
+
+  @losses.push(job)
+}
+
+fn Model.tell_room(edit self, host: Coop, question: Question) {
+  has_room = @running.count(run => run.job.owner == @me) < @member.machines
+  @events.push(:told_room(host, question.job, has_room))
+  @send(host, :tell_room(question, has_room))
+}
+
+// An answer counts if the guest is waiting here, and hasn't lost another machine since the
+// question.
+fn Model.hear_room(edit self, question: Question, has_room: Bool) {
+  job = @losses[question.serial]
+  if @losses[question.serial + 1..].has(job) { return }
+  at = @displaced.find_where(guest => guest.job == job) else return
+  if has_room {
+    @displaced[at].stays_until = @now
+  } else {
+    @displaced[at].owner_is_full = true
+    for host in copy @partners {
+      if host != job.owner and not job.excludes.has(host) { @ask(host, job.owner) }
+    }
+  }
 }
 
 fn Model.finish_runs(edit self) {
@@ -107,7 +135,8 @@ fn Model.start_own_jobs(edit self) {
 }
 
 fn Model.answer(edit self, host: Coop, offer: Offer) {
-  here = @waiting + @displaced.map(guest => guest.job).sorted_by(job => job.number)
+  guests = @displaced.filter(guest => guest.owner_is_full).map(guest => guest.job)
+  here = @waiting + guests.sorted_by(job => job.number)
   var jobs = here.filter(job => job.owner == offer.owner and not job.excludes.has(host))
   jobs.truncate(offer.slots)
   @waiting.retain(job => not jobs.has(job))
@@ -159,6 +188,8 @@ fn Model.receive(edit self, packet: Packet) {
       :ask(owner) => @requests.push(Request { peer: from, owner })
       :offer(offer) => @answer(from, offer)
       :answer(offer, jobs) => @admit(from, offer, jobs)
+      :ask_room(question) => @tell_room(from, question)
+      :tell_room(question, has_room) => @hear_room(question, has_room)
       :send_home(job) => @waiting.push(job)
       :receipt(_) => {}
     }

@@ -33,6 +33,11 @@ fn Narrator.tell(self, event: Event) -> Text {
     :finished(run) => "finishes {@job(run.job)}"
     :evicted(run) => "evicts {@job(run.job)}"
     :turned_away(job) => "no longer holds a machine for {@job(job)}"
+    :asked_room(job) => "asks {@name(job.owner)} if it has room for {@job(job)}"
+    :told_room(host, number, has_room) => {
+      room = if has_room { "room" } else { "no room" }
+      "tells {@name(host)} that it has {room} for {@label(@me, number)}"
+    }
     :asked(host, owner) => "asks {@name(host)} for machines{@on_behalf(@me, owner)}"
     :offered(to, offer) => {
       machines = offer.slots.with_noun("machine", "machines")

@@ -1,9 +1,9 @@
 // The rules that each cooperative's node follows. A node knows only its own state and what arrives
 // in packets. It uses no ports: its caller tells it the time, and carries its packets.
-import ./jobs { Backlog, Coop, Job, Seconds }
+import ./jobs { Backlog, Coop, Job, JobNumber, Seconds }
 import ./ledger { Ledger, Receipt, lists }
 import ./machines { Machines, Run, Ticket }
-import ./messages { Letter, Message, Offer, cargo, copies_in, may_go_to, receipts_to }
+import ./messages { Letter, Message, Offer, Question, cargo, copies_in, may_go_to, receipts_to }
 import ./post { Packet, Post, delivers_what_it_heard }
 
 pub data Settings {
@@ -21,6 +21,8 @@ pub type Event =
   | finished(Run)
   | evicted(Run)
   | turned_away(Job)  // Local work took the machine that was held for it.
+  | asked_room(Job)
+  | told_room(host: Coop, JobNumber, has_room: Bool)
   | asked(host: Coop, owner: Coop)
   | offered(to: Coop, Offer)
   | declined(host: Coop)
@@ -48,11 +50,21 @@ spec fn updated(requests: [Request], peer: Coop, message: Message) -> [Request] 
   }
 }
 
-// A guest that has lost its machine, and waits for one here or for another host's offer.
-type Displaced { job: Job, goes_home_at: Seconds }
+// A guest that has lost its machine. It waits for one here, for its owner's answer and then for
+// another host's offer.
+type Displaced {
+  job: Job,
+  question: Question,
+  goes_home_at: Seconds,
+  may_go_onward: Bool = false,  // Its owner has answered that it has no room.
+}
 
 fn Displaced.suits(self, owner: Coop, host: Coop) -> Bool {
-  @job.owner == owner and @job.may_visit(host)
+  @may_go_onward and @job.owner == owner and @job.may_visit(host)
+}
+
+fn Displaced.awaits(self, owner: Coop, question: Question) -> Bool {
+  @job.owner == owner and @question == question
 }
 
 pub type Node {
@@ -67,6 +79,7 @@ pub type Node {
   requests: List<Request> = [],  // made to us, oldest first
   asked: Set<Request> = Set(),   // made by us
   next_ticket: Ticket = 0,
+  next_serial: Int = 0,
   events: List<Event> = [],
   pub readonly finished: ProofOnly<List<Run>> = proof_only([]),  // every run that has ended here
 }
@@ -258,20 +271,52 @@ fn Node.start_own_jobs(edit self, now: Seconds) {
   }
 }
 
-// Asks the other hosts that the guest may go to, in its owner's name. If there are none, it only
-// stays until the end of this step.
+fn Node.other_hosts(self, job: Job) -> List<Coop> {
+  @partners.filter(host => host != job.owner and job.may_visit(host))
+}
+
+// Asks the guest's owner whether it has room. If the guest has nowhere else to go, there's nothing
+// to ask, and it only stays until the end of this step.
 fn Node.displace(edit self, job: Job, now: Seconds) {
   claim @took_on(old self, [job])
 
-  hosts = @partners.filter(host => host != job.owner and job.may_visit(host))
-  for host in hosts {
-    invariant @took_on(old self, [])
-
-    @ask(host, job.owner, now)
+  question = Question { job: job.number, serial: @next_serial }
+  @next_serial += 1
+  has_choice = not @other_hosts(job).is_empty()
+  if has_choice {
+    @events.push(:asked_room(job))
+    @post.send(job.owner, :ask_room(question), now)
   }
 
-  goes_home_at = if hosts.is_empty() { now } else { now + @onward_wait }
-  @displaced.push(Displaced { job, goes_home_at })
+  goes_home_at = if has_choice { now + @onward_wait } else { now }
+  @displaced.push(Displaced { job, question, goes_home_at })
+}
+
+fn Node.tell_room(edit self, host: Coop, question: Question, now: Seconds) {
+  has_room = @machines.has_room_for_own()
+  @events.push(:told_room(host, question.job, has_room))
+  @post.send(host, :tell_room(question, has_room), now)
+}
+
+// A guest whose owner has room only leaves at the end of this step, so it's ranked here once more.
+fn Node.hear_room(edit self, owner: Coop, question: Question, has_room: Bool, now: Seconds) {
+  claim @took_on(old self, [])
+
+  // Serials rise along the list. The answer is stale if its guest has left or started again.
+  at = @displaced.partition_point(guest => guest.question.serial < question.serial)
+  if not (@displaced.get(at) is some(guest) and guest.awaits(owner, question)) { return }
+
+  if has_room {
+    @displaced[at].goes_home_at = now
+    return
+  }
+
+  @displaced[at].may_go_onward = true
+  for host in @other_hosts(@displaced[at].job) {
+    invariant @took_on(old self, [])
+
+    @ask(host, owner, now)
+  }
 }
 
 fn Node.send_unplaced_guests_home(edit self, now: Seconds) {
@@ -343,6 +388,8 @@ fn Node.handle(edit self, from: Coop, message: Message, now: Seconds) {
     :ask(owner) => @requests.push(Request { peer: from, owner })
     :offer(offer) => @answer_offer(from, offer, now)
     :answer(offer, jobs) => @admit_guests(from, offer, jobs, now)
+    :ask_room(question) => @tell_room(from, question, now)
+    :tell_room(question, has_room) => @hear_room(from, question, has_room, now)
     :send_home(job) => {
       @backlog.add(job)
       @start_own_jobs(now)
@@ -460,11 +507,12 @@ fn Node.answer_offer(edit self, host: Coop, offer: Offer, now: Seconds) {
   @post.send(host, :answer(offer, jobs), now)
 }
 
-// No older guest of the same owner is waiting here that could go to `host` instead.
+// No older guest of the same owner is waiting here that could go to `host` instead. Only one whose
+// owner has no room can go to another host.
 spec fn Node.is_oldest_guest(self, job: Job, host: Coop) -> Bool {
   every guest in @displaced {
     if guest.job.owner == job.owner and not guest.job.excludes.has(host) {
-      job.number <= guest.job.number
+      job.number <= guest.job.number or (host != @me and not guest.may_go_onward)
     }
   }
 }

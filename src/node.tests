@@ -201,9 +201,9 @@ test "an evicted guest goes home if nobody offers in time" {
   expect bench.events.has((b, :sent(guest, a)))
 }
 
-test "a job that's away waits while its owner is idle, and starts as soon as it's home" {
+test "a job whose owner had no room isn't called back, and starts as soon as it's home" {
   var bench = Bench.new([(1, 0), (1, 1), (1, 0)])
-  bench.submit(a, 10)
+  bench.submit(a, 22)  // It ends a second after a answers.
   guest = bench.submit(a, 40)
   bench.pass(20)
   bench.submit(b, 200)
@@ -279,11 +279,13 @@ test "a displaced guest goes before a requester, unless the requester is owed mo
 }
 
 // Two of a's jobs run at b, and both lose their machines in the same second. The first to come free
-// afterward is the one that b's shorter job has, or else c's if it lends, or else a's own.
+// afterward is the one that b's shorter job has, or else c's if it lends, or else a's own. That one
+// is free either before a answers, or only after.
 test "of two guests that were evicted together, the older gets the first machine" {
-  (short_job, c_lends, place) = each((5, 0, b), (500, 1, c), (500, 0, a))
+  (own_job, short_job, c_lends, place) =
+    each((25, 5, 0, b), (25, 500, 1, c), (25, 500, 0, a), (10, 500, 0, a), (10, 500, 1, a))
   var bench = Bench.new([(1, 0), (2, 2), (1, c_lends)])
-  bench.submit(a, 10)
+  bench.submit(a, own_job)
   bench.submit(c, 10)
   older = bench.submit(a, 100)
   newer = bench.submit(a, 100)

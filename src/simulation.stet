@@ -73,7 +73,7 @@ fn Site.new(scenario: Scenario, me: Coop) -> Site {
     machines: member.machines,
     lending_limit: member.lending_limit,
     retry_after,
-    onward_wait: 3 * retry_after,  // enough for a request and an offer to be lost once each
+    onward_wait: 3 * retry_after,  // enough to ask the owner and then a host, and for one retry
   }
 
   Site { node: Node.new(settings), submissions: scenario.submissions(me) }
@@ -235,6 +235,8 @@ fn World.count(edit self, event: Event, coop: Coop, now: Seconds) {
     }
     :started(_)
       | :turned_away(_)
+      | :asked_room(_)
+      | :told_room(_, _, _)
       | :asked(_, _)
       | :offered(_, _)
       | :declined(_)

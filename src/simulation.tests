@@ -37,7 +37,7 @@ fn member(name: Str, jobs: [(Seconds, Seconds)]) -> Member {
 }
 
 test "a guest's wait includes its travels and the work that it lost" {
-  // The guest starts at B at 3, and loses its machine at 20. It starts at C at 23, and loses that
+  // The guest starts at B at 3, and loses its machine at 20. It starts at C at 25, and loses that
   // one at 50. It's home at 60, and starts at B again at 123, once B is free.
   members = [
     member("A", [(0, 500), (0, 40)]),
@@ -47,7 +47,7 @@ test "a guest's wait includes its travels and the work that it lost" {
   network = Conditions { loss_percent: 0, repeat_percent: 0, min_delay: 1, max_delay: 1 }
   outcome = run(Scenario { seed: 1, network, members }, _ => {})
   expect outcome.stats == [
-    JobStats { waits: [123, 0], sent_onward: 1, sent_home: 1, work_lost: 17 + 27 },
+    JobStats { waits: [123, 0], sent_onward: 1, sent_home: 1, work_lost: 17 + 25 },
     JobStats { waits: [0] },
     JobStats { waits: [0, 0] },
   ]
