@@ -152,3 +152,44 @@ test "a reader that goes away ends the tool with 141" with scenarios {
     expect process.wait_for_exit(1m) == 141
   })
 }
+
+// Whole runs in which a guest is displaced, and what each has to print.
+const room_cases: [(Str, [u8])] = embed "../test/room/"
+
+fn room_case(name: Str) -> Text {
+  (room_cases.first_where(((file, _)) => file == name) else panic("no such file")).1.utf8_lossy()
+}
+
+fn expect_case(name: Str, arguments: Str = "- --trace") {
+  expect run_command(arguments, input: room_case("{name}.json"))
+    == CommandResult { stdout: room_case("{name}.txt") }
+}
+
+test "a guest goes home to an idle owner, and isn't passed between hosts" with scenarios {
+  with_tool(() => expect_case("idle_owner", "-"))
+}
+
+test "a guest goes onward while its owner is busy, and home once it isn't" with scenarios {
+  with_tool(() => expect_case("onward_then_home"))
+}
+
+test "a machine that runs a guest counts as room" with scenarios {
+  with_tool(() => expect_case("guest_at_home"))
+}
+
+test "guests go home oldest first, and one that finds no machine is sent out again" with scenarios {
+  with_tool(() => expect_case("sent_out_again"))
+}
+
+test "an answer is ignored if the guest started again, though it's displaced once more"
+    with scenarios {
+  with_tool(() => expect_case("stale_answer"))
+}
+
+test "an offer passes over an older guest that has no answer yet" with scenarios {
+  with_tool(() => expect_case("passed_over"))
+}
+
+test "a guest that excludes every other host goes home with no question" with scenarios {
+  with_tool(() => expect_case("no_question"))
+}

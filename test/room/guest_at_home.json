@@ -1,0 +1,13 @@
+{
+  "cooperatives": [
+    {"name": "A", "machines": 1, "lending_limit": 1, "jobs": [
+      {"at": "0s", "takes": "10m"}, {"at": "0s", "takes": "1h"}
+    ]},
+    {"name": "B", "machines": 1, "lending_limit": 1, "jobs": [
+      {"at": "30m", "takes": "5m"}
+    ]},
+    {"name": "C", "machines": 1, "lending_limit": 0, "jobs": [
+      {"at": "20m", "takes": "2h"}, {"at": "20m", "takes": "40m"}
+    ]}
+  ]
+}
