@@ -5,7 +5,7 @@ import ./ledger { Ledger, Tally }
 import ./messages { Message }
 import ./node { Event }
 import ./post { Packet }
-import ./samples { Loss, crowded, interrupted }
+import ./samples { Loss, crowded, interrupted, swamped }
 import ./scenario { Scenario }
 import ./simulation { Step }
 
@@ -30,7 +30,7 @@ type Auditor {
   displaced: Map<Job, Coop> = Map(),  // guests that have no machine, and their hosts
   losses: Map<Job, Int> = Map(),
   inquiries: Map<(Coop, Coop), Deque<Inquiry>> = Map(),  // not yet answered, by host and owner
-  no_room: Set<Job> = Set(),  // Its owner was asked after its last loss, and had no room.
+  no_room: Set<Job> = Set(),  // displaced, and refused by its owner since its last loss
   no_room_at_offer: Map<(Coop, Int), Set<Job>> = Map(),  // when each offer was read
   receipts_sent: Map<Favor, Receipts> = Map(),
   receipts_arrived: Map<Favor, Receipts> = Map(),
@@ -86,7 +86,6 @@ fn Auditor.expect_most_owed(self, host: Coop, owner: Coop) {
 fn Auditor.see_loss(edit self, job: Job, host: Coop) {
   @displaced[job] = host
   @losses.increment(job)
-  @no_room.swap_remove(job)
 }
 
 // The guests that had a "no room" answer when the node read the offer that it fills with this job.
@@ -106,6 +105,7 @@ fn Auditor.could_fill_offer(self, job: Job, step: Step) -> Set<Job> {
 // it.
 fn Auditor.see_guest_leave(edit self, job: Job, to: Coop, step: Step) {
   host = @displaced.swap_remove(job) else return
+  @no_room.swap_remove(job)
 
   // Rule 8.
   if to != host and to != job.owner { expect @could_fill_offer(job, step).has(job) }
@@ -124,7 +124,8 @@ fn Auditor.see_guest_leave(edit self, job: Job, to: Coop, step: Step) {
 // Answers are paired with questions by their order, so a wrong serial can't fool the auditor.
 fn Auditor.see_room_told(edit self, host: Coop, owner: Coop, has_room: Bool) {
   inquiry = @inquiries[(host, owner)].pop_front() else panic("an answer follows a question")
-  if not has_room and inquiry.losses == @losses[inquiry.job] { @no_room.add(inquiry.job) }
+  is_current = @displaced.has(inquiry.job) and inquiry.losses == @losses[inquiry.job]
+  if is_current and not has_room { @no_room.add(inquiry.job) }
 }
 
 fn Auditor.see_arrival(edit self, packet: Packet) {
@@ -291,6 +292,17 @@ test "every rule holds at every step" (seed: Int, loss: Loss) { _ = audit(crowde
 
 test "every rule holds when short jobs keep displacing guests" (seed: Int, loss: Loss) {
   _ = audit(interrupted(seed, loss))
+}
+
+test "every rule holds when an owner often has no room, and its guests go onward" {
+  var sent_onward = 0
+  for loss in [0, 20, 50] {
+    for seed in 0..60 {
+      sent_onward += audit(swamped(1000 * loss + seed, loss)).stats[0].sent_onward
+    }
+  }
+
+  expect sent_onward > 50
 }
 
 test "every rule holds when nine packets in ten are lost" {

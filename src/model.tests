@@ -7,7 +7,7 @@ import ./machines { Run }
 import ./messages { Message, Offer, Question }
 import ./node { Event, Request }
 import ./post { Content, Packet }
-import ./samples { Loss, crowded, interrupted }
+import ./samples { Loss, crowded, interrupted, swamped }
 import ./scenario { Member, Scenario }
 import ./simulation { Step }
 
@@ -297,4 +297,9 @@ test "each node does just what the model does, on a fixed set of samples" {
 test "each node does just what the model does, when short jobs keep displacing guests" {
   loss = each(0, 20, 50)
   for seed in 0..60 { compare(interrupted(1000 * loss + seed, loss)) }
+}
+
+test "each node does just what the model does, when an owner often has no room" {
+  loss = each(0, 20, 50)
+  for seed in 0..60 { compare(swamped(1000 * loss + seed, loss)) }
 }

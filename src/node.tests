@@ -310,3 +310,65 @@ test "a receipt is told when it's booked, even if an earlier message is still mi
   expect bench.owed(a, b) == 11
   expect bench.events.has((a, :booked(Receipt { job: second.number, seconds: 11 }, b)))
 }
+
+// One of a's jobs runs at b, and c is idle. It's second 19, so a's other job may be over.
+fn bench_with_guest(own_job: Seconds) -> (Bench, Job) {
+  var bench = Bench.new([(1, 1), (1, 1), (1, 1)])
+  bench.submit(a, own_job)
+  bench.submit(c, 10)
+  guest = bench.submit(a, 100)
+  bench.pass(19)
+  (bench, guest)
+}
+
+test "a held machine counts as room, and answering doesn't take it from the guest it's held for" {
+  (start, guest) = bench_with_guest(10)
+  var bench = start
+  bench.submit(c, 500)
+  rival = bench.submit(c, 500, [b])
+  bench.pass(1)
+  bench.submit(b, 500)
+  bench.pass(2)
+  expect bench.events.has((a, :told_room(b, guest.number, true)))
+  expect bench.nodes[0].machines.holds.sum(hold => hold.slots) == 1
+  bench.pass(1)
+  expect bench.starts(rival) == [a]
+  bench.pass(1)
+  expect bench.starts(guest) == [b, a]
+}
+
+test "a guest gets a machine that its host frees in the second that the answer is read" {
+  (start, guest) = bench_with_guest(each(10, 500))
+  var bench = start
+  bench.submit(b, 2)
+  bench.pass(20)
+  expect bench.starts(guest) == [b, b]
+  expect not bench.events.any(((coop, event)) => coop == b and event is :sent(_, _))
+}
+
+test "a guest whose owner never answers goes home on time, and not onward" {
+  (start, guest) = bench_with_guest(500)
+  var bench = start
+  bench.submit(b, 500)
+  for _ in 0..9 {
+    bench.pass(1)
+    bench.in_flight.retain(packet => packet.content is not :message(:tell_room(_, _)))
+  }
+
+  expect not bench.events.any(((coop, event)) => coop == b and event is :asked(_, _) | :sent(_, _))
+  bench.pass(1)
+  expect bench.events.has((b, :sent(guest, a)))
+}
+
+test "a question that's lost and then repeated is answered once" {
+  (start, guest) = bench_with_guest(500)
+  var bench = start
+  bench.submit(b, 500)
+  bench.pass(1)
+  lost = replace(edit bench.in_flight, [])
+  bench.pass(3)
+  bench.in_flight += lost + lost
+  bench.pass(20)
+  expect bench.events.count(((_, event)) => event is :told_room(_, _, _)) == 1
+  expect bench.starts(guest) == [b, c]
+}

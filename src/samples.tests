@@ -56,4 +56,20 @@ pub fn interrupted(seed: Int, loss_percent: Int) -> Scenario {
   scenario
 }
 
+// The same, but long jobs fill the first cooperative's machines for a while, and it has a few more.
+// So it has no room for those when they're displaced, and other hosts often do.
+pub fn swamped(seed: Int, loss_percent: Int) -> Scenario {
+  var scenario = interrupted(seed, loss_percent)
+  edit owner = scenario.members[0]
+  owner.batches = [
+    Batch { at: 0, over: 0, count: owner.machines, takes: 600, excludes: [] },
+    Batch { at: 1, over: 0, count: 3, takes: 200, excludes: [] },
+  ]
+  for edit host in scenario.members[1..] {
+    host.batches.push(Batch { at: 0, over: 800, count: 8, takes: 40, excludes: [] })
+  }
+
+  scenario
+}
+
 pub type Loss = Int where 0 <= it <= 60
