@@ -98,6 +98,40 @@ pub type Node {
   claim every host: Coop {
     lists(@ledger.account(host).received, receipts_from(@post.heard, host))
   }
+  // Each serial is used once, so no answer to an earlier question can match a new one.
+  claim every letter in @post.sent {
+    if letter.message is :ask_room(question) { question.serial < @next_serial }
+  }
+  // We only answer a question that was put to us.
+  claim every letter in @post.sent {
+    if letter.message is :tell_room(question, _) {
+      @post.delivered.has(Letter { peer: letter.peer, message: :ask_room(question) })
+    }
+  }
+  // A guest is only free to go onward once its own question has had the answer "no room".
+  claim every guest in @displaced { guest.question.job == guest.job.number }
+  claim every guest in @displaced {
+    if guest.may_go_onward { @has_no_room_for(guest) }
+  }
+  // By whatever route, another's job only leaves for home, unless its owner has said "no room".
+  claim every letter in @post.sent {
+    every job in cargo(letter.message) {
+      job.owner == @me or job.owner == letter.peer or was_refused(job, @post.delivered)
+    }
+  }
+
+// The guest's owner has answered "no room" to the question from when it last lost a machine.
+spec fn Node.has_no_room_for(self, guest: Displaced) -> Bool {
+  @post.delivered.has(Letter { peer: guest.job.owner, message: :tell_room(guest.question, false) })
+}
+
+spec fn was_refused(job: Job, letters: [Letter]) -> Bool {
+  letters.any(letter => {
+    letter.peer == job.owner
+      and letter.message is :tell_room(question, false)
+      and question.job == job.number
+  })
+}
 
 pub spec fn Node.receipts_due(self, owner: Coop) -> [Receipt] {
   @finished
@@ -280,6 +314,13 @@ fn Node.other_hosts(self, job: Job) -> List<Coop> {
 fn Node.displace(edit self, job: Job, now: Seconds) {
   claim @took_on(old self, [job])
 
+  // The guest waits on a question that has never been asked, so it needs a new answer to go onward.
+  claim @displaced.last() is some(guest)
+    and @displaced == old @displaced + [guest]
+    and guest.job == job
+    and not guest.may_go_onward
+    and every letter in old @post.sent { letter.message != :ask_room(guest.question) }
+
   question = Question { job: job.number, serial: @next_serial }
   @next_serial += 1
   has_choice = not @other_hosts(job).is_empty()
@@ -293,6 +334,14 @@ fn Node.displace(edit self, job: Job, now: Seconds) {
 }
 
 fn Node.tell_room(edit self, host: Coop, question: Question, now: Seconds) {
+  proved require @post.delivered.has(Letter { peer: host, message: :ask_room(question) })
+
+  // The answer is true, and it reserves nothing and evicts nobody.
+  claim @post.sent
+    == old @post.sent
+      + [Letter { peer: host, message: :tell_room(question, @machines.own.size < @machines.count) }]
+  claim identical(self, Node { ..old self, post: @post, events: @events })
+
   has_room = @machines.has_room_for_own()
   @events.push(:told_room(host, question.job, has_room))
   @post.send(host, :tell_room(question, has_room), now)
@@ -300,7 +349,21 @@ fn Node.tell_room(edit self, host: Coop, question: Question, now: Seconds) {
 
 // A guest whose owner has room only leaves at the end of this step, so it's ranked here once more.
 fn Node.hear_room(edit self, owner: Coop, question: Question, has_room: Bool, now: Seconds) {
+  proved require @post.delivered.has(Letter {
+    peer: owner,
+    message: :tell_room(question, has_room),
+  })
+
   claim @took_on(old self, [])
+
+  // An answer that no guest is waiting on is ignored, and none changes what a guest waits on.
+  claim if every guest in old @displaced { guest.question != question } {
+    identical(self, old self)
+  }
+
+  claim @displaced.size == old @displaced.size and every at, guest in old @displaced {
+    @displaced[at].job == guest.job and @displaced[at].question == guest.question
+  }
 
   // Serials rise along the list. The answer is stale if its guest has left or started again.
   at = @displaced.partition_point(guest => guest.question.serial < question.serial)
@@ -379,7 +442,7 @@ fn Node.receive(edit self, packet: Packet, now: Seconds) {
 }
 
 fn Node.handle(edit self, from: Coop, message: Message, now: Seconds) {
-  proved require may_go_to(message, @me)
+  proved require may_go_to(message, @me), @post.delivered.has(Letter { peer: from, message })
   claim if (old self).puts_own_work_first() { @puts_own_work_first() }
   claim @took_on(old self, cargo(message))
   claim @requests == updated(old @requests, from, message)
@@ -452,7 +515,8 @@ fn Node.lend_spare_machines(edit self, now: Seconds) {
 
 fn Node.restart_guest(edit self, at: Size, now: Seconds) {
   proved require at < @displaced.size, @machines.lendable() > 0
-  proved require @owes_most(@displaced[at].job.owner), @is_oldest_guest(@displaced[at].job, @me)
+  proved require @owes_most(@displaced[at].job.owner),
+    is_oldest(@displaced[at].job, @displaced, @me)
   claim @took_on(old self, [])
 
   job = @displaced.remove(at).job
@@ -489,11 +553,21 @@ fn Node.answer_offer(edit self, host: Coop, offer: Offer, now: Seconds) {
   claim if (old self).puts_own_work_first() { @puts_own_work_first() }
   claim @took_on(old self, [])
 
+  // A guest goes onward only after a "no room" answer about its latest loss.
+  claim before Post.send(_, _, message, _) {
+    every job in cargo(message) {
+      job.owner == (old self).me or (old self).may_send_onward(job)
+    }
+  }
+
   var jobs = List<Job>()
   while jobs.size < offer.slots and @take_job(offer.owner, host) is some(job) {
     invariant every each: Job {
       @copies(each) + jobs.count_of(each) == (old self).copies(each)
     }
+
+    invariant every guest in @displaced { (old @displaced).has(guest) }
+    invariant every each in jobs { each.owner == @me or (old self).may_send_onward(each) }
 
     @events.push(:sent(job, host))
     jobs.push(job)
@@ -507,19 +581,26 @@ fn Node.answer_offer(edit self, host: Coop, offer: Offer, now: Seconds) {
   @post.send(host, :answer(offer, jobs), now)
 }
 
-// No older guest of the same owner is waiting here that could go to `host` instead. Only one whose
-// owner has no room can go to another host.
-spec fn Node.is_oldest_guest(self, job: Job, host: Coop) -> Bool {
-  every guest in @displaced {
+spec fn Node.may_send_onward(self, job: Job) -> Bool {
+  @displaced.any(guest => guest.job == job and @has_no_room_for(guest))
+}
+
+// None of these guests is an older one of the same owner's that could go to `host` instead.
+spec fn is_oldest(job: Job, guests: [Displaced], host: Coop) -> Bool {
+  every guest in guests {
     if guest.job.owner == job.owner and not guest.job.excludes.has(host) {
-      job.number <= guest.job.number or (host != @me and not guest.may_go_onward)
+      job.number <= guest.job.number
     }
   }
 }
 
 // Removes the owner's oldest job that is waiting here, and may go to `host`.
 fn Node.take_job(edit self, owner: Coop, host: Coop) -> Job? {
-  claim if owner != @me and result is some(job) { (old self).is_oldest_guest(job, host) }
+  claim if owner != @me and result is some(job) {
+    is_oldest(job, (old @displaced).filter(guest => guest.may_go_onward), host)
+  }
+
+  claim if result is some(job) { job.owner == @me or (old self).may_send_onward(job) }
 
   if owner == @me { return @backlog.take_for(host) }
   at = try @displaced.find_min_by(guest => (not guest.suits(owner, host), guest.job.number))

@@ -29,6 +29,12 @@ proof fn sends_only_what_it_got(site: Site, packet: Packet, job: Job) {
   prove copies_in(site.node.post.sent, job) > 0
 
   delivers_what_it_heard(site.node.post)
+  if not site.submissions.any(each => each.job == job) {
+    prove site.times_submitted(job) == 0
+    prove site.node.copies(job) >= 0
+    prove copies_in(site.node.post.delivered, job) > 0
+    prove site.node.post.delivered.any(letter => cargo(letter.message).has(job))
+  }
 }
 
 spec fn Site.is_set_up(self, scenario: Scenario, me: Coop) -> Bool {
