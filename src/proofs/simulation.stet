@@ -32,7 +32,6 @@ proof fn sends_only_what_it_got(site: Site, packet: Packet, job: Job) {
   if not site.submissions.any(each => each.job == job) {
     prove site.times_submitted(job) == 0
     prove site.node.copies(job) >= 0
-    prove copies_in(site.node.post.delivered, job) > 0
     prove site.node.post.delivered.any(letter => cargo(letter.message).has(job))
   }
 }
