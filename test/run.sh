@@ -53,3 +53,16 @@ END
 "$PROGRAM" largest.json > out
 expect_text out 'Finished 5,000,000 jobs'
 expect_text out 'Private tallies, which all agree'
+
+# 100,000 guests are evicted in one second, so no answer should have to search them all.
+cat > evicted.json <<'END'
+{"cooperatives": [
+  {"name": "Uno", "machines": 1, "lending_limit": 0, "jobs": [
+    {"at": "0s", "count": 100001, "takes": "1h"}]},
+  {"name": "Dos", "machines": 100000, "lending_limit": 100000, "jobs": [
+    {"at": "10m", "count": 100000, "takes": "5m"}]},
+  {"name": "Tres", "machines": 1, "lending_limit": 0}]}
+END
+"$PROGRAM" evicted.json > out
+expect_text out 'Finished 200,001 jobs'
+expect_text out 'Private tallies, which all agree'
