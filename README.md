@@ -24,12 +24,12 @@ but Tero never lends, so it's served second.
     Finished 12,000 jobs in 28d 8m 16s, with seed 1.
 
     Waiting times, in the pool and if each had worked alone
-    Cooperative  Jobs    Mean     Mean alone    Longest   Longest alone
-    Hornero      2300      6s        25m 48s    25m 17s      2h 40m 43s
-    Ceibo        1900      6s        56m 16s    23m 11s       5h 3m 19s
-    Ñandú        3400     25s     3h 26m 24s  1h 19m 6s      17h 1m 43s
-    Yerba        2200  1m 53s  3d 7h 55m 26s    40m 36s  8d 12h 21m 37s
-    Tero         2200  6m 20s  3d 6h 57m 32s     1h 10m   8d 11h 13m 4s
+    Cooperative  Jobs    Mean     Mean alone  Longest   Longest alone
+    Hornero      2300      6s        25m 48s  28m 38s      2h 40m 43s
+    Ceibo        1900      4s        56m 16s  23m 19s       5h 3m 19s
+    Ñandú        3400     24s     3h 26m 24s  46m 42s      17h 1m 43s
+    Yerba        2200  1m 53s  3d 7h 55m 26s  46m 29s  8d 12h 21m 37s
+    Tero         2200  6m 24s  3d 6h 57m 32s  56m 38s   8d 11h 13m 4s
 
 A job's wait runs from its submission to the start of the run that finished it, so it includes
 travel, and any work that was lost to an eviction.
@@ -69,13 +69,18 @@ travel, and any work that was lost to an eviction.
 2. A host with spare machines holds them, and **offers** them to the requester that it owes the
    most.
 3. The requester **answers** with jobs. What it doesn't use is offered to the next.
-4. If local work displaces a guest, the host asks the others in the owner's name. Meanwhile the
-   guest is ranked with the requesters for the host's own machines. It goes **onward** if another
-   host offers first, and **home** if no machine turns up soon.
+4. If local work displaces a guest, the host asks the owner whether it has **room**. If it has, the
+   guest goes **home**. If not, the host asks the others in the owner's name, and the guest goes
+   **onward** if one of them offers, or home if no machine turns up soon. Until it leaves, it's
+   ranked with the requesters for the host's own machines.
 5. When a guest finishes, the host credits itself and sends the owner a **receipt**.
 
 Every message is sent again until it's acknowledged. The rules are in src/node.stet, and NOTES.md
 has the finer points.
+
+**Beware of slow networks.** A host holds all of its spare machines for one requester until that one
+answers. With delays near a minute, a requester that's owed little can wait hours while machines run
+nothing.
 
 ## What's proved, and what's tested
 
@@ -108,6 +113,12 @@ a run ends, or that it ends without a panic. The numbers are those of the rules 
    most once. Between any two steps, each submitted job is in exactly one place: at a node, on its
    way to one, or finished. When a run ends, every message has been delivered, and every job has
    finished once.
+8. **The owner is asked before a job goes onward.** A guest is only sent in reply to an offer once
+   its owner has answered "no room" to a question that's new since the guest last lost a machine. An
+   answer that no guest is waiting on changes nothing. A node only answers questions that reached
+   it, says "no room" just when all of its machines run its own jobs, and reserves and evicts
+   nothing in answering. That the question is sent and answered, and that the guest then goes home
+   or onward, is only tested.
 
 It's also proved that a scenario with more than 5,000,000 jobs is refused.
 
@@ -118,13 +129,14 @@ arguments.
 ### Only tested
 
 - That runs end, with no panic, and that a node acts at the right second.
-- Rules 1 to 7 as they look from outside. An auditor (src/audit.tests) keeps its own books from the
+- Rules 1 to 8 as they look from outside. An auditor (src/audit.tests) keeps its own books from the
   packets and events of generated runs, and checks them and the node's ledger after each step. It
   can't see held machines, and checks at the end that all jobs and receipts got through.
 - The finer rules in NOTES.md on how nodes behave, such as oldest job first, ties between
   requesters, which machine local work takes, and when a displaced guest goes home. A plain model
   (src/model.tests) has to give the same events and packets as each node, at each step of generated
-  runs. Those runs have up to five cooperatives, with up to three machines each.
+  runs. Those runs have up to five cooperatives, with up to three machines each. test/room/ has
+  seven whole runs with displaced guests, and what each has to print.
 - Reading JSON, the messages for a bad scenario, the network's rates and delays, the options, the
   waiting times, the report and the trace. test/run.sh runs the built program on 5,000,000 jobs.
 
