@@ -10,20 +10,37 @@ None.
 2. We never lend more machines at once than our limit, and a machine runs one job at a time.
 3. A spare machine goes to the requester that we owe the most. A displaced guest that's waiting here
    counts as a request from its owner.
-4. A finished job earns credit once, however often its receipt arrives.
+4. Each host's share of a finished job is credited once, however often its notice or its receipt
+   arrives.
 5. Once the receipts have arrived, our tally and our partner's agree.
 6. Our job never travels to a cooperative that we excluded, even when a host sends it onward.
 7. No job is lost, and none runs in two places or finishes twice.
 8. A job is sent onward only if its owner, asked since the job last lost a machine, has said that it
    has no room.
+9. A finished job's credits, plus its work at home, add up to exactly its `takes`. An unfinished job
+   has earned nothing.
+10. A job's saved work never shrinks, and never exceeds the work really done on it.
 
-They hold however messages are lost, repeated or delayed, and that includes questions and answers.
+They hold however messages are lost, repeated or delayed, and that includes questions, answers and
+notices.
 
 ## Other rules
 - The lending limit is the most machines that a cooperative lends at one time. Nothing limits hours
   or debts, so a cooperative that never lends can go on borrowing whatever nobody else wants.
-- Interrupted work earns nothing. A guest that loses its machine starts again from the beginning,
-  and only the host that finishes it is credited.
+- A job saves, at no cost, whenever its work done reaches a multiple of `saves_every`, even in the
+  second that it's evicted. A save counts only if that work, from all of its runs together, exceeds
+  `resume_takes`.
+- An evicted job keeps its work up to its last save, wherever it goes next, and only the rest is
+  lost. One that has no save starts again from the beginning.
+- Each run of a job with saved work first occupies its machine for `resume_takes`, even at home or
+  at the same host. Resuming isn't work, so it's never saved, lost or credited.
+- A host's share of a job is the work that was kept from its runs there, plus the last run's work if
+  it finished there. Work at home earns nothing.
+- A host that finishes a job credits itself with its share, and sends the owner one receipt. Then
+  whoever finished it, host or owner, tells each other host that has a share, in the scenario's
+  order. Such a host credits itself and sends its receipt as it reads that notice, which is after
+  the sender's earlier messages.
+- A shared job counts as one job in each of its hosts' tallies.
 - Nodes don't crash or lie.
 - A host may hold all of its spare machines for one requester, for a round trip, since a request
   doesn't say how many jobs are waiting.
@@ -38,14 +55,15 @@ They hold however messages are lost, repeated or delayed, and that includes ques
 - A job is only sent away when all of its owner's machines are busy. The owner doesn't call it back
   if one of them comes free.
 - A debt is between two cooperatives: the machine time received from a partner, less that given to
-  it. Guests that are still running don't count, and nor do receipts that haven't arrived.
+  it. Jobs that haven't finished don't count, and nor do notices or receipts that are on their way.
 - Of requesters that are owed the same, the one whose standing request is oldest goes first. A
   displaced guest that's already at the host goes before them. Among such guests, the owner of the
   one that has waited longest goes first.
 - A guest is never evicted for another guest, however much that one's owner is owed.
-- Local work takes an idle machine first, then one held for a guest, then the newest guest's.
-- A displaced guest is ranked by what its owner is owed, and its owner pays. The host that passes
-  it on neither earns nor owes anything.
+- Local work takes an idle machine first, then one held for a guest, then that of the guest that
+  would lose the least work. Of those, it takes the last to start or resume.
+- A displaced guest is ranked by what its owner is owed, and its owner pays. A host neither earns
+  nor owes anything for passing it on.
 - When a guest loses its machine, or the one held for it, the host asks its owner whether it has
   room for that job. If the guest excludes every other host, there's no question, and it goes home
   in the same second.
@@ -61,8 +79,10 @@ They hold however messages are lost, repeated or delayed, and that includes ques
   its answer is read.
 - A message is sent again after twice `max_delay` plus 1s. A displaced guest goes home three times
   that long after it lost its machine, whether or not its owner has answered.
-- Each question and each answer is one message, which the report counts under Others.
+- Each question, answer and notice is one message, which the report counts under Others.
 - An exclusion works one way: a cooperative still hosts the jobs of one that it excludes.
 - Names are compared without regard to case. A repeated name, an unknown name in `excludes`, an
   unknown field and a cooperative that excludes itself are all refused.
+- A `saves_every` or `resume_takes` of `null` counts as not given. Any other `saves_every` brings the
+  report's table of saved work, even if it applies to no job.
 - A `lending_limit` above `machines` is allowed, and means that every idle machine may be lent.
