@@ -1,4 +1,5 @@
 // Build jobs, and the queue in which they wait for a machine.
+import ./progress { Progress, Saving }
 
 // A cooperative, by its position in the scenario.
 pub type Coop = distinct Int
@@ -10,8 +11,16 @@ pub type Seconds = Int
 pub type JobNumber = Int
 
 // A job carries its owner's exclusions, so that a host can obey them when it sends the job onward.
-pub data Job { owner: Coop, number: JobNumber, takes: Seconds, excludes: List<Coop> = [] }
-  where takes > 0, not excludes.has(owner)
+pub data Job {
+  owner: Coop,
+  number: JobNumber,
+  takes: Seconds,
+  excludes: List<Coop> = [],
+  // This is none if the job never saves. It's behind a pointer, since a run holds millions of jobs.
+  progress: Frozen<Progress>? = none,
+} where takes > 0, not excludes.has(owner)
+
+pub fn Job.saving(self) -> Saving? { @progress?.saving }
 
 pub fn Job.may_visit(self, coop: Coop) -> Bool { not @excludes.has(coop) }
 

@@ -4,6 +4,7 @@ import random
 import unicode
 import ./jobs { Coop, Job, Seconds }
 import ./network { Conditions, LossPercent, Percent }
+import ./progress { Progress, Saving }
 import ./spans { Span }
 
 // A run keeps every job in memory, at some 250 bytes each, so this many fit in 2 GB.
@@ -11,15 +12,27 @@ const max_jobs = 5_000_000
 
 pub type MachineCount = Size where it >= 1, "must be at least 1"
 
-pub data Scenario { seed: Int, network: Conditions, members: List<Member> }
+pub data Scenario {
+  seed: Int,
+  network: Conditions,
+  members: List<Member>,
+  mentions_saving: Bool = false,  // It has `saves_every` somewhere, even if that applies to no job.
+}
 
 pub data Member { name: Text, machines: MachineCount, lending_limit: Size, batches: List<Batch> }
 
 // Jobs that are alike. Each is submitted at a random time from `at` to `at + over`.
-pub data Batch { at: Seconds, over: Seconds, count: Size, takes: Seconds, excludes: List<Coop> }
+pub data Batch {
+  at: Seconds,
+  over: Seconds,
+  count: Size,
+  takes: Seconds,
+  excludes: List<Coop>,
+  saving: Saving? = none,
+}
 
 pub spec fn Batch.describes(self, job: Job) -> Bool {
-  job.takes == @takes and job.excludes == @excludes
+  job.takes == @takes and job.excludes == @excludes and job.saving() == @saving
 }
 
 pub data Submission { at: Seconds, job: Job }
@@ -47,8 +60,12 @@ data CoopEntry {
   machines: MachineCount,
   lending_limit: Size,
   excludes: List<Text> = [],
+  saves_every: SaveInterval? = none,
+  resume_takes: Span? = none,
   jobs: List<JobEntry> = [],
 }
+
+type SaveInterval = Span where it.seconds >= 1, "must be at least 1s"
 
 type Name = Text where is_name(it), "can't be blank or hold control characters"
 
@@ -58,6 +75,8 @@ data JobEntry {
   count: Size = 1,
   over: Span = Span { seconds: 0 },
   excludes: List<Text> = [],
+  saves_every: SaveInterval? = none,
+  resume_takes: Span? = none,
 } where takes.seconds >= 1, "a job takes at least 1s"
 
 fn is_name(text: Str) -> Bool {
@@ -74,9 +93,18 @@ spec fn Member.is_as_written(self, entry: CoopEntry, all: [CoopEntry]) -> Bool {
 spec fn Batch.is_as_written(self, jobs: JobEntry, owner: CoopEntry, all: [CoopEntry]) -> Bool {
   (@at, @over, @count, @takes)
       == (jobs.at.seconds, jobs.over.seconds, jobs.count, jobs.takes.seconds)
+    and saves_as_written(@saving, jobs, owner)
     and every coop, other in all {
       @excludes.has(Coop(coop))
         == (is_named(other, owner.excludes) or is_named(other, jobs.excludes))
+    }
+}
+
+// Each of the two times is the entry's own, or else its owner's.
+spec fn saves_as_written(saving: Saving?, jobs: JobEntry, owner: CoopEntry) -> Bool {
+  saving?.saves_every == (jobs.saves_every?.seconds else owner.saves_every?.seconds)
+    and if saving is some(given) {
+      given.resume_takes == (jobs.resume_takes?.seconds else owner.resume_takes?.seconds else 0)
     }
 }
 
@@ -139,7 +167,11 @@ pub fn parse(source: [u8]) -> Scenario {
     max_delay: (file.network.max_delay else file.network.min_delay).seconds,
   }
 
-  Scenario { seed: file.seed, network, members }
+  mentions_saving = file.cooperatives.any(entry => {
+    entry.saves_every is not none or entry.jobs.any(jobs => jobs.saves_every is not none)
+  })
+
+  Scenario { seed: file.seed, network, members, mentions_saving }
 }
 
 fn read_member(entry: CoopEntry, me: Coop, directory: Map<Text, Coop>) -> Member {
@@ -159,13 +191,24 @@ fn read_member(entry: CoopEntry, me: Coop, directory: Map<Text, Coop>) -> Member
     }
 
     excluded = look_up_excluded(jobs.excludes, entry.name, me, directory)
-    batches.push(read_batch(jobs, excluded, always_excluded))
+    batches.push(read_batch(jobs, excluded, always_excluded, read_saving(jobs, entry)))
   }
 
   Member { name: entry.name, machines: entry.machines, lending_limit: entry.lending_limit, batches }
 }
 
-fn read_batch(jobs: JobEntry, excluded: Set<Coop>, always_excluded: Set<Coop>) -> Batch {
+fn read_saving(jobs: JobEntry, owner: CoopEntry) -> Saving? {
+  saves_every = try (jobs.saves_every else owner.saves_every)
+  resume_takes = jobs.resume_takes else owner.resume_takes
+  Saving { saves_every: saves_every.seconds, resume_takes: resume_takes?.seconds else 0 }
+}
+
+fn read_batch(
+  jobs: JobEntry,
+  excluded: Set<Coop>,
+  always_excluded: Set<Coop>,
+  saving: Saving?,
+) -> Batch {
   claim every coop: Coop {
     result.excludes.has(coop) == (excluded.has(coop) or always_excluded.has(coop))
   }
@@ -176,6 +219,7 @@ fn read_batch(jobs: JobEntry, excluded: Set<Coop>, always_excluded: Set<Coop>) -
     count: jobs.count,
     takes: jobs.takes.seconds,
     excludes: excluded.union(always_excluded).keys().sorted(),
+    saving,
   }
 }
 
@@ -210,20 +254,21 @@ pub fn Scenario.network_rng(self) -> random.Rng { random.stream(@seed, 0) }
 
 fn Scenario.jobs_rng(self, owner: Coop) -> random.Rng { random.stream(@seed, 1 + Int(owner)) }
 
-// How many of these batches' jobs have the same length and exclusions as this one.
+// How many of these batches' jobs have the same length, exclusions and way of saving as this one.
 pub spec fn count_alike(batches: [Batch], job: Job) -> Int {
-  batches.sum(batch => if batch.takes == job.takes and batch.excludes == job.excludes {
-    batch.count
-  } else {
-    0
-  })
+  batches.sum(batch => if batch.describes(job) { batch.count } else { 0 })
 }
 
 spec fn count_submitted(submissions: [Submission], job: Job) -> Int {
-  submissions.count(each => each.job.takes == job.takes and each.job.excludes == job.excludes)
+  submissions.count(
+    each => each.job.takes == job.takes
+      and each.job.excludes == job.excludes
+      and each.job.saving() == job.saving()
+  )
 }
 
-// These are the jobs that the member's batches ask for, with the same lengths and exclusions.
+// These are the jobs that the member's batches ask for, with the same lengths, exclusions and
+// saving.
 pub spec fn Member.asks_for(self, submissions: [Submission], me: Coop) -> Bool {
   (every at, each in submissions { each.job.owner == me and each.job.number == at + 1 })
     and every job: Job {
@@ -259,7 +304,8 @@ fn Batch.draw(self, owner: Coop, edit rng: random.Rng, edit submissions: List<Su
       == count_submitted(old submissions, job) + count_alike([self], job)
   }
 
-  job = Job { owner, number: 0, takes: @takes, excludes: @excludes }
+  progress = @saving.map(saving => Frozen.of(Progress.new(saving)))
+  job = Job { owner, number: 0, takes: @takes, excludes: @excludes, progress }
   for done in 0..@count {
     invariant every other: Job {
       count_submitted(submissions, other)

@@ -92,6 +92,45 @@ test "a mistake in a scenario is named" {
   expect problem_with(sample, `{"cooperatives": []}`).contains("at least one cooperative")
 }
 
+// A cooperative with one job. Each argument is some more fields, with a comma after each.
+fn one_job(of_owner: Str, of_job: Str) -> Scenario {
+  job = "\{{of_job} \"at\": \"0s\", \"takes\": \"1h\"}"
+  owner = "\{{of_owner} \"name\": \"A\", \"machines\": 1, \"lending_limit\": 0, \"jobs\": [{job}]}"
+  parse("\{\"cooperatives\": [{owner}]}")
+}
+
+fn saving_with(of_owner: Str, of_job: Str) -> Saving? {
+  one_job(of_owner, of_job).submissions(Coop(0))[0].job.saving()
+}
+
+test "a job takes each time for saving from its own entry, or else from its cooperative" {
+  both = `"saves_every": "1m", "resume_takes": "5s",`
+  expect saving_with("", "") is none and saving_with(`"resume_takes": "5s",`, "") is none
+  expect saving_with("", `"saves_every": "1s",`) == Saving { saves_every: 1, resume_takes: 0 }
+  expect saving_with(both, "") == Saving { saves_every: 60, resume_takes: 5 }
+  expect saving_with(both, `"saves_every": null,`) == Saving { saves_every: 60, resume_takes: 5 }
+  expect saving_with(both, `"saves_every": "9s",`) == Saving { saves_every: 9, resume_takes: 5 }
+  expect saving_with(both, `"resume_takes": "0s",`) == Saving { saves_every: 60, resume_takes: 0 }
+}
+
+test "saves_every is noticed anywhere, even where it applies to no job" {
+  expect parse(sample.replace(`"Ceibo"`, `"Ceibo", "saves_every": "1m"`)).mentions_saving
+  expect one_job("", `"saves_every": "1m", "count": 0,`).mentions_saving
+  expect not one_job(`"resume_takes": "5s",`, `"resume_takes": "5s",`).mentions_saving
+}
+
+test "a bad time for saving is refused by name, even where it applies to no job" {
+  (field, value) = each(
+    ("saves_every", `"0s"`),
+    ("saves_every", `"1.5s"`),
+    ("saves_every", "60"),
+    ("resume_takes", `"-1s"`),
+    ("resume_takes", `"101y"`),
+  )
+  (beside, path) = each((`"Ceibo"`, "cooperatives[1]"), (`"90s"`, "cooperatives[0].jobs[1]"))
+  expect problem_with(beside, "{beside}, \"{field}\": {value}").contains("{path}.{field}")
+}
+
 test "the limit on jobs counts every entry of every cooperative" {
   too_many = "a scenario can have at most 5,000,000 jobs in all"
   expect problem_with(`"count": 50`, `"count": 4999999`) == "none"
