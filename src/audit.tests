@@ -1,11 +1,13 @@
-// Checks rules 1 to 8 in NOTES.md after every step of whole runs. The auditor keeps its own books,
-// from packets and from jobs that start and stop, and compares the nodes' ledgers with them.
+// Checks the numbered rules in NOTES.md after every step of whole runs. The auditor keeps its own
+// books, from packets and from jobs that start and stop, and compares the nodes' ledgers with them.
 import ./jobs { Coop, Job, JobNumber, Seconds }
 import ./ledger { Ledger, Tally }
+import ./machines { Run }
 import ./messages { Message }
 import ./node { Event }
 import ./post { Packet }
-import ./samples { Loss, crowded, interrupted, swamped }
+import ./progress { Progress }
+import ./samples { Loss, crowded, interrupted, resumable, swamped }
 import ./scenario { Scenario }
 import ./simulation { Step }
 
@@ -19,9 +21,11 @@ type Inquiry { job: Job, losses: Int }
 type Favor { host: Coop, owner: Coop }
 type Receipts = Map<JobNumber, Seconds>
 
+// Its books know each job as it was submitted, with no saved work.
 type Auditor {
   scenario: Scenario,
   places: Map<Job, Place> = Map(),
+  kept: Map<Job, Map<Coop, Seconds>> = Map(),  // the work that still counts, by where it was done
   sent: Set<(Coop, Coop, Int)> = Set(),
   arrived: Map<(Coop, Coop, Int), Message> = Map(),
   read_count: Map<(Coop, Coop), Int> = Map(),
@@ -36,6 +40,10 @@ type Auditor {
   receipts_arrived: Map<Favor, Receipts> = Map(),
   receipts_told: Map<Favor, Receipts> = Map(),  // in events, and so in the trace
   guests_finished: Map<Favor, Receipts> = Map(),
+}
+
+fn as_submitted(job: Job) -> Job {
+  Job { ..job, progress: job.saving().map(saving => Frozen.of(Progress.new(saving))) }
 }
 
 fn jobs_in(message: Message) -> List<Job> {
@@ -56,10 +64,44 @@ fn track_asks(edit asks: Set<Ask>, packet: Packet, message: Message) {
   }
 }
 
-// Rule 7: a job can only leave the one place where it is.
-fn Auditor.move(edit self, job: Job, from: Place, to: Place) {
+// Rule 7: a job can only leave the one place where it is. Rule 10: its saved work goes with it.
+fn Auditor.move(edit self, seen: Job, from: Place, to: Place) {
+  job = as_submitted(seen)
   expect @places.get(job) == from
+  expect Map.of(seen.progress?.shares else [], share => (share.host, share.seconds)) == @kept[job]
   @places[job] = to
+}
+
+fn Auditor.saved(self, job: Job) -> Seconds { @kept[job].values().sum() }
+
+// The work that the job's current run has done, which leaves out resuming.
+fn Auditor.work_of_run(self, job: Job, now: Seconds) -> Seconds {
+  :running(_, since) = @places[job] else panic("only a running job stops")
+  resuming = if job.saving() is some(saving) and @saved(job) > 0 { saving.resume_takes } else { 0 }
+  max(now - since - resuming, 0)
+}
+
+fn Auditor.see_eviction(edit self, run: Run, host: Coop, now: Seconds) {
+  job = as_submitted(run.job)
+  expect job.owner != host
+
+  // Rule 10.
+  gained = run.work_saved(now) - @saved(job)
+  expect 0 <= gained <= @work_of_run(job, now)
+
+  @move(run.job, :running(host, run.started), :waiting(host))
+  if gained > 0 { @kept[job].get_or_insert(host, 0) += gained }
+  @see_loss(job, host)
+}
+
+fn Auditor.see_finish(edit self, run: Run, coop: Coop, now: Seconds) {
+  job = as_submitted(run.job)
+  expect @saved(job) + @work_of_run(job, now) == job.takes
+  @move(run.job, :running(coop, run.started), :done(coop))
+  if job.owner != coop {
+    favor = Favor { host: coop, owner: job.owner }
+    @guests_finished.get_or_insert(favor, Map()).put(job.number, job.takes)
+  }
 }
 
 fn Auditor.helped(self, host: Coop, owner: Coop) -> Seconds {
@@ -92,7 +134,7 @@ fn Auditor.see_loss(edit self, job: Job, host: Coop) {
 fn Auditor.could_fill_offer(self, job: Job, step: Step) -> Set<Job> {
   for packet in step.output.packets {
     if @sent.has((packet.from, packet.to, packet.number)) { continue }
-    if packet.content is :message(:answer(offer, jobs)) and jobs.has(job) {
+    if packet.content is :message(:answer(offer, jobs)) and jobs.map(as_submitted).has(job) {
       return @no_room_at_offer[(packet.to, offer.ticket)]
     }
   }
@@ -112,7 +154,9 @@ fn Auditor.see_guest_leave(edit self, job: Job, to: Coop, step: Step) {
 
   for other, place in @displaced {
     is_rival = if to == job.owner {
-      step.output.events.has(:sent(other, to))
+      step.output.events.any(
+        event => event is :sent(sent, coop) and as_submitted(sent) == other and coop == to
+      )
     } else {
       not other.excludes.has(to) and (to == host or @could_fill_offer(job, step).has(other))
     }
@@ -154,27 +198,17 @@ fn Auditor.see_event(edit self, event: Event, step: Step) {
   match event {
     :started(job) => {
       @move(job, :waiting(coop), :running(coop, now))
-      if @displaced.has(job) { @expect_most_owed(coop, job.owner) }
-      @see_guest_leave(job, coop, step)
+      if @displaced.has(as_submitted(job)) { @expect_most_owed(coop, job.owner) }
+      @see_guest_leave(as_submitted(job), coop, step)
     }
-    :finished(run) => {
-      @move(run.job, :running(coop, now - run.job.takes), :done(coop))
-      if run.job.owner != coop {
-        favor = Favor { host: coop, owner: run.job.owner }
-        @guests_finished.get_or_insert(favor, Map()).put(run.job.number, run.job.takes)
-      }
-    }
-    :evicted(run) => {
-      expect run.job.owner != coop
-      @move(run.job, :running(coop, run.started), :waiting(coop))
-      @see_loss(run.job, coop)
-    }
+    :finished(run) => @see_finish(run, coop, now)
+    :evicted(run) => @see_eviction(run, coop, now)
     :booked(receipt, host) => {
       edit told = @receipts_told.get_or_insert(Favor { host, owner: coop }, Map())
       expect told.put(receipt.job, receipt.seconds) is none
     }
-    :turned_away(job) => @see_loss(job, coop)
-    :sent(job, to) => @see_guest_leave(job, to, step)
+    :turned_away(job) => @see_loss(as_submitted(job), coop)
+    :sent(job, to) => @see_guest_leave(as_submitted(job), to, step)
     else => {}
   }
 }
@@ -183,7 +217,10 @@ fn Auditor.see_departure(edit self, packet: Packet) {
   :message(message) = packet.content else return
 
   // Rule 6. The job has to be one that was submitted, with the exclusions that it had then.
-  for job in jobs_in(message) { expect @places.has(job) and not job.excludes.has(packet.to) }
+  for job in jobs_in(message) {
+    expect @places.has(as_submitted(job)) and not job.excludes.has(packet.to)
+  }
+
   if not @sent.add((packet.from, packet.to, packet.number)) { return }
 
   track_asks(edit @asks_sent, packet, message)
@@ -234,7 +271,11 @@ fn Auditor.see_submission(edit self, job: Job, coop: Coop, now: Seconds) {
     batch.at <= now <= batch.at + batch.over
       and batch.takes == job.takes
       and batch.excludes == job.excludes
+      and batch.saving == job.saving()
   })
+
+  expect job == as_submitted(job)
+  @kept[job] = Map()
 }
 
 fn Auditor.see(edit self, step: Step) {
@@ -303,6 +344,10 @@ test "every rule holds when an owner often has no room, and its guests go onward
   }
 
   expect sent_onward > 50
+}
+
+test "every rule holds when jobs save their work" (seed: Int, loss: Loss) {
+  _ = audit(resumable(seed, loss))
 }
 
 test "every rule holds when nine packets in ten are lost" {

@@ -22,6 +22,13 @@ pub data Job {
 
 pub fn Job.saving(self) -> Saving? { @progress?.saving }
 
+pub fn Job.saved(self) -> Seconds { @progress?.saved() else 0 }
+
+// How long its next run occupies a machine before it does any work.
+pub fn Job.time_to_resume(self) -> Seconds {
+  if @saving() is some(saving) and @saved() > 0 { saving.resume_takes } else { 0 }
+}
+
 pub fn Job.may_visit(self, coop: Coop) -> Bool { not @excludes.has(coop) }
 
 fn is_older(a: Job, b: Job) -> Bool { a.number < b.number }

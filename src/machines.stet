@@ -1,9 +1,32 @@
 // One cooperative's build machines. Each is idle, runs a job, or is held for a guest on its way.
-import ./jobs { Job, Seconds }
+import ./jobs { Coop, Job, Seconds }
 
+// `job` is as it was when the run started.
 pub data Run { job: Job, started: Seconds }
 
-pub fn Run.ends(self) -> Seconds { @started + @job.takes }
+pub fn Run.ends(self) -> Seconds { @started + @job.time_to_resume() + @job.takes - @job.saved() }
+
+pub fn Run.time_resuming(self, now: Seconds) -> Seconds {
+  min(now - @started, @job.time_to_resume())
+}
+
+// This includes the saved work that the run began with.
+fn Run.work_done(self, now: Seconds) -> Seconds {
+  @job.saved() + now - @started - @time_resuming(now)
+}
+
+pub fn Run.work_saved(self, now: Seconds) -> Seconds {
+  @job.saving()?.last_save(@work_done(now)) else 0
+}
+
+pub fn Run.work_unsaved(self, now: Seconds) -> Seconds { @work_done(now) - @work_saved(now) }
+
+// The job as it leaves this run, if its host evicts it now.
+pub fn Run.evicted_job(self, host: Coop, now: Seconds) -> Job {
+  var progress = copy (@job.progress else return @job).value
+  progress.keep(host, @work_done(now))
+  Job { ..@job, progress: Frozen.of(progress) }
+}
 
 // Names an offer of machines, and the hold that backs it.
 pub type Ticket = Int
@@ -96,7 +119,7 @@ pub fn Machines.release(edit self, ticket: Ticket) -> Size {
 
 // Removes and returns the runs that have ended.
 pub fn Machines.finish(edit self, now: Seconds) -> List<Run> {
-  claim result == (old @own + old @guests).filter(run => run.started + run.job.takes <= now)
+  claim result == (old @own + old @guests).filter(run => run.ends() <= now)
   claim every job: Job {
     @copies(job) + result.count(run => run.job == job) == (old self).copies(job)
   }
@@ -111,8 +134,8 @@ pub fn Machines.finish(edit self, now: Seconds) -> List<Run> {
 
 proof fn split_by_end(runs: [Run], now: Seconds) {
   claim every job: Job {
-    runs.filter(run => run.started + run.job.takes <= now).count(run => run.job == job)
-        + runs.filter(run => run.started + run.job.takes > now).count(run => run.job == job)
+    runs.filter(run => run.ends() <= now).count(run => run.job == job)
+        + runs.filter(run => run.ends() > now).count(run => run.job == job)
       == runs.count(run => run.job == job)
   }
 }

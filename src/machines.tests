@@ -1,4 +1,4 @@
-import ./jobs { Coop }
+import ./progress { Progress, Saving }
 
 fn run_of(owner: Int, number: Int, started: Seconds = 0) -> Run {
   Run { job: Job { owner: Coop(owner), number, takes: 100 }, started }
@@ -38,4 +38,21 @@ test "a run ends when its job's time is up" {
   expect machines.finish(100) == [run_of(1, 1)]
   expect machines.finish(110) == [run_of(0, 1, started: 10)]
   expect machines.next_end() is none
+}
+
+fn saving_job(number: Int, saves_every: Seconds, resume_takes: Seconds = 0) -> Job {
+  progress = Frozen.of(Progress.new(Saving { saves_every, resume_takes }))
+  Job { owner: Coop(1), number, takes: 100, progress }
+}
+
+test "a run with saved work resumes first, and that time is neither saved nor lost" {
+  first = Run { job: saving_job(1, 10, resume_takes: 7), started: 0 }
+  expect first.ends() == 100 and first.time_resuming(25) == 0 and first.work_unsaved(25) == 5
+
+  second = Run { job: first.evicted_job(Coop(0), 25), started: 1000 }
+  expect second.ends() == 1087
+  (now, resuming, saved, unsaved) =
+    each((1000, 0, 20, 0), (1006, 6, 20, 0), (1016, 7, 20, 9), (1017, 7, 30, 0))
+  expect second.time_resuming(now) == resuming and second.work_unsaved(now) == unsaved
+  expect second.evicted_job(Coop(0), now).saved() == saved
 }

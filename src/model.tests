@@ -7,7 +7,8 @@ import ./machines { Run }
 import ./messages { Message, Offer, Question }
 import ./node { Event, Request }
 import ./post { Content, Packet }
-import ./samples { Loss, crowded, interrupted, swamped }
+import ./progress { Share, with_shares }
+import ./samples { Loss, crowded, interrupted, resumable, swamped }
 import ./scenario { Member, Scenario }
 import ./simulation { Step }
 
@@ -36,6 +37,31 @@ type Model {
   arrived: Map<(Coop, Int), Message> = Map(),
   events: List<Event> = [],
   packets: List<Numbered> = [],
+}
+
+fn shares_of(job: Job) -> List<Share> { job.progress?.shares else [] }
+
+// How far a run has got.
+type Stopwatch { left_to_resume: Seconds, done: Seconds, saved: Seconds }
+
+// Follows the run a second at a time.
+fn watch(run: Run, until: Seconds) -> Stopwatch {
+  saving = run.job.progress?.saving
+    else return Stopwatch { left_to_resume: 0, done: until - run.started, saved: 0 }
+
+  var saved = shares_of(run.job).sum(share => share.seconds)
+  var done = saved, left_to_resume = if saved > 0 { saving.resume_takes } else { 0 }
+  for _ in run.started..until {
+    if left_to_resume > 0 { left_to_resume -= 1 } else { done += 1 }
+    if done % saving.saves_every == 0 and done > saving.resume_takes { saved = done }
+  }
+
+  Stopwatch { left_to_resume, done, saved }
+}
+
+fn end_of(run: Run) -> Seconds {
+  start = watch(run, run.started)
+  run.started + start.left_to_resume + run.job.takes - start.done
 }
 
 fn Model.new(scenario: Scenario, me: Coop) -> Model {
@@ -106,13 +132,25 @@ fn Model.hear_room(edit self, question: Question, has_room: Bool) {
 }
 
 fn Model.finish_runs(edit self) {
-  ended = @running.filter(run => run.started + run.job.takes == @now)
+  ended = @running.filter(run => end_of(run) == @now)
   @running.retain(run => not ended.has(run))
   for run in ended.sorted_by(run => run.job.owner != @me) {
     @events.push(:finished(run))
     if run.job.owner == @me { continue }
     @debts.get_or_insert(run.job.owner, 0) -= run.job.takes
     @send(run.job.owner, :receipt(Receipt { job: run.job.number, seconds: run.job.takes }))
+  }
+}
+
+fn Model.with_saved_work(self, run: Run) -> Job {
+  saving = run.job.progress?.saving else return run.job
+  var kept = List.filled(@partners.size + 1, 0)
+  for share in shares_of(run.job) { kept[Int(share.host)] = share.seconds }
+  kept[Int(@me)] += watch(run, @now).saved - watch(run, run.started).saved
+  shares = List.filled_by(kept.size, at => Share { host: Coop(at), seconds: kept[at] })
+  Job {
+    ..run.job,
+    progress: Frozen.of(with_shares(saving, shares.filter(share => share.seconds > 0))),
   }
 }
 
@@ -124,7 +162,7 @@ fn Model.start_own_jobs(edit self) {
       newest = @running.find_last_where(run => run.job.owner != @me) else panic("one is a guest")
       guest = @running.remove(newest)
       @events.push(:evicted(guest))
-      @displace(guest.job)
+      @displace(@with_saved_work(guest))
     } else if @running.size + @held.size == @member.machines {
       @held.pop()
     }
@@ -258,7 +296,7 @@ fn Model.step(edit self, submitted: [Job], arrived: [Packet]) {
 
 // The times at which the node has to act, even if nothing reaches it.
 fn Model.deadlines(self) -> List<Seconds> {
-  @running.map(run => run.started + run.job.takes)
+  @running.map(run => end_of(run))
     + @displaced.map(guest => guest.stays_until)
     + @unacked.map(sent => sent.last_sent + @retry_after)
 }
@@ -302,4 +340,9 @@ test "each node does just what the model does, when short jobs keep displacing g
 test "each node does just what the model does, when an owner often has no room" {
   loss = each(0, 20, 50)
   for seed in 0..60 { compare(swamped(1000 * loss + seed, loss)) }
+}
+
+test "each node does just what the model does, when jobs save their work" {
+  loss = each(0, 20, 50)
+  for seed in 0..60 { compare(resumable(1000 * loss + seed, loss)) }
 }

@@ -1,12 +1,12 @@
 // Tells what each node does, a line at a time, for --trace.
-import ./jobs { Coop, Job, JobNumber }
+import ./jobs { Coop, Job, JobNumber, Seconds }
 import ./node { Event }
 import ./scenario { Scenario }
 import ./simulation { Step }
 import ./spans { describe }
 
 pub fn narrate(scenario: Scenario, step: Step) -> Text {
-  narrator = Narrator { scenario, me: step.coop }
+  narrator = Narrator { scenario, me: step.coop, now: step.now }
   sentences = step.submitted.map(job => "submits {narrator.job(job)}")
     + step.output.events.map(event => narrator.tell(event))
   sentences
@@ -14,7 +14,7 @@ pub fn narrate(scenario: Scenario, step: Step) -> Text {
     .join("")
 }
 
-type Narrator { scenario: read Scenario, me: Coop }
+type Narrator { scenario: read Scenario, me: Coop, now: Seconds }
 
 fn Narrator.name(self, coop: Coop) -> Str { @scenario.members[Int(coop)].name }
 
@@ -29,8 +29,12 @@ fn Narrator.on_behalf(self, asker: Coop, owner: Coop) -> Text {
 
 fn Narrator.tell(self, event: Event) -> Text {
   match event {
+    :started(job) if job.saved() > 0 => "resumes {@job(job)} from {describe(job.saved())}"
     :started(job) => "starts {@job(job)}"
     :finished(run) => "finishes {@job(run.job)}"
+    :evicted(run) if run.work_saved(@now) > 0 => {
+      "evicts {@job(run.job)}, with {describe(run.work_saved(@now))} saved"
+    }
     :evicted(run) => "evicts {@job(run.job)}"
     :turned_away(job) => "no longer holds a machine for {@job(job)}"
     :asked_room(job) => "asks {@name(job.owner)} if it has room for {@job(job)}"

@@ -216,8 +216,7 @@ pub fn Node.step(edit self, now: Seconds, submitted: [Job], arrived: [Packet]) -
 
   // The runs that finish are those whose time is up.
   claim @finished
-    == old @finished
-      + (old @machines.own + old @machines.guests).filter(run => run.started + run.job.takes <= now)
+    == old @finished + (old @machines.own + old @machines.guests).filter(run => run.ends() <= now)
 
   // Every packet goes through the post, in both directions.
   claim @post.heard == old @post.heard + arrived
@@ -260,8 +259,7 @@ pub fn Node.next_wake(self) -> Seconds? {
 fn Node.finish_runs(edit self, now: Seconds) {
   claim @took_on(old self, [])
   claim @finished
-    == old @finished
-      + (old @machines.own + old @machines.guests).filter(run => run.started + run.job.takes <= now)
+    == old @finished + (old @machines.own + old @machines.guests).filter(run => run.ends() <= now)
 
   ended = @machines.finish(now)
   for run in ended {
@@ -298,7 +296,7 @@ fn Node.start_own_jobs(edit self, now: Seconds) {
     job = @backlog.take_for(@me) else panic("a job never excludes its owner")
     if @machines.start_own(Run { job, started: now }) is some(guest) {
       @events.push(:evicted(guest))
-      @displace(guest.job, now)
+      @displace(guest.evicted_job(@me, now), now)
     }
 
     @events.push(:started(job))

@@ -2,6 +2,7 @@
 import random
 import ./jobs { Coop }
 import ./network { Conditions }
+import ./progress { Saving }
 import ./scenario { Batch, Member, Scenario }
 
 // The seed chooses the cooperatives and their jobs, as well as the network's faults.
@@ -70,6 +71,26 @@ pub fn swamped(seed: Int, loss_percent: Int) -> Scenario {
   }
 
   scenario
+}
+
+// One of the last two, in which most jobs save their work.
+pub fn resumable(seed: Int, loss_percent: Int) -> Scenario {
+  var rng = random.stream(seed, 99)
+  var scenario = if rng.chance(0.5) {
+    swamped(seed, loss_percent)
+  } else {
+    interrupted(seed, loss_percent)
+  }
+
+  for edit member in scenario.members {
+    for edit batch in member.batches {
+      if rng.chance(0.8) {
+        batch.saving = Saving { saves_every: rng.between(1, 20), resume_takes: rng.below(3) * 6 }
+      }
+    }
+  }
+
+  Scenario { ..scenario, mentions_saving: true }
 }
 
 pub type Loss = Int where 0 <= it <= 60

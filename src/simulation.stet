@@ -15,7 +15,7 @@ import ./scenario { Member, Scenario, Submission }
 
 // What became of one cooperative's jobs.
 pub data JobStats {
-  // For each job, the time from its submission to the start of the run that finished it.
+  // For each job, the time from its submission to its finish, less the time that it takes.
   waits: List<Seconds> = [],
   sent_onward: Int = 0,
   sent_home: Int = 0,
@@ -225,10 +225,10 @@ fn World.count(edit self, event: Event, coop: Coop, now: Seconds) {
   match event {
     :finished(run) => {
       edit owner = @sites[Int(run.job.owner)]
-      owner.stats.waits.push(run.started - owner.submissions[run.job.number - 1].at)
+      owner.stats.waits.push(now - owner.submissions[run.job.number - 1].at - run.job.takes)
       @last_finish = now
     }
-    :evicted(run) => @sites[Int(run.job.owner)].stats.work_lost += now - run.started
+    :evicted(run) => @sites[Int(run.job.owner)].stats.work_lost += run.work_unsaved(now)
     :sent(job, to) => if coop != job.owner {
       edit stats = @sites[Int(job.owner)].stats
       if to == job.owner { stats.sent_home += 1 } else { stats.sent_onward += 1 }
