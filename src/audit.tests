@@ -3,7 +3,7 @@
 import ./jobs { Coop, Job, JobNumber, Seconds }
 import ./ledger { Ledger, Tally }
 import ./machines { Run }
-import ./messages { Message }
+import ./messages { Message, Notice }
 import ./node { Event }
 import ./post { Packet }
 import ./progress { Progress }
@@ -39,7 +39,7 @@ type Auditor {
   receipts_sent: Map<Favor, Receipts> = Map(),
   receipts_arrived: Map<Favor, Receipts> = Map(),
   receipts_told: Map<Favor, Receipts> = Map(),  // in events, and so in the trace
-  guests_finished: Map<Favor, Receipts> = Map(),
+  shares_earned: Map<Favor, Receipts> = Map(),  // of the jobs that the host knows have finished
 }
 
 fn as_submitted(job: Job) -> Job {
@@ -50,7 +50,7 @@ fn jobs_in(message: Message) -> List<Job> {
   match message {
     :answer(_, jobs) => jobs
     :send_home(job) => [job]
-    :ask(_) | :offer(_) | :ask_room(_) | :tell_room(_, _) | :receipt(_) => []
+    :ask(_) | :offer(_) | :ask_room(_) | :tell_room(_, _) | :notice(_) | :receipt(_) => []
   }
 }
 
@@ -96,18 +96,34 @@ fn Auditor.see_eviction(edit self, run: Run, host: Coop, now: Seconds) {
 
 fn Auditor.see_finish(edit self, run: Run, coop: Coop, now: Seconds) {
   job = as_submitted(run.job)
-  expect @saved(job) + @work_of_run(job, now) == job.takes
+  work = @work_of_run(job, now)
+  expect @saved(job) + work == job.takes  // Rule 9.
   @move(run.job, :running(coop, run.started), :done(coop))
-  if job.owner != coop {
-    favor = Favor { host: coop, owner: job.owner }
-    @guests_finished.get_or_insert(favor, Map()).put(job.number, job.takes)
-  }
+  @kept[job].get_or_insert(coop, 0) += work
+  if job.owner != coop { @earn(job, coop) }
+}
+
+// Rules 4 and 9: a host earns its share once, and only of a job that has finished.
+fn Auditor.earn(edit self, job: Job, host: Coop) {
+  expect @places[job] is :done(_)
+  edit earned = @shares_earned.get_or_insert(Favor { host, owner: job.owner }, Map())
+  expect earned.put(job.number, @kept[job][host]) is none
+}
+
+fn Auditor.see_notice(edit self, notice: Notice, host: Coop) {
+  job = @places.keys()
+      .first_where(job => job.owner == notice.owner and job.number == notice.receipt.job)
+    else panic("a notice is about a job that was submitted")
+
+  @earn(job, host)
 }
 
 fn Auditor.helped(self, host: Coop, owner: Coop) -> Seconds {
   var total = 0
   for job, place in @places {
-    if job.owner == owner and host != owner and place == :done(host) { total += job.takes }
+    if job.owner == owner and host != owner and place is :done(_) {
+      total += @kept[job].get(host) else 0
+    }
   }
 
   total
@@ -115,7 +131,8 @@ fn Auditor.helped(self, host: Coop, owner: Coop) -> Seconds {
 
 fn Auditor.owed(self, by: Coop, to: Coop) -> Seconds {
   known = @receipts_arrived.get(Favor { host: to, owner: by }) else Map()
-  known.values().sum() - @helped(by, to)
+  earned = @shares_earned.get(Favor { host: by, owner: to }) else Map()
+  known.values().sum() - earned.values().sum()
 }
 
 // Rule 3: nobody who wants this host's machines is owed more than the owner that gets one.
@@ -187,6 +204,7 @@ fn Auditor.see_arrival(edit self, packet: Packet) {
     if message is :offer(offer) { @no_room_at_offer[(packet.from, offer.ticket)] = @no_room }
     for job in jobs_in(message) { @move(job, :traveling(packet.to), :waiting(packet.to)) }
     if message is :tell_room(_, has_room) { @see_room_told(packet.to, packet.from, has_room) }
+    if message is :notice(notice) { @see_notice(notice, packet.to) }
     next += 1
   }
 
@@ -257,7 +275,7 @@ fn Auditor.check_ledger(self, me: Coop, ledger: Ledger) {
     account = ledger.account(Coop(at))
     given = Favor { host: me, owner: Coop(at) }
     received = Favor { host: Coop(at), owner: me }
-    expect_tally(account.given, @guests_finished.get(given) else Map())
+    expect_tally(account.given, @shares_earned.get(given) else Map())
     expect_tally(account.given, @receipts_sent.get(given) else Map())
     expect_tally(account.received, @receipts_arrived.get(received) else Map())
     expect_tally(account.received, @receipts_told.get(received) else Map())
@@ -360,4 +378,16 @@ test "the samples send guests onward and home, and lose and repeat receipts" {
   expect stats.sum(each => each.sent_onward) > 10 and stats.sum(each => each.sent_home) > 10
   expect outcomes.sum(outcome => outcome.receipts.lost) > 10
   expect outcomes.sum(outcome => outcome.receipts.repeated) > 10
+}
+
+test "every rule holds when hosts share jobs, and their notices are lost and repeated" {
+  loss = each(0, 20, 50)
+  var shared_jobs = 0
+  for seed in 0..60 {
+    ledgers = audit(resumable(1000 * loss + seed, loss)).ledgers
+    credited = ledgers.flat_map(ledger => ledger.account(Coop(0)).given.jobs.keys())
+    shared_jobs += credited.size - Set.of(credited).size
+  }
+
+  expect shared_jobs > 10
 }

@@ -1,5 +1,5 @@
 // Build jobs, and the queue in which they wait for a machine.
-import ./progress { Progress, Saving }
+import ./progress { Progress, Saving, Share }
 
 // A cooperative, by its position in the scenario.
 pub type Coop = distinct Int
@@ -23,6 +23,15 @@ pub data Job {
 pub fn Job.saving(self) -> Saving? { @progress?.saving }
 
 pub fn Job.saved(self) -> Seconds { @progress?.saved() else 0 }
+
+pub fn Job.shares(self) -> [Share] {
+  if @progress is some(progress) { progress.shares } else { [] }
+}
+
+// The share of the host that finishes it: all of its work that wasn't kept from another host.
+pub fn Job.finishers_share(self, host: Coop) -> Seconds {
+  @takes - @shares().sum(share => if share.host == host { 0 } else { share.seconds })
+}
 
 // How long its next run occupies a machine before it does any work.
 pub fn Job.time_to_resume(self) -> Seconds {

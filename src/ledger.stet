@@ -1,10 +1,10 @@
 // A cooperative's private tallies of favors, counted in seconds of machine time.
 import ./jobs { Coop, JobNumber, Seconds }
 
-// Says that a host ran a guest job to its end. The host and the job's owner both book it.
+// Gives a host's share of a job that has finished. The host and the job's owner both book it.
 pub data Receipt { job: JobNumber, seconds: Seconds }
 
-// The jobs that one cooperative has finished for another.
+// One cooperative's shares of another's finished jobs.
 pub type Tally {
   pub readonly jobs: Map<JobNumber, Seconds> = Map(),
   pub readonly total: Seconds = 0,

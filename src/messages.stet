@@ -5,6 +5,7 @@
 // with jobs. When a guest finishes, its host sends the owner a receipt. When local work displaces a
 // guest, its host asks the owner whether it has room. If so, the guest goes home. If not, the host
 // asks the others in the owner's name, and sends the guest home if no machine turns up soon.
+// Whoever finishes a job tells the other hosts whose work it kept, and each sends its own receipt.
 import ./jobs { Coop, Job, JobNumber }
 import ./ledger { Receipt }
 import ./machines { Ticket }
@@ -15,6 +16,9 @@ pub data Offer { ticket: Ticket, owner: Coop, slots: Size }
 // that an answer about an earlier one isn't taken for the latest.
 pub data Question { job: JobNumber, serial: Int }
 
+// Tells a host that a job has finished, and gives the receipt for that host's share.
+pub data Notice { owner: Coop, receipt: Receipt }
+
 pub type Message =
   | ask(owner: Coop)  // for machines to run this owner's jobs
   | offer(Offer)
@@ -22,6 +26,7 @@ pub type Message =
   | ask_room(Question)
   | tell_room(Question, has_room: Bool)
   | send_home(Job)
+  | notice(Notice)
   | receipt(Receipt)
 
 // A message, and the node that it went to or came from.
@@ -43,7 +48,7 @@ pub spec fn cargo(message: Message) -> [Job] {
   match message {
     :answer(_, jobs) => jobs
     :send_home(job) => [job]
-    :ask(_) | :offer(_) | :ask_room(_) | :tell_room(_, _) | :receipt(_) => []
+    :ask(_) | :offer(_) | :ask_room(_) | :tell_room(_, _) | :notice(_) | :receipt(_) => []
   }
 }
 
@@ -56,6 +61,6 @@ pub spec fn may_go_to(message: Message, coop: Coop) -> Bool {
   match message {
     :answer(_, jobs) => every job in jobs { not job.excludes.has(coop) }
     :send_home(job) => job.owner == coop and not job.excludes.has(coop)
-    :ask(_) | :offer(_) | :ask_room(_) | :tell_room(_, _) | :receipt(_) => true
+    :ask(_) | :offer(_) | :ask_room(_) | :tell_room(_, _) | :notice(_) | :receipt(_) => true
   }
 }

@@ -4,7 +4,7 @@
 import ./jobs { Coop, Job, Seconds }
 import ./ledger { Receipt }
 import ./machines { Run }
-import ./messages { Message, Offer, Question }
+import ./messages { Message, Notice, Offer, Question }
 import ./node { Event, Request }
 import ./post { Content, Packet }
 import ./progress { Share, with_shares }
@@ -40,6 +40,10 @@ type Model {
 }
 
 fn shares_of(job: Job) -> List<Share> { job.progress?.shares else [] }
+
+fn kept_at(job: Job, host: Coop) -> Seconds {
+  shares_of(job).first_where(share => share.host == host)?.seconds else 0
+}
 
 // How far a run has got.
 type Stopwatch { left_to_resume: Seconds, done: Seconds, saved: Seconds }
@@ -131,21 +135,30 @@ fn Model.hear_room(edit self, question: Question, has_room: Bool) {
   }
 }
 
+fn Model.charge(edit self, owner: Coop, receipt: Receipt) {
+  @debts.get_or_insert(owner, 0) -= receipt.seconds
+  @send(owner, :receipt(receipt))
+}
+
 fn Model.finish_runs(edit self) {
   ended = @running.filter(run => end_of(run) == @now)
   @running.retain(run => not ended.has(run))
   for run in ended.sorted_by(run => run.job.owner != @me) {
     @events.push(:finished(run))
-    if run.job.owner == @me { continue }
-    @debts.get_or_insert(run.job.owner, 0) -= run.job.takes
-    @send(run.job.owner, :receipt(Receipt { job: run.job.number, seconds: run.job.takes }))
+    job = run.job
+    seconds = kept_at(job, @me) + watch(run, @now).done - watch(run, run.started).done
+    if job.owner != @me { @charge(job.owner, Receipt { job: job.number, seconds }) }
+    for host in @partners.filter(host => kept_at(job, host) > 0) {
+      receipt = Receipt { job: job.number, seconds: kept_at(job, host) }
+      @events.push(:told_finished(host, job))
+      @send(host, :notice(Notice { owner: job.owner, receipt }))
+    }
   }
 }
 
 fn Model.with_saved_work(self, run: Run) -> Job {
   saving = run.job.progress?.saving else return run.job
-  var kept = List.filled(@partners.size + 1, 0)
-  for share in shares_of(run.job) { kept[Int(share.host)] = share.seconds }
+  var kept = List.filled_by(@partners.size + 1, at => kept_at(run.job, Coop(at)))
   kept[Int(@me)] += watch(run, @now).saved - watch(run, run.started).saved
   shares = List.filled_by(kept.size, at => Share { host: Coop(at), seconds: kept[at] })
   Job {
@@ -229,6 +242,7 @@ fn Model.receive(edit self, packet: Packet) {
       :ask_room(question) => @tell_room(from, question)
       :tell_room(question, has_room) => @hear_room(question, has_room)
       :send_home(job) => @waiting.push(job)
+      :notice(notice) => @charge(notice.owner, notice.receipt)
       :receipt(_) => {}
     }
 

@@ -32,6 +32,7 @@ fn Narrator.tell(self, event: Event) -> Text {
     :started(job) if job.saved() > 0 => "resumes {@job(job)} from {describe(job.saved())}"
     :started(job) => "starts {@job(job)}"
     :finished(run) => "finishes {@job(run.job)}"
+    :told_finished(host, job) => "tells {@name(host)} that {@job(job)} has finished"
     :evicted(run) if run.work_saved(@now) > 0 => {
       "evicts {@job(run.job)}, with {describe(run.work_saved(@now))} saved"
     }

@@ -3,7 +3,9 @@
 import ./jobs { Backlog, Coop, Job, JobNumber, Seconds }
 import ./ledger { Ledger, Receipt, lists }
 import ./machines { Machines, Run, Ticket }
-import ./messages { Letter, Message, Offer, Question, cargo, copies_in, may_go_to, receipts_to }
+import ./messages {
+  Letter, Message, Notice, Offer, Question, cargo, copies_in, may_go_to, receipts_to,
+}
 import ./post { Packet, Post, delivers_what_it_heard }
 
 pub data Settings {
@@ -19,6 +21,7 @@ pub data Settings {
 pub type Event =
   | started(Job)
   | finished(Run)
+  | told_finished(host: Coop, Job)
   | evicted(Run)
   | turned_away(Job)  // Local work took the machine that was held for it.
   | asked_room(Job)
@@ -275,14 +278,25 @@ fn Node.finish_run(edit self, run: Run, now: Seconds) {
 
   @finished = proof_only(@finished + [run])
   @events.push(:finished(run))
-  if run.job.owner != @me {
-    receipt = Receipt { job: run.job.number, seconds: run.job.takes }
-    @ledger.book_given(run.job.owner, receipt)
-    @post.send(run.job.owner, :receipt(receipt), now)
-    prove every owner: Coop {
-      receipts_to(@post.sent, owner)
-        == receipts_to(old @post.sent, owner) + if owner == run.job.owner { [receipt] } else { [] }
-    }
+  job = run.job
+  if job.owner != @me {
+    @take_credit(job.owner, Receipt { job: job.number, seconds: job.finishers_share(@me) }, now)
+  }
+
+  @tell_other_hosts(job, now)
+}
+
+fn Node.take_credit(edit self, owner: Coop, receipt: Receipt, now: Seconds) {
+  @ledger.book_given(owner, receipt)
+  @post.send(owner, :receipt(receipt), now)
+}
+
+fn Node.tell_other_hosts(edit self, job: Job, now: Seconds) {
+  for share in job.shares() {
+    if share.host == @me { continue }
+    receipt = Receipt { job: job.number, seconds: share.seconds }
+    @events.push(:told_finished(share.host, job))
+    @post.send(share.host, :notice(Notice { owner: job.owner, receipt }), now)
   }
 }
 
@@ -455,6 +469,7 @@ fn Node.handle(edit self, from: Coop, message: Message, now: Seconds) {
       @backlog.add(job)
       @start_own_jobs(now)
     }
+    :notice(notice) => @take_credit(notice.owner, notice.receipt, now)
     :receipt(_) => {}  // It was booked when it arrived.
   }
 }

@@ -1,3 +1,5 @@
+import ./progress { Progress, Saving }
+
 const a = Coop(0)
 const b = Coop(1)
 const c = Coop(2)
@@ -36,9 +38,11 @@ fn Bench.submit(
   owner: Coop,
   takes: Seconds,
   take excludes: List<Coop> = [],
+  saving: Saving? = none,
 ) -> ignorable Job {
   @job_count += 1
-  job = Job { owner, number: @job_count, takes, excludes }
+  progress = saving.map(each => Frozen.of(Progress.new(each)))
+  job = Job { owner, number: @job_count, takes, excludes, progress }
   @submitted.push(job)
   job
 }
@@ -371,4 +375,26 @@ test "a question that's lost and then repeated is answered once" {
   bench.pass(20)
   expect bench.events.count(((_, event)) => event is :told_room(_, _, _)) == 1
   expect bench.starts(guest) == [b, c]
+}
+
+test "a host earns its share when it reads the notice, and once, though that's lost and repeated" {
+  var bench = Bench.new([(1, 0), (1, 1), (1, 1)])
+  bench.submit(a, 500)
+  bench.submit(c, 10)
+  bench.submit(a, 40, saving: Saving { saves_every: 5, resume_takes: 2 })
+  bench.pass(20)
+  bench.submit(b, 500)
+  while bench.owed(c, a) == 0 { bench.pass(1) }
+  lost = bench.in_flight.filter(packet => packet.content is :message(:notice(_)))
+  bench.in_flight.retain(packet => not lost.has(packet))
+  bench.pass(3)
+  expect lost.size == 1 and bench.owed(a, c) == 25 and bench.owed(b, a) == 0
+
+  bench.pass(1)
+  expect bench.owed(b, a) == -15 and bench.owed(a, b) == 0
+  bench.in_flight += lost + lost
+  bench.pass(1)
+  expect bench.in_flight.all(packet => packet.content is not :message(:receipt(_)))
+  bench.pass(10)
+  expect bench.owed(b, a) == -15 and bench.owed(a, b) == 15 and bench.owed(b, c) == 0
 }

@@ -37,10 +37,6 @@ pub fn Progress.new(saving: Saving) -> Progress { Progress { saving } }
 
 pub fn Progress.saved(self) -> Seconds { @shares.sum(share => share.seconds) }
 
-pub fn Progress.kept_at(self, host: Coop) -> Seconds {
-  @shares.first_where(share => share.host == host)?.seconds else 0
-}
-
 // Ends a run at this host, by which time the job had done `work_done` in all.
 pub fn Progress.keep(edit self, host: Coop, work_done: Seconds) {
   gained = @saving.last_save(work_done) - @saved()

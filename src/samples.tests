@@ -73,7 +73,8 @@ pub fn swamped(seed: Int, loss_percent: Int) -> Scenario {
   scenario
 }
 
-// One of the last two, in which most jobs save their work.
+// One of the last two, in which most jobs save their work. The first cooperative has some more
+// that are long enough to pass through several hosts.
 pub fn resumable(seed: Int, loss_percent: Int) -> Scenario {
   var rng = random.stream(seed, 99)
   var scenario = if rng.chance(0.5) {
@@ -82,6 +83,7 @@ pub fn resumable(seed: Int, loss_percent: Int) -> Scenario {
     interrupted(seed, loss_percent)
   }
 
+  scenario.members[0].batches.push(Batch { at: 0, over: 300, count: 6, takes: 400, excludes: [] })
   for edit member in scenario.members {
     for edit batch in member.batches {
       if rng.chance(0.8) {

@@ -234,6 +234,7 @@ fn World.count(edit self, event: Event, coop: Coop, now: Seconds) {
       if to == job.owner { stats.sent_home += 1 } else { stats.sent_onward += 1 }
     }
     :started(_)
+      | :told_finished(_, _)
       | :turned_away(_)
       | :asked_room(_)
       | :told_room(_, _, _)
