@@ -1,8 +1,8 @@
 // One cooperative's build machines. Each is idle, runs a job, or is held for a guest on its way.
 import ./jobs { Coop, Job, Seconds }
 
-// `job` is as it was when the run started.
-pub data Run { job: Job, started: Seconds }
+// `job` is as it was when the run started. A node numbers its runs in the order that they start.
+pub data Run { job: Job, started: Seconds, order: Int }
 
 pub fn Run.ends(self) -> Seconds { @started + @job.time_to_resume() + @job.takes - @job.saved() }
 
@@ -37,8 +37,11 @@ pub type Machines {
   pub readonly count: Size,
   pub readonly lending_limit: Size,
   pub readonly own: List<Run> = [],
-  pub readonly guests: List<Run> = [],  // in the order that they started
+  pub readonly guests: List<Run> = [],
   pub readonly holds: List<Hold> = [],
+  // The second for which the guests are sorted, with the next to be evicted last. This spares a
+  // search for each one when many are evicted at once.
+  ranked_at: Seconds? = none,
 }
   // A machine does one thing at a time.
   claim @own.size + @guests.size + @holds.sum(hold => hold.slots) <= @count
@@ -72,20 +75,25 @@ pub fn Machines.spare(self) -> Size {
 pub fn Machines.has_room_for_own(self) -> Bool { @own.size < @count }
 
 // Takes an idle machine if there is one, or else a held one. The last resort is the machine of the
-// newest guest, which has the least work to lose. Returns that guest's run.
+// guest that has the least work to lose, and of those the last to start. Returns that guest's run.
 pub fn Machines.start_own(edit self, take run: Run) -> Run? {
   require @has_room_for_own()
   claim @own == old @own + [old run]
 
   // A guest only leaves if there's no other way, and it's handed back and not dropped.
   claim (result is not none) == (old @own.size + old @guests.size == @count)
-  claim old @guests == if result is some(evicted) { @guests + [evicted] } else { @guests }
+  claim if result is some(evicted) {
+    is_permutation(old @guests, @guests + [evicted])
+  } else {
+    @guests == old @guests
+  }
 
   var evicted: Run? = none
   if @idle() == 0 {
     if @holds.find_last_where(hold => hold.slots > 0) is some(at) {
       @holds[at].slots -= 1
     } else {
+      @rank_guests(run.started)
       evicted = @guests.pop()
     }
   }
@@ -94,10 +102,17 @@ pub fn Machines.start_own(edit self, take run: Run) -> Run? {
   evicted
 }
 
+fn Machines.rank_guests(edit self, now: Seconds) {
+  if @ranked_at == now { return }
+  @guests.sort_by(run => (-run.work_unsaved(now), run.order))
+  @ranked_at = now
+}
+
 pub fn Machines.start_guest(edit self, take run: Run) {
   proved require @lendable() > 0
 
   @guests.push(run)
+  @ranked_at = none
 }
 
 // Holds every spare machine, and returns how many that is.
@@ -117,16 +132,17 @@ pub fn Machines.release(edit self, ticket: Ticket) -> Size {
   @holds.remove(at).slots
 }
 
-// Removes and returns the runs that have ended.
+// Removes and returns the runs that have ended: our own and then the guests, as they started.
 pub fn Machines.finish(edit self, now: Seconds) -> List<Run> {
-  claim result == (old @own + old @guests).filter(run => run.ends() <= now)
+  claim is_permutation(result, (old @own + old @guests).filter(run => run.ends() <= now))
   claim every job: Job {
     @copies(job) + result.count(run => run.job == job) == (old self).copies(job)
   }
 
   proof split_by_end(@own, now)
   proof split_by_end(@guests, now)
-  ended = @own.filter(run => run.ends() <= now) + @guests.filter(run => run.ends() <= now)
+  ended = @own.filter(run => run.ends() <= now)
+    + @guests.filter(run => run.ends() <= now).sorted_by(run => run.order)
   @own.retain(run => run.ends() > now)
   @guests.retain(run => run.ends() > now)
   ended

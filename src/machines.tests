@@ -1,7 +1,7 @@
 import ./progress { Progress, Saving }
 
 fn run_of(owner: Int, number: Int, started: Seconds = 0) -> Run {
-  Run { job: Job { owner: Coop(owner), number, takes: 100 }, started }
+  Run { job: Job { owner: Coop(owner), number, takes: 100 }, started, order: number }
 }
 
 test "local work takes an idle machine, then a held one, then the newest guest's" {
@@ -46,13 +46,36 @@ fn saving_job(number: Int, saves_every: Seconds, resume_takes: Seconds = 0) -> J
 }
 
 test "a run with saved work resumes first, and that time is neither saved nor lost" {
-  first = Run { job: saving_job(1, 10, resume_takes: 7), started: 0 }
+  first = Run { job: saving_job(1, 10, resume_takes: 7), started: 0, order: 1 }
   expect first.ends() == 100 and first.time_resuming(25) == 0 and first.work_unsaved(25) == 5
 
-  second = Run { job: first.evicted_job(Coop(0), 25), started: 1000 }
+  second = Run { job: first.evicted_job(Coop(0), 25), started: 1000, order: 2 }
   expect second.ends() == 1087
   (now, resuming, saved, unsaved) =
     each((1000, 0, 20, 0), (1006, 6, 20, 0), (1016, 7, 20, 9), (1017, 7, 30, 0))
   expect second.time_resuming(now) == resuming and second.work_unsaved(now) == unsaved
   expect second.evicted_job(Coop(0), now).saved() == saved
+}
+
+// A guest on each machine, started at 0 in the order given.
+fn full_of_guests(saving_every: [Seconds]) -> Machines {
+  var machines = Machines.new(saving_every.size, saving_every.size)
+  for order, seconds in saving_every {
+    machines.start_guest(Run { job: saving_job(order, seconds), started: 0, order })
+  }
+
+  machines
+}
+
+test "local work evicts the guest with the least to lose in that second, and of those the newest" {
+  var machines = full_of_guests([10, 4, 5, 7, 99])
+  for (now, order) in [(8, 1), (10, 2), (10, 0), (14, 3), (14, 4)] {
+    expect machines.start_own(run_of(0, 9, started: now))?.order == order
+  }
+}
+
+test "guests that end together finish in the order that they started, even after an eviction" {
+  var machines = full_of_guests([7, 4, 5, 99])
+  expect machines.start_own(run_of(0, 9, started: 8))?.order == 1
+  expect machines.finish(100).map(run => run.order) == [0, 2, 3]
 }

@@ -27,6 +27,7 @@ type Model {
   losses: List<Job> = [],   // a guest for each time that one lost a machine here
   running: List<Run> = [],  // in the order that they started
   held: List<Int> = [],     // a ticket for each machine that's held
+  run_count: Int = 0,
   offer_count: Int = 0,
   requests: List<Request> = [],
   asked: List<Request> = [],
@@ -63,6 +64,8 @@ fn watch(run: Run, until: Seconds) -> Stopwatch {
   Stopwatch { left_to_resume, done, saved }
 }
 
+fn at_stake(run: Run, now: Seconds) -> Seconds { watch(run, now).done - watch(run, now).saved }
+
 fn end_of(run: Run) -> Seconds {
   start = watch(run, run.started)
   run.started + start.left_to_resume + run.job.takes - start.done
@@ -92,7 +95,8 @@ fn Model.ask(edit self, host: Coop, owner: Coop) {
 }
 
 fn Model.start(edit self, job: Job) {
-  @running.push(Run { job, started: @now })
+  @run_count += 1
+  @running.push(Run { job, started: @now, order: @run_count })
   @events.push(:started(job))
 }
 
@@ -167,12 +171,16 @@ fn Model.with_saved_work(self, run: Run) -> Job {
   }
 }
 
-// The oldest job goes first. It takes an idle machine, then a held one, then the newest guest's.
+// The oldest job goes first. It takes an idle machine, then a held one, then that of the newest
+// guest among those with the least to lose.
 fn Model.start_own_jobs(edit self) {
   @waiting.sort_by(job => job.number)
   while @waiting.size > 0 and @running.count(run => run.job.owner == @me) < @member.machines {
     if @running.size == @member.machines {
-      newest = @running.find_last_where(run => run.job.owner != @me) else panic("one is a guest")
+      least = @running.filter(run => run.job.owner != @me).map(run => at_stake(run, @now)).min()
+      newest = @running.find_last_where(
+        run => run.job.owner != @me and at_stake(run, @now) == least
+      ) else panic("one is a guest")
       guest = @running.remove(newest)
       @events.push(:evicted(guest))
       @displace(@with_saved_work(guest))

@@ -83,6 +83,7 @@ pub type Node {
   asked: Set<Request> = Set(),   // made by us
   next_ticket: Ticket = 0,
   next_serial: Int = 0,
+  run_count: Int = 0,
   events: List<Event> = [],
   pub readonly finished: ProofOnly<List<Run>> = proof_only([]),  // every run that has ended here
 }
@@ -300,6 +301,11 @@ fn Node.tell_other_hosts(edit self, job: Job, now: Seconds) {
   }
 }
 
+fn Node.next_run(edit self, take job: Job, now: Seconds) -> Run {
+  @run_count += 1
+  Run { job, started: now, order: @run_count }
+}
+
 fn Node.start_own_jobs(edit self, now: Seconds) {
   claim @puts_own_work_first()
   claim @took_on(old self, [])
@@ -308,7 +314,7 @@ fn Node.start_own_jobs(edit self, now: Seconds) {
     invariant @took_on(old self, [])
 
     job = @backlog.take_for(@me) else panic("a job never excludes its owner")
-    if @machines.start_own(Run { job, started: now }) is some(guest) {
+    if @machines.start_own(@next_run(job, now)) is some(guest) {
       @events.push(:evicted(guest))
       @displace(guest.evicted_job(@me, now), now)
     }
@@ -533,7 +539,7 @@ fn Node.restart_guest(edit self, at: Size, now: Seconds) {
   claim @took_on(old self, [])
 
   job = @displaced.remove(at).job
-  @machines.start_guest(Run { job, started: now })
+  @machines.start_guest(@next_run(job, now))
   @events.push(:started(job))
 }
 
@@ -635,7 +641,7 @@ fn Node.admit_guests(edit self, from: Coop, offer: Offer, jobs: [Job], now: Seco
   still_held = @machines.release(offer.ticket)
   for at, job in jobs {
     if at < still_held {
-      @machines.start_guest(Run { job, started: now })
+      @machines.start_guest(@next_run(job, now))
       @events.push(:started(job))
     } else {
       @events.push(:turned_away(job))
