@@ -155,14 +155,16 @@ test "a reader that goes away ends the tool with 141" with scenarios {
 
 // Whole runs in which a guest is displaced, and what each has to print.
 const room_cases: [(Str, [u8])] = embed "../test/room/"
+const saving_cases: [(Str, [u8])] = embed "../test/saving/"
 
-fn room_case(name: Str) -> Text {
-  (room_cases.first_where(((file, _)) => file == name) else panic("no such file")).1.utf8_lossy()
+fn case_file(name: Str) -> Text {
+  files = room_cases + saving_cases
+  (files.first_where(((file, _)) => file == name) else panic("no such file")).1.utf8_lossy()
 }
 
 fn expect_case(name: Str, arguments: Str = "- --trace") {
-  expect run_command(arguments, input: room_case("{name}.json"))
-    == CommandResult { stdout: room_case("{name}.txt") }
+  expect run_command(arguments, input: case_file("{name}.json"))
+    == CommandResult { stdout: case_file("{name}.txt") }
 }
 
 test "a guest goes home to an idle owner, and isn't passed between hosts" with scenarios {
@@ -192,4 +194,41 @@ test "an offer passes over an older guest that has no answer yet" with scenarios
 
 test "a guest that excludes every other host goes home with no question" with scenarios {
   with_tool(() => expect_case("no_question"))
+}
+
+test "a job resumes at another host, and both hosts are credited" with scenarios {
+  with_tool(() => expect_case("shared"))
+}
+
+test "a job saves in the second that it's evicted, and its owner tells the host" with scenarios {
+  with_tool(() => expect_case("finished_at_home"))
+}
+
+test "a small save doesn't count, and an eviction can cut resuming short" with scenarios {
+  with_tool(() => expect_case("slow_to_resume"))
+}
+
+test "an older guest is evicted if it has less to lose" with scenarios {
+  with_tool(() => expect_case("least_to_lose"))
+}
+
+test "a share doesn't count in the ranking until its job has finished" with scenarios {
+  with_tool(() => expect_case("credit_waits"))
+}
+
+test "a host's runs of one job make one share and one receipt" with scenarios {
+  with_tool(() => expect_case("back_and_forth", "-"))
+}
+
+test "resume_takes changes nothing without saves_every" with scenarios {
+  with_tool(() => expect_case("never_saves", "-"))
+}
+
+test "a saves_every of 0s is refused" with scenarios {
+  with_tool(() => {
+    job = `{"at": "0s", "takes": "1h", "saves_every": "0s"}`
+    input = `{"cooperatives": [{"name": "A", "machines": 1, "lending_limit": 0, "jobs": [JOB]}]}`
+    result = run_command("-", input: input.replace("JOB", job))
+    expect result.exit_code == 1 and result.stdout == "" and result.stderr.contains("saves_every")
+  })
 }

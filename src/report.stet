@@ -10,13 +10,14 @@ import ./spans { describe }
 pub fn render(scenario: Scenario, pooled: Outcome, alone: Outcome) -> Text {
   names = scenario.members.map(member => member.name)
   job_count = pooled.stats.sum(stats => stats.waits.size)
-  [
+  var sections: List<Text> = [
     "Finished {job_count.with_noun("job", "jobs")} in {describe(pooled.last_finish)}, with seed {scenario.seed}.\n",
     waits_section(names, pooled, alone),
     help_section(names, pooled),
-    tallies_section(names, pooled),
-    network_section(pooled),
-  ].join("\n")
+  ]
+  if scenario.mentions_saving { sections.push(saved_work_section(names, pooled)) }
+  sections += [tallies_section(names, pooled), network_section(pooled)]
+  sections.join("\n")
 }
 
 // The first `name_columns` are aligned left, and the figures right.
@@ -96,6 +97,20 @@ fn help_section(names: [Text], outcome: Outcome) -> Text {
     ["Cooperative", "Given", "Received", "Balance", "Sent onward", "Sent home", "Work lost"],
     rows,
   )
+}
+
+fn saved_work_section(names: [Text], outcome: Outcome) -> Text {
+  var rows = List<List<Text>>()
+  for at, stats in outcome.stats {
+    rows.push([
+      names[at],
+      "{stats.resumed}",
+      describe(stats.work_kept),
+      describe(stats.time_resuming),
+    ])
+  }
+
+  section("Saved work, by owner", ["Cooperative", "Resumed", "Work kept", "Time resuming"], rows)
 }
 
 fn tally_cell(tally: Tally) -> Text {

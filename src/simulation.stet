@@ -20,6 +20,9 @@ pub data JobStats {
   sent_onward: Int = 0,
   sent_home: Int = 0,
   work_lost: Seconds = 0,
+  resumed: Int = 0,        // runs that began with saved work
+  work_kept: Seconds = 0,  // the saved work with which each job began its last run
+  time_resuming: Seconds = 0,
 }
 
 // The lists are in the order of the scenario's cooperatives.
@@ -223,18 +226,24 @@ fn World.count(edit self, event: Event, coop: Coop, now: Seconds) {
   claim @scenario == old @scenario
 
   match event {
+    :started(job) => if job.saved() > 0 { @sites[Int(job.owner)].stats.resumed += 1 }
     :finished(run) => {
       edit owner = @sites[Int(run.job.owner)]
       owner.stats.waits.push(now - owner.submissions[run.job.number - 1].at - run.job.takes)
+      owner.stats.work_kept += run.job.saved()
+      owner.stats.time_resuming += run.time_resuming(now)
       @last_finish = now
     }
-    :evicted(run) => @sites[Int(run.job.owner)].stats.work_lost += run.work_unsaved(now)
+    :evicted(run) => {
+      edit stats = @sites[Int(run.job.owner)].stats
+      stats.work_lost += run.work_unsaved(now)
+      stats.time_resuming += run.time_resuming(now)
+    }
     :sent(job, to) => if coop != job.owner {
       edit stats = @sites[Int(job.owner)].stats
       if to == job.owner { stats.sent_home += 1 } else { stats.sent_onward += 1 }
     }
-    :started(_)
-      | :told_finished(_, _)
+    :told_finished(_, _)
       | :turned_away(_)
       | :asked_room(_)
       | :told_room(_, _, _)
