@@ -139,6 +139,8 @@ pub fn Machines.finish(edit self, now: Seconds) -> List<Run> {
     @copies(job) + result.count(run => run.job == job) == (old self).copies(job)
   }
 
+  if @own.all(run => run.ends() > now) and @guests.all(run => run.ends() > now) { return [] }
+
   proof split_by_end(@own, now)
   proof split_by_end(@guests, now)
   ended = @own.filter(run => run.ends() <= now)
@@ -157,5 +159,8 @@ proof fn split_by_end(runs: [Run], now: Seconds) {
 }
 
 pub fn Machines.next_end(self) -> Seconds? {
-  (@own.map(run => run.ends()) + @guests.map(run => run.ends())).min()
+  var next = try (@own.first()?.ends() else @guests.first()?.ends())
+  for run in @own { next = min(next, run.ends()) }
+  for run in @guests { next = min(next, run.ends()) }
+  next
 }
