@@ -1,5 +1,5 @@
 // Build jobs, and the queue in which they wait for a machine.
-import ./progress { Progress, Saving, Share }
+import ./progress { Progress, Saving, Share, has_one_share, total, total_at }
 
 // A cooperative, by its position in the scenario.
 pub type Coop = distinct Int
@@ -20,6 +20,15 @@ pub data Job {
   progress: Frozen<Progress>? = none,
 } where takes > 0, not excludes.has(owner)
 
+// The two differ in nothing but their saved work.
+pub spec fn Job.is_version_of(self, other: Job) -> Bool {
+  @owner == other.owner
+    and @number == other.number
+    and @takes == other.takes
+    and @excludes == other.excludes
+    and @saving() == other.saving()
+}
+
 pub fn Job.saving(self) -> Saving? { @progress?.saving }
 
 pub fn Job.saved(self) -> Seconds { @progress?.saved() else 0 }
@@ -28,8 +37,22 @@ pub fn Job.shares(self) -> [Share] {
   if @progress is some(progress) { progress.shares } else { [] }
 }
 
+pub spec fn Job.kept_at(self, host: Coop) -> Int {
+  claim result >= 0 and every seconds: Seconds {
+    @shares().has(Share { host, seconds }) == (seconds > 0 and seconds == result)
+  }
+
+  proof has_one_share(@shares(), host)
+
+  total_at(@shares(), host)
+}
+
+pub spec fn Job.work_left(self) -> Int { @takes - total(@shares()) }
+
 // The share of the host that finishes it: all of its work that wasn't kept from another host.
 pub fn Job.finishers_share(self, host: Coop) -> Seconds {
+  claim result == @kept_at(host) + @work_left()
+
   @takes - @shares().sum(share => if share.host == host { 0 } else { share.seconds })
 }
 

@@ -4,7 +4,24 @@ import ./jobs { Coop, Job, Seconds }
 // `job` is as it was when the run started. A node numbers its runs in the order that they start.
 pub data Run { job: Job, started: Seconds, order: Int }
 
-pub fn Run.ends(self) -> Seconds { @started + @job.time_to_resume() + @job.takes - @job.saved() }
+// The time for which it has run, less any that it has to spend on resuming first.
+pub spec fn Run.time_working(self, now: Seconds) -> Int {
+  now
+    - @started
+    - if @job.progress is some(progress) and progress.shares.size > 0 {
+      progress.saving.resume_takes
+    } else {
+      0
+    }
+}
+
+pub spec fn Run.is_over(self, now: Seconds) -> Bool { @time_working(now) >= @job.work_left() }
+
+pub fn Run.ends(self) -> Seconds {
+  claim @time_working(result) == @job.work_left()
+
+  @started + @job.time_to_resume() + @job.takes - @job.saved()
+}
 
 pub fn Run.time_resuming(self, now: Seconds) -> Seconds {
   min(now - @started, @job.time_to_resume())
@@ -23,9 +40,20 @@ pub fn Run.work_unsaved(self, now: Seconds) -> Seconds { @work_done(now) - @work
 
 // The job as it leaves this run, if its host evicts it now.
 pub fn Run.evicted_job(self, host: Coop, now: Seconds) -> Job {
+  require @started <= now
+  claim result.is_version_of(@job)
+
   var progress = copy (@job.progress else return @job).value
   progress.keep(host, @work_done(now))
   Job { ..@job, progress: Frozen.of(progress) }
+}
+
+// A run that was cut short, and the job as it left. Only claims use this.
+pub data Eviction { run: Run, at: Seconds, left_as: Job }
+
+// How many times these evictions made this version of a job, less the times that they ended it.
+pub spec fn net_copies(evictions: [Eviction], job: Job) -> Int {
+  evictions.count(each => each.left_as == job) - evictions.count(each => each.run.job == job)
 }
 
 // Names an offer of machines, and the hold that backs it.
@@ -134,7 +162,7 @@ pub fn Machines.release(edit self, ticket: Ticket) -> Size {
 
 // Removes and returns the runs that have ended: our own and then the guests, as they started.
 pub fn Machines.finish(edit self, now: Seconds) -> List<Run> {
-  claim is_permutation(result, (old @own + old @guests).filter(run => run.ends() <= now))
+  claim is_permutation(result, (old @own + old @guests).filter(run => run.is_over(now)))
   claim every job: Job {
     @copies(job) + result.count(run => run.job == job) == (old self).copies(job)
   }
@@ -147,13 +175,19 @@ pub fn Machines.finish(edit self, now: Seconds) -> List<Run> {
     + @guests.filter(run => run.ends() <= now).sorted_by(run => run.order)
   @own.retain(run => run.ends() > now)
   @guests.retain(run => run.ends() > now)
+  prove @own == (old @own).filter(run => not run.is_over(now))
+  prove @guests == (old @guests).filter(run => not run.is_over(now))
+  prove is_permutation(
+    ended,
+    (old @own).filter(run => run.is_over(now)) + (old @guests).filter(run => run.is_over(now)),
+  )
   ended
 }
 
 proof fn split_by_end(runs: [Run], now: Seconds) {
   claim every job: Job {
-    runs.filter(run => run.ends() <= now).count(run => run.job == job)
-        + runs.filter(run => run.ends() > now).count(run => run.job == job)
+    runs.filter(run => run.is_over(now)).count(run => run.job == job)
+        + runs.filter(run => not run.is_over(now)).count(run => run.job == job)
       == runs.count(run => run.job == job)
   }
 }

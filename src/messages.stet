@@ -19,6 +19,10 @@ pub data Question { job: JobNumber, serial: Int }
 // Tells a host that a job has finished, and gives the receipt for that host's share.
 pub data Notice { owner: Coop, receipt: Receipt }
 
+pub spec fn Notice.is_about(self, job: Job) -> Bool {
+  @owner == job.owner and @receipt.job == job.number
+}
+
 pub type Message =
   | ask(owner: Coop)  // for machines to run this owner's jobs
   | offer(Offer)
@@ -42,6 +46,10 @@ pub spec fn receipts_to(letters: [Letter], owner: Coop) -> [Receipt] {
   } else {
     []
   })
+}
+
+pub spec fn notices_in(letters: [Letter]) -> [Notice] {
+  letters.flat_map(letter => if letter.message is :notice(notice) { [notice] } else { [] })
 }
 
 pub spec fn cargo(message: Message) -> [Job] {

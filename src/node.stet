@@ -1,12 +1,15 @@
 // The rules that each cooperative's node follows. A node knows only its own state and what arrives
 // in packets. It uses no ports: its caller tells it the time, and carries its packets.
+part proofs/node
+
 import ./jobs { Backlog, Coop, Job, JobNumber, Seconds }
 import ./ledger { Ledger, Receipt, lists }
-import ./machines { Machines, Run, Ticket }
+import ./machines { Eviction, Machines, Run, Ticket, net_copies }
 import ./messages {
-  Letter, Message, Notice, Offer, Question, cargo, copies_in, may_go_to, receipts_to,
+  Letter, Message, Notice, Offer, Question, cargo, copies_in, may_go_to, notices_in, receipts_to,
 }
 import ./post { Packet, Post, delivers_what_it_heard }
+import ./progress { Share }
 
 pub data Settings {
   me: Coop,
@@ -86,6 +89,8 @@ pub type Node {
   run_count: Int = 0,
   events: List<Event> = [],
   pub readonly finished: ProofOnly<List<Run>> = proof_only([]),  // every run that has ended here
+  pub readonly evictions: ProofOnly<List<Eviction>> = proof_only([]),
+  pub readonly notices: ProofOnly<List<Notice>> = proof_only([]),  // every one that we've read
 }
   claim @post.me == @me and every packet in @post.heard { packet.to == @me }
   // No guest passes for local work, and so gets round the limit or eviction.
@@ -93,8 +98,22 @@ pub type Node {
   claim every run in @machines.own { run.job.owner == @me }
   // We only rely on a request that we did send, and haven't ended.
   claim every request in @asked { standing(@post.sent).has(request) }
-  // Each guest that finishes here gets one receipt, for its whole time, and we send no others.
-  claim every owner: Coop { receipts_to(@post.sent, owner) == @receipts_due(owner) }
+  claim every each in @evictions { each.left_as.is_version_of(each.run.job) }
+  // We send one receipt for each guest that finishes here and each notice that we read, and no
+  // others.
+  claim every notice: Notice {
+    receipts_to(@post.sent, notice.owner).count_of(notice.receipt)
+      == @finished.count(run => is_finishers_share(notice, run.job, @me))
+        + @notices.count_of(notice)
+  }
+  // When a job finishes here, each other host that has a share gets one notice, and we send no
+  // others.
+  claim every host: Coop {
+    every notice: Notice {
+      @post.sent.count_of(Letter { peer: host, message: :notice(notice) })
+        == @finished.count(run => host != @me and is_kept_share(notice, run.job, host))
+    }
+  }
   // The ledger has the receipts that we sent and those that reached us, and nothing else.
   claim every owner: Coop {
     lists(@ledger.account(owner).given, receipts_to(@post.sent, owner))
@@ -137,10 +156,16 @@ spec fn was_refused(job: Job, letters: [Letter]) -> Bool {
   })
 }
 
-pub spec fn Node.receipts_due(self, owner: Coop) -> [Receipt] {
-  @finished
-    .filter(run => run.job.owner == owner and owner != @me)
-    .map(run => Receipt { job: run.job.number, seconds: run.job.takes })
+// The notice gives the work that was kept from the job's runs at this host.
+pub spec fn is_kept_share(notice: Notice, job: Job, host: Coop) -> Bool {
+  notice.is_about(job) and job.kept_at(host) > 0 and notice.receipt.seconds == job.kept_at(host)
+}
+
+// It gives that and the last run's work, to a host that isn't the owner.
+pub spec fn is_finishers_share(notice: Notice, job: Job, host: Coop) -> Bool {
+  notice.is_about(job)
+    and host != job.owner
+    and notice.receipt.seconds == job.kept_at(host) + job.work_left()
 }
 
 pub spec fn receipts_from(packets: [Packet], host: Coop) -> [Receipt] {
@@ -171,6 +196,8 @@ spec fn Node.puts_own_work_first(self) -> Bool {
 // A request that was made to us keeps its place until its maker ends it.
 pub spec fn Node.lists_every_request(self) -> Bool { @requests == standing(@post.delivered) }
 
+pub spec fn Node.has_read_every_notice(self) -> Bool { @notices == notices_in(@post.delivered) }
+
 // We have a standing request at this host, if a job that's waiting at home may go there.
 spec fn Node.has_asked(self, host: Coop) -> Bool {
   every job: Job {
@@ -186,25 +213,36 @@ pub spec fn Node.copies(self, job: Job) -> Int {
 }
 
 // The times that a job is here, finished here or was sent away, less the times that it arrived.
+// The same job with other saved work counts as another, and only an eviction turns one into the
+// next.
 pub spec fn Node.balance(self, job: Job) -> Int {
   @copies(job)
     + @finished.count(run => run.job == job)
     + copies_in(@post.sent, job)
     - copies_in(@post.delivered, job)
+    - net_copies(@evictions, job)
 }
 
-// The node has taken on these jobs, and hasn't lost, copied or altered any.
+// The node has taken on these jobs, and hasn't lost, copied or altered any, but for what an
+// eviction saves.
 pub spec fn Node.took_on(self, earlier: Node, jobs: [Job]) -> Bool {
   earlier.post.sent.is_prefix_of(@post.sent)
     and every job: Job { @balance(job) == earlier.balance(job) + jobs.count_of(job) }
+}
+
+spec fn Node.has_finished_runs_of(self, earlier: Node, now: Seconds) -> Bool {
+  running = earlier.machines.own + earlier.machines.guests
+  earlier.finished.is_prefix_of(@finished)
+    and is_permutation(@finished[earlier.finished.size..], running.filter(run => run.is_over(now)))
 }
 
 // Handles everything that reaches the node in one second. Lending comes after the packets, so that
 // requests that arrive together are ranked together, and by tallies that are up to date.
 pub fn Node.step(edit self, now: Seconds, submitted: [Job], arrived: [Packet]) -> Output {
   proved require submitted.all(job => job.owner == @me), arrived.all(packet => packet.to == @me)
-  proved require @lists_every_request()
+  proved require @lists_every_request(), @has_read_every_notice()
   claim @lists_every_request()
+  claim @has_read_every_notice()
   claim @puts_own_work_first()
   claim every host in @partners { @has_asked(host) }
 
@@ -219,8 +257,7 @@ pub fn Node.step(edit self, now: Seconds, submitted: [Job], arrived: [Packet]) -
   claim @took_on(old self, submitted)
 
   // The runs that finish are those whose time is up.
-  claim @finished
-    == old @finished + (old @machines.own + old @machines.guests).filter(run => run.ends() <= now)
+  claim @has_finished_runs_of(old self, now)
 
   // Every packet goes through the post, in both directions.
   claim @post.heard == old @post.heard + arrived
@@ -235,7 +272,7 @@ pub fn Node.step(edit self, now: Seconds, submitted: [Job], arrived: [Packet]) -
 
   @start_own_jobs(now)
   for packet in arrived {
-    invariant @took_on(old self, submitted) and @lists_every_request()
+    invariant @took_on(old self, submitted) and @lists_every_request() and @has_read_every_notice()
 
     @receive(packet, now)
   }
@@ -262,8 +299,7 @@ pub fn Node.next_wake(self) -> Seconds? {
 
 fn Node.finish_runs(edit self, now: Seconds) {
   claim @took_on(old self, [])
-  claim @finished
-    == old @finished + (old @machines.own + old @machines.guests).filter(run => run.ends() <= now)
+  claim @has_finished_runs_of(old self, now)
 
   ended = @machines.finish(now)
   for run in ended {
@@ -281,23 +317,43 @@ fn Node.finish_run(edit self, run: Run, now: Seconds) {
   @events.push(:finished(run))
   job = run.job
   if job.owner != @me {
-    @take_credit(job.owner, Receipt { job: job.number, seconds: job.finishers_share(@me) }, now)
+    receipt = Receipt { job: job.number, seconds: job.finishers_share(@me) }
+    take_credit(edit @ledger, edit @post, job.owner, receipt, now)
   }
 
-  @tell_other_hosts(job, now)
+  proof notices_change_nothing_else(@post.sent, notices_for(job, job.shares(), @me))
+  proof lists_each_share_once(job)
+  tell_other_hosts(edit @post, edit @events, job, now)
 }
 
-fn Node.take_credit(edit self, owner: Coop, receipt: Receipt, now: Seconds) {
-  @ledger.book_given(owner, receipt)
-  @post.send(owner, :receipt(receipt), now)
+fn Node.read_notice(edit self, notice: Notice, now: Seconds) {
+  claim @took_on(old self, [])
+  claim @notices == old @notices + [notice]
+
+  @notices = proof_only(@notices + [notice])
+  take_credit(edit @ledger, edit @post, notice.owner, notice.receipt, now)
 }
 
-fn Node.tell_other_hosts(edit self, job: Job, now: Seconds) {
-  for share in job.shares() {
-    if share.host == @me { continue }
+fn take_credit(edit ledger: Ledger, edit post: Post, owner: Coop, receipt: Receipt, now: Seconds) {
+  claim every coop: Coop {
+    receipts_to(post.sent, coop)
+      == receipts_to(old post.sent, coop) + if coop == owner { [receipt] } else { [] }
+  }
+
+  ledger.book_given(owner, receipt)
+  post.send(owner, :receipt(receipt), now)
+}
+
+fn tell_other_hosts(edit post: Post, edit events: List<Event>, job: Job, now: Seconds) {
+  claim post.sent == old post.sent + notices_for(job, job.shares(), post.me)
+
+  for at, share in job.shares() {
+    invariant post.sent == old post.sent + notices_for(job, job.shares()[..at], post.me)
+
+    if share.host == post.me { continue }
     receipt = Receipt { job: job.number, seconds: share.seconds }
-    @events.push(:told_finished(share.host, job))
-    @post.send(share.host, :notice(Notice { owner: job.owner, receipt }), now)
+    events.push(:told_finished(share.host, job))
+    post.send(share.host, :notice(Notice { owner: job.owner, receipt }), now)
   }
 }
 
@@ -314,13 +370,18 @@ fn Node.start_own_jobs(edit self, now: Seconds) {
     invariant @took_on(old self, [])
 
     job = @backlog.take_for(@me) else panic("a job never excludes its owner")
-    if @machines.start_own(@next_run(job, now)) is some(guest) {
-      @events.push(:evicted(guest))
-      @displace(guest.evicted_job(@me, now), now)
-    }
-
+    if @machines.start_own(@next_run(job, now)) is some(guest) { @evict(guest, now) }
     @events.push(:started(job))
   }
+}
+
+fn Node.evict(edit self, run: Run, now: Seconds) {
+  claim @took_on(old self, [run.job])
+
+  job = run.evicted_job(@me, now)
+  @evictions = proof_only(@evictions + [Eviction { run, at: now, left_as: job }])
+  @events.push(:evicted(run))
+  @displace(job, now)
 }
 
 fn Node.other_hosts(self, job: Job) -> List<Coop> {
@@ -431,6 +492,7 @@ fn Node.receive(edit self, packet: Packet, now: Seconds) {
   claim if (old self).puts_own_work_first() { @puts_own_work_first() }
   claim @took_on(old self, [])
   claim if (old self).lists_every_request() { @lists_every_request() }
+  claim if (old self).has_read_every_notice() { @has_read_every_notice() }
   claim @post.heard == old @post.heard + [packet]
 
   // A receipt is booked as it arrives, even if an earlier message is missing. The ledger ignores
@@ -455,6 +517,10 @@ fn Node.receive(edit self, packet: Packet, now: Seconds) {
       @requests == standing(@post.delivered[..old @post.delivered.size + at])
     }
 
+    invariant if (old self).has_read_every_notice() {
+      @notices == notices_in(@post.delivered[..old @post.delivered.size + at])
+    }
+
     @handle(packet.from, message, now)
   }
 }
@@ -464,6 +530,7 @@ fn Node.handle(edit self, from: Coop, message: Message, now: Seconds) {
   claim if (old self).puts_own_work_first() { @puts_own_work_first() }
   claim @took_on(old self, cargo(message))
   claim @requests == updated(old @requests, from, message)
+  claim @notices == old @notices + if message is :notice(notice) { [notice] } else { [] }
 
   match message {
     :ask(owner) => @requests.push(Request { peer: from, owner })
@@ -475,7 +542,7 @@ fn Node.handle(edit self, from: Coop, message: Message, now: Seconds) {
       @backlog.add(job)
       @start_own_jobs(now)
     }
-    :notice(notice) => @take_credit(notice.owner, notice.receipt, now)
+    :notice(notice) => @read_notice(notice, now)
     :receipt(_) => {}  // It was booked when it arrived.
   }
 }

@@ -24,14 +24,24 @@ pub fn Saving.last_save(self, work_done: Seconds) -> Seconds {
 // The work that was kept from all of a job's runs at one host.
 pub data Share { host: Coop, seconds: Seconds }
 
+pub spec fn total(shares: [Share]) -> Int { shares.sum(share => share.seconds) }
+
+pub spec fn total_at(shares: [Share], host: Coop) -> Int {
+  shares.sum(share => if share.host == host { share.seconds } else { 0 })
+}
+
+// Each host is listed once, in the scenario's order.
+pub spec fn are_in_order(shares: [Share]) -> Bool {
+  every later in 0..shares.size {
+    every earlier in 0..later { Int(shares[earlier].host) < Int(shares[later].host) }
+  }
+}
+
 // A job is never evicted at home, so all of its saved work is some host's share.
 pub type Progress { pub readonly saving: Saving, pub readonly shares: List<Share> = [] }
   claim every share in @shares { share.seconds > 0 }
-  // Each host is listed once, in the scenario's order.
-  claim every later in 0..@shares.size {
-    every earlier in 0..later { Int(@shares[earlier].host) < Int(@shares[later].host) }
-  }
-  claim @shares.is_empty() or @saving.saves_at(@shares.sum(share => share.seconds))
+  claim are_in_order(@shares)
+  claim @shares.is_empty() or @saving.saves_at(total(@shares))
 
 pub fn Progress.new(saving: Saving) -> Progress { Progress { saving } }
 
@@ -39,6 +49,8 @@ pub fn Progress.saved(self) -> Seconds { @shares.sum(share => share.seconds) }
 
 // Ends a run at this host, by which time the job had done `work_done` in all.
 pub fn Progress.keep(edit self, host: Coop, work_done: Seconds) {
+  proved require work_done >= total(@shares)
+
   gained = @saving.last_save(work_done) - @saved()
   if gained == 0 { return }
 
@@ -48,4 +60,16 @@ pub fn Progress.keep(edit self, host: Coop, work_done: Seconds) {
   } else {
     @shares.insert(at, Share { host, seconds: gained })
   }
+}
+
+pub proof fn has_one_share(shares: [Share], host: Coop) {
+  require are_in_order(shares)
+
+  claim every share in shares {
+    share.host != host or share.seconds == total_at(shares, host)
+  }
+
+  claim total_at(shares, host) == 0 or shares.any(share => share.host == host)
+
+  if shares.size > 0 { has_one_share(shares[..shares.size - 1], host) }
 }

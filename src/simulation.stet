@@ -1,12 +1,13 @@
 // Runs a scenario: submits each job to its node and carries the nodes' packets, skipping from one
 // second in which something happens to the next. It makes none of the nodes' decisions.
-part proofs/simulation
+part proofs/credit, proofs/simulation, proofs/versions
 
 import ./jobs { Coop, Job, Seconds }
 import ./ledger { Ledger, Receipt, tallies_agree }
-import ./messages { Letter, cargo, copies_in, messages_with, receipts_to }
+import ./machines { Eviction, net_copies }
+import ./messages { Letter, Notice, cargo, copies_in, messages_with, notices_in, receipts_to }
 import ./network { Network, Traffic }
-import ./node { Event, Node, Output, Settings, receipts_from }
+import ./node { Event, Node, Output, Settings, is_finishers_share, is_kept_share, receipts_from }
 import ./post {
   Packet, delivers_everything, delivers_once_and_in_order, delivers_what_it_heard,
   has_heard_from_every_peer,
@@ -64,6 +65,7 @@ type Site {
   stats: JobStats = JobStats {},
 }
   claim @node.lists_every_request()
+  claim @node.has_read_every_notice()
 
 fn Site.new(scenario: Scenario, me: Coop) -> Site {
   claim result.is_set_up(scenario, me)
@@ -123,8 +125,8 @@ type World {
       packet.to == site.node.me and is_genuine(@sites, packet)
     }
   }
-  // A job travels just as its owner submitted it, so never to a cooperative that the owner
-  // excluded.
+  // Apart from its saved work, a job travels just as its owner submitted it, so never to a
+  // cooperative that the owner excluded.
   claim every packet: Packet {
     if @network.carries(packet) { has_true_cargo(@sites, packet) }
   }
@@ -147,17 +149,55 @@ spec fn World.times_finished(self, job: Job) -> Int {
   @sites.sum(site => site.node.finished.count(run => run.job == job))
 }
 
+spec fn World.times_anywhere(self, job: Job) -> Int {
+  @times_at_nodes(job) + @times_traveling(job) + @times_finished(job)
+}
+
+// It has finished once, and never with any other saved work.
+spec fn World.has_finished_once(self, job: Job) -> Bool {
+  @latest_version(job) is some(last) and last.is_version_of(job) and every version: Job {
+    if version.is_version_of(job) { @times_finished(version) == Int(version == last) }
+  }
+}
+
+spec fn World.has_submitted(self, job: Job) -> Bool {
+  is_as_submitted(@sites, job) and job.number <= @sites[Int(job.owner)].submitted_count
+}
+
 // Between any two steps, a job that has been submitted is in exactly one place: at a node, on its
-// way to one, or finished. Any other job is nowhere.
+// way to one, or finished. No copy of it with other saved work is anywhere, and nor is any other
+// job.
 proof fn is_in_one_place(world: World, job: Job) {
-  claim world.times_at_nodes(job) + world.times_traveling(job) + world.times_finished(job)
-    == world.times_submitted(job)
+  spec latest = world.latest_version(job)
+  claim (latest is some(found) and found.is_version_of(job)) == world.has_submitted(job)
+  claim every version: Job {
+    if version.is_version_of(job) { world.times_anywhere(version) == Int(latest == version) }
+  }
+
   claim world.times_traveling(job) >= 0 and world.times_submitted(job) <= 1
 
+  start = world.first_version(job)
+  evictions = evictions_at(world.sites)
+  prove every version: Job {
+    if version.is_version_of(job) {
+      world.times_anywhere(version) >= 0
+        and world.times_anywhere(version)
+          == start.count_of(version) + net_copies(evictions, version)
+    }
+  } by {
+    is_submitted_once(world, version)
+    prove world.times_submitted(version) == start.count_of(version)
+    versions_add_up(world, version)
+  }
+
+  as_many_survive(start, evictions, job)
+  prove every version: Job {
+    survivors(start, evictions, job).count_of(version) == Int(latest == version)
+  }
+
+  if latest is some(found) { prove survivors(start, evictions, job).count_of(found) == 1 }
   sent_jobs_arrive(world, job)
   is_submitted_once(world, job)
-  balances_add_up(world.sites, job)
-  prove world.sites.sum(site => site.node.balance(job)) == world.times_submitted(job)
 }
 
 fn earlier(a: Seconds?, b: Seconds?) -> Seconds? {
@@ -259,7 +299,7 @@ fn World.outcome(self) -> Outcome {
 
   // Each job that the scenario asks for has finished, and only once.
   claim every site in @sites {
-    every each in site.submissions { @times_finished(each.job) == 1 }
+    every each in site.submissions { @has_finished_once(each.job) }
   } by {
     finishes_once(self, each.job)
   }

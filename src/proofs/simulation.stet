@@ -19,21 +19,35 @@ proof fn cargo_stays_true(before: [Site], after: [Site], packet: Packet) {
 }
 
 proof fn sends_only_what_it_got(site: Site, packet: Packet, job: Job) {
-  require site.node.balance(job) == site.times_submitted(job)
+  require every version: Job { site.node.balance(version) == site.times_submitted(version) }
   require site.node.post.wrote(packet), packet.cargo().has(job)
 
-  claim site.submissions.any(each => each.job == job)
-    or site.node.post.heard.any(heard => heard.cargo().has(job))
+  claim site.has_got(job)
 
   prove site.node.post.sent.any(letter => cargo(letter.message).has(job))
   prove copies_in(site.node.post.sent, job) > 0
 
-  delivers_what_it_heard(site.node.post)
-  if not site.submissions.any(each => each.job == job) {
-    prove site.times_submitted(job) == 0
-    prove site.node.copies(job) >= 0
-    prove site.node.post.delivered.any(letter => cargo(letter.message).has(job))
+  if not site.has_got(job) {
+    prove every version: Job {
+      if version.is_version_of(job) {
+        0 <= copies_in(site.node.post.sent, version) <= net_copies(site.node.evictions, version)
+      }
+    } by {
+      delivers_what_it_heard(site.node.post)
+      prove site.times_submitted(version) == 0
+      prove site.node.copies(version) >= 0
+      prove not site.node.post.delivered.any(letter => cargo(letter.message).has(version))
+      prove copies_in(site.node.post.delivered, version) == 0
+    }
+
+    as_many_survive([], site.node.evictions, job)
+    prove survivors([], site.node.evictions, job).count_of(job) == 0
   }
+}
+
+spec fn Site.has_got(self, job: Job) -> Bool {
+  @submissions.any(each => each.job.is_version_of(job))
+    or @node.post.heard.any(heard => heard.cargo().any(each => each.is_version_of(job)))
 }
 
 spec fn Site.is_set_up(self, scenario: Scenario, me: Coop) -> Bool {
@@ -184,24 +198,32 @@ proof fn balances_add_up(sites: [Site], job: Job) {
       + sites.sum(site => site.node.finished.count(run => run.job == job))
       + sites.sum(site => copies_in(site.node.post.sent, job))
       - sites.sum(site => copies_in(site.node.post.delivered, job))
+      - sites.sum(site => net_copies(site.node.evictions, job))
 }
 
-// The job is exactly the one that its owner has under that number.
+// Apart from its saved work, the job is exactly the one that its owner has under that number.
 spec fn is_as_submitted(sites: [Site], job: Job) -> Bool {
   sites.get(Int(job.owner)) is some(owner)
     and owner.submissions.get(job.number - 1) is some(each)
-    and each.job == job
+    and each.job.is_version_of(job)
 }
 
 proof fn finishes_once(world: World, job: Job) {
   require world.is_at_rest()
 
-  claim world.times_finished(job) == Int(is_as_submitted(world.sites, job))
+  claim if is_as_submitted(world.sites, job) {
+    world.has_finished_once(job)
+  } else {
+    world.times_finished(job) == 0
+  }
 
   is_in_one_place(world, job)
-  is_submitted_once(world, job)
-  sent_jobs_arrive(world, job)
-  prove world.times_at_nodes(job) == 0
+  prove every version: Job {
+    world.times_finished(version) == world.times_anywhere(version)
+  } by {
+    sent_jobs_arrive(world, version)
+    prove world.times_at_nodes(version) == 0
+  }
 }
 
 proof fn receipts_arrive(world: World, host: Site, owner: Site) {
@@ -223,22 +245,6 @@ proof fn receipts_are_messages(letters: [Letter], owner: Coop) {
   }
 }
 
-// A receipt is for the time that the owner's job of that number takes, so no two conflict.
-proof fn receipts_are_right(world: World, host: Site, owner: Site) {
-  require world.is_at_rest(), world.has(host), world.has(owner)
-
-  claim every receipt in receipts_to(host.node.post.sent, owner.node.me) {
-    owner.submissions.get(receipt.job - 1) is some(each) and each.job.takes == receipt.seconds
-  }
-
-  prove every run in host.node.finished { is_as_submitted(world.sites, run.job) } by {
-    finishes_once(world, run.job)
-    prove world.times_finished(run.job) > 0
-  }
-
-  prove receipts_to(host.node.post.sent, owner.node.me) == host.node.receipts_due(owner.node.me)
-}
-
 spec fn Site.agrees_with(self, owner: Site) -> Bool {
   given = @node.ledger.account(owner.node.me).given
   received = owner.node.ledger.account(@node.me).received
@@ -252,11 +258,22 @@ proof fn ledgers_agree(world: World) {
     every owner in world.sites { host.agrees_with(owner) }
   } by {
     receipts_arrive(world, host, owner)
-    receipts_are_right(world, host, owner)
+    issued = receipts_to(host.node.post.sent, owner.node.me)
+    prove every a in issued {
+      every b in issued { a.job != b.job or a == b }
+    } by {
+      receipts_are_right(
+        world,
+        host,
+        Notice { owner: owner.node.me, receipt: a },
+        Notice { owner: owner.node.me, receipt: b },
+      )
+    }
+
     tallies_agree(
       host.node.ledger.account(owner.node.me).given,
       owner.node.ledger.account(host.node.me).received,
-      receipts_to(host.node.post.sent, owner.node.me),
+      issued,
       receipts_from(owner.node.post.heard, host.node.me),
     )
   }

@@ -1,0 +1,129 @@
+// How each receipt follows from a job that has finished. Only proofs use this.
+part of simulation
+
+spec fn Site.has_finished(self, job: Job) -> Bool { @node.finished.any(run => run.job == job) }
+
+proof fn finished_is_latest(world: World, site: Site, job: Job) {
+  require world.has(site), site.has_finished(job)
+
+  claim world.has_submitted(job) and world.times_finished(job) == 1
+
+  prove site.node.finished.count(run => run.job == job) > 0
+  prove world.times_finished(job) > 0
+
+  versions_add_up(world, job)
+  is_in_one_place(world, job)
+}
+
+// An owner's job of one number only finishes at one node, and with one list of shares.
+proof fn finishes_in_one_way(world: World, site: Site, job: Job, other_site: Site, other: Job) {
+  require world.has(site), site.has_finished(job)
+  require world.has(other_site), other_site.has_finished(other)
+  require job.owner == other.owner, job.number == other.number
+
+  claim job == other and site.node.me == other_site.node.me
+
+  finished_is_latest(world, site, job)
+  finished_is_latest(world, other_site, other)
+  prove other.is_version_of(job)
+  prove job == other by {
+    versions_add_up(world, job)
+    versions_add_up(world, other)
+    is_in_one_place(world, job)
+  }
+
+  has_one_finisher(world.sites, job, Int(site.node.me), Int(other_site.node.me))
+}
+
+proof fn has_one_finisher(sites: [Site], job: Job, at: Int, other: Int) {
+  require 0 <= at < sites.size, 0 <= other < sites.size
+  require sites[at].has_finished(job), sites[other].has_finished(job)
+
+  claim at == other or sites.sum(site => site.node.finished.count(run => run.job == job)) >= 2
+
+  if at != other {
+    middle = max(at, other)
+    prove sites[..middle][min(at, other)].node.finished.count(run => run.job == job) > 0
+    prove sites[middle..][0].node.finished.count(run => run.job == job) > 0
+    prove sites[..middle].sum(site => site.node.finished.count(run => run.job == job)) > 0
+    prove sites[middle..].sum(site => site.node.finished.count(run => run.job == job)) > 0
+  }
+}
+
+// This node has finished a job of which the notice gives the host's share.
+spec fn Site.vouches_for(self, notice: Notice, host: Coop) -> Bool {
+  @node.finished.any(run => is_share(notice, run.job, host, @node.me))
+}
+
+spec fn is_share(notice: Notice, job: Job, host: Coop, finisher: Coop) -> Bool {
+  if host == finisher {
+    is_finishers_share(notice, job, host)
+  } else {
+    is_kept_share(notice, job, host)
+  }
+}
+
+spec fn Site.has_charged(self, notice: Notice) -> Bool {
+  receipts_to(@node.post.sent, notice.owner).has(notice.receipt)
+}
+
+proof fn notices_are_messages(letters: [Letter], notice: Notice) {
+  claim notices_in(letters).has(notice) == letters.any(letter => letter.message == :notice(notice))
+}
+
+proof fn sends_what_it_vouches_for(site: Site, notice: Notice, host: Coop) {
+  claim messages_with(site.node.post.sent, host).has(:notice(notice))
+    == (host != site.node.me and site.vouches_for(notice, host))
+
+  prove (site.node.post.sent.count_of(Letter { peer: host, message: :notice(notice) }) > 0)
+    == (host != site.node.me and site.vouches_for(notice, host))
+}
+
+proof fn charges_what_it_knows_of(host: Site, notice: Notice) {
+  claim host.has_charged(notice)
+    == (host.vouches_for(notice, host.node.me)
+      or host.node.post.delivered.any(letter => letter.message == :notice(notice)))
+
+  notices_are_messages(host.node.post.delivered, notice)
+  prove host.has_charged(notice)
+    == (receipts_to(host.node.post.sent, notice.owner).count_of(notice.receipt) > 0)
+  prove host.node.notices.has(notice) == (host.node.notices.count_of(notice) > 0)
+  prove host.vouches_for(notice, host.node.me)
+    == (host.node.finished.count(run => is_finishers_share(notice, run.job, host.node.me)) > 0)
+}
+
+proof fn charges_only_shares(world: World, host: Site, notice: Notice) {
+  require world.has(host), host.has_charged(notice)
+
+  claim world.sites.any(site => site.vouches_for(notice, host.node.me))
+
+  charges_what_it_knows_of(host, notice)
+  if host.node.post.delivered.first_where(letter => letter.message == :notice(notice))
+      is some(letter) {
+    delivers_what_it_heard(host.node.post)
+    sender = world.sites[Int(letter.peer)]
+    link_is_reliable(world, sender, host)
+    prove messages_with(host.node.post.delivered, sender.node.me).has(:notice(notice))
+    prove messages_with(sender.node.post.sent, host.node.me).has(:notice(notice))
+    sends_what_it_vouches_for(sender, notice, host.node.me)
+  }
+}
+
+// A receipt is for its host's share of a job that finished once, so no two conflict.
+proof fn receipts_are_right(world: World, host: Site, a: Notice, b: Notice) {
+  require world.has(host), host.has_charged(a), host.has_charged(b), a.owner == b.owner
+
+  claim a.receipt.job != b.receipt.job or a == b
+
+  me = host.node.me
+  charges_only_shares(world, host, a)
+  charges_only_shares(world, host, b)
+  if a.receipt.job == b.receipt.job
+      and world.sites.first_where(site => site.vouches_for(a, me)) is some(one)
+      and world.sites.first_where(site => site.vouches_for(b, me)) is some(other)
+      and one.node.finished.first_where(run => is_share(a, run.job, me, one.node.me)) is some(first)
+      and other.node.finished.first_where(run => is_share(b, run.job, me, other.node.me))
+        is some(second) {
+    finishes_in_one_way(world, one, first.job, other, second.job)
+  }
+}
