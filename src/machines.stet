@@ -1,5 +1,6 @@
 // One cooperative's build machines. Each is idle, runs a job, or is held for a guest on its way.
 import ./jobs { Coop, Job, Seconds }
+import ./progress { total }
 
 // `job` is as it was when the run started. A node numbers its runs in the order that they start.
 pub data Run { job: Job, started: Seconds, order: Int }
@@ -29,6 +30,8 @@ pub fn Run.time_resuming(self, now: Seconds) -> Seconds {
 
 // This includes the saved work that the run began with.
 fn Run.work_done(self, now: Seconds) -> Seconds {
+  claim result == total(@job.shares()) + max(@time_working(now), 0)
+
   @job.saved() + now - @started - @time_resuming(now)
 }
 
@@ -36,12 +39,41 @@ pub fn Run.work_saved(self, now: Seconds) -> Seconds {
   @job.saving()?.last_save(@work_done(now)) else 0
 }
 
-pub fn Run.work_unsaved(self, now: Seconds) -> Seconds { @work_done(now) - @work_saved(now) }
+pub fn Run.work_unsaved(self, now: Seconds) -> Seconds {
+  claim result == @at_stake(now)
+
+  @work_done(now) - @work_saved(now)
+}
+
+// The work since its last save, or all of it if it has no save that counts.
+spec fn Run.at_stake(self, now: Seconds) -> Int {
+  opaque
+  done = total(@job.shares()) + max(@time_working(now), 0)
+  saving = @job.saving() else return done
+  since_save = done % saving.saves_every
+  if done - since_save > saving.resume_takes { since_save } else { done }
+}
+
+// It has less to lose than the other, or as much and didn't start earlier.
+spec fn Run.gives_way_before(self, other: Run, now: Seconds) -> Bool {
+  @at_stake(now) < other.at_stake(now)
+    or (@at_stake(now) == other.at_stake(now) and @order >= other.order)
+}
+
+// The job that leaves has no less saved work than it came with, and has gained no more than this
+// run did. The gain is all this host's.
+pub spec fn Run.does_no_harm(self, left_as: Job, host: Coop, now: Seconds) -> Bool {
+  gained = total(left_as.shares()) - total(@job.shares())
+  left_as.is_version_of(@job) and 0 <= gained <= max(@time_working(now), 0) and every other: Coop {
+    other == host or left_as.kept_at(other) == @job.kept_at(other)
+  }
+}
 
 // The job as it leaves this run, if its host evicts it now.
 pub fn Run.evicted_job(self, host: Coop, now: Seconds) -> Job {
   require @started <= now
-  claim result.is_version_of(@job)
+  claim @does_no_harm(result, host, now)
+  claim total(result.shares()) == @work_saved(now)
 
   var progress = copy (@job.progress else return @job).value
   progress.keep(host, @work_done(now))
@@ -75,6 +107,13 @@ pub type Machines {
   claim @own.size + @guests.size + @holds.sum(hold => hold.slots) <= @count
   // Guests, along with those that were promised a machine, stay within the limit.
   claim @guests.size + @holds.sum(hold => hold.slots) <= @lending_limit
+  claim if @ranked_at is some(now) { are_ranked(@guests, now) }
+
+spec fn are_ranked(guests: [Run], now: Seconds) -> Bool {
+  every later in 0..guests.size {
+    every earlier in 0..later { guests[later].gives_way_before(guests[earlier], now) }
+  }
+}
 
 pub fn Machines.new(count: Size, lending_limit: Size) -> Machines {
   Machines { count, lending_limit }
@@ -116,6 +155,10 @@ pub fn Machines.start_own(edit self, take run: Run) -> Run? {
     @guests == old @guests
   }
 
+  claim if result is some(evicted) {
+    every guest in @guests { evicted.gives_way_before(guest, old run.started) }
+  }
+
   var evicted: Run? = none
   if @idle() == 0 {
     if @holds.find_last_where(hold => hold.slots > 0) is some(at) {
@@ -131,6 +174,8 @@ pub fn Machines.start_own(edit self, take run: Run) -> Run? {
 }
 
 fn Machines.rank_guests(edit self, now: Seconds) {
+  claim @ranked_at == now and is_permutation(@guests, old @guests)
+
   if @ranked_at == now { return }
   @guests.sort_by(run => (-run.work_unsaved(now), run.order))
   @ranked_at = now

@@ -98,7 +98,8 @@ pub type Node {
   claim every run in @machines.own { run.job.owner == @me }
   // We only rely on a request that we did send, and haven't ended.
   claim every request in @asked { standing(@post.sent).has(request) }
-  claim every each in @evictions { each.left_as.is_version_of(each.run.job) }
+  // Saved work never shrinks, and never exceeds the work that was done.
+  claim every each in @evictions { each.run.does_no_harm(each.left_as, @me, each.at) }
   // We send one receipt for each guest that finishes here and each notice that we read, and no
   // others.
   claim every notice: Notice {

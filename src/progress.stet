@@ -50,6 +50,10 @@ pub fn Progress.saved(self) -> Seconds { @shares.sum(share => share.seconds) }
 // Ends a run at this host, by which time the job had done `work_done` in all.
 pub fn Progress.keep(edit self, host: Coop, work_done: Seconds) {
   proved require work_done >= total(@shares)
+  claim total(@shares) == @saving.last_save(work_done) and total(@shares) >= total(old @shares)
+  claim every other: Coop {
+    other == host or total_at(@shares, other) == total_at(old @shares, other)
+  }
 
   gained = @saving.last_save(work_done) - @saved()
   if gained == 0 { return }
