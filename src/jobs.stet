@@ -18,7 +18,13 @@ pub data Job {
   excludes: List<Coop> = [],
   // This is none if the job never saves. It's behind a pointer, since a run holds millions of jobs.
   progress: Frozen<Progress>? = none,
-} where takes > 0, not excludes.has(owner)
+} where takes > 0, not excludes.has(owner), is_partly_done(progress, takes, owner)
+
+// Its saved work is less than all of it, and none of that was done at home.
+fn is_partly_done(progress: Frozen<Progress>?, takes: Seconds, owner: Coop) -> Bool {
+  so_far = progress else return true
+  so_far.saved() < takes and so_far.shares.all(share => share.host != owner)
+}
 
 // The two differ in nothing but their saved work.
 pub spec fn Job.is_version_of(self, other: Job) -> Bool {
@@ -47,7 +53,11 @@ pub spec fn Job.kept_at(self, host: Coop) -> Int {
   total_at(@shares(), host)
 }
 
-pub spec fn Job.work_left(self) -> Int { @takes - total(@shares()) }
+pub spec fn Job.work_left(self) -> Int {
+  claim result > 0
+
+  @takes - total(@shares())
+}
 
 // The share of the host that finishes it: all of its work that wasn't kept from another host.
 pub fn Job.finishers_share(self, host: Coop) -> Seconds {

@@ -2,7 +2,7 @@
 // second in which something happens to the next. It makes none of the nodes' decisions.
 part proofs/credit, proofs/simulation, proofs/versions
 
-import ./jobs { Coop, Job, Seconds }
+import ./jobs { Coop, Job, JobNumber, Seconds }
 import ./ledger { Ledger, Receipt, tallies_agree }
 import ./machines { Eviction, net_copies }
 import ./messages { Letter, Notice, cargo, copies_in, messages_with, notices_in, receipts_to }
@@ -12,6 +12,7 @@ import ./post {
   Packet, delivers_everything, delivers_once_and_in_order, delivers_what_it_heard,
   has_heard_from_every_peer,
 }
+import ./progress { Share, total, total_at }
 import ./scenario { Member, Scenario, Submission }
 
 // What became of one cooperative's jobs.
@@ -44,6 +45,29 @@ spec fn all_agree(ledgers: [Ledger]) -> Bool {
       given.jobs == received.jobs and given.total == received.total
     }
   }
+}
+
+spec fn credit_for(job: Job, ledger: Ledger) -> Seconds? {
+  ledger.account(job.owner).given.jobs.get(job.number)
+}
+
+// The work that was kept at this host, plus the last run's if it finished there. Home earns
+// nothing.
+spec fn share_of(job: Job, host: Coop, finisher: Coop) -> Int {
+  if host == job.owner { return 0 }
+  job.kept_at(host) + if host == finisher { job.work_left() } else { 0 }
+}
+
+// The host's tally has its share of the job, and doesn't count the job if that's zero.
+spec fn is_credited(job: Job, host: Coop, finisher: Coop, ledger: Ledger) -> Bool {
+  share = share_of(job, host, finisher)
+  if credit_for(job, ledger) is some(seconds) { seconds == share and share > 0 } else { share == 0 }
+}
+
+spec fn is_paid_in_full(job: Job, finisher: Coop, ledgers: [Ledger]) -> Bool {
+  at_home = if finisher == job.owner { job.work_left() } else { 0 }
+  ledgers.sum(ledger => credit_for(job, ledger) else 0) + at_home == job.takes
+    and every host, ledger in ledgers { is_credited(job, Coop(host), finisher, ledger) }
 }
 
 // One step of one node, and its ledger afterward.
@@ -200,6 +224,30 @@ proof fn is_in_one_place(world: World, job: Job) {
   is_submitted_once(world, job)
 }
 
+// Between any two steps, a job that's in either side's tally has finished.
+pub proof fn earns_nothing_until_finished(
+  world: World,
+  host: Site,
+  owner: Site,
+  number: JobNumber,
+) {
+  require world.has(host), world.has(owner)
+  require host.node.ledger.account(owner.node.me).given.jobs.has(number)
+    or owner.node.ledger.account(host.node.me).received.jobs.has(number)
+
+  claim world.sites.any(
+    site => site.node.finished.any(
+      run => run.job.owner == owner.node.me and run.job.number == number
+    )
+  )
+
+  seconds = host.node.ledger.account(owner.node.me).given.jobs.get(number)
+    else owner.node.ledger.account(host.node.me).received.jobs[number]
+  receipt = Receipt { job: number, seconds }
+  receipts_arrive(world, host, owner)
+  charges_only_shares(world, host, Notice { owner: owner.node.me, receipt })
+}
+
 fn earlier(a: Seconds?, b: Seconds?) -> Seconds? {
   if a is some(first) and b is some(second) { min(first, second) } else { a else b }
 }
@@ -305,6 +353,13 @@ fn World.outcome(self) -> Outcome {
   }
 
   claim all_agree(result.ledgers) by { ledgers_agree(self) }
+
+  // Each host has its share of each job, and those add up, with the work at home, to the whole job.
+  claim every site in @sites {
+    every run in site.node.finished { is_paid_in_full(run.job, site.node.me, result.ledgers) }
+  } by {
+    credits_add_up(self, site, run.job)
+  }
 
   Outcome {
     stats: @sites.map(site => site.stats),

@@ -127,3 +127,121 @@ proof fn receipts_are_right(world: World, host: Site, a: Notice, b: Notice) {
     finishes_in_one_way(world, one, first.job, other, second.job)
   }
 }
+
+proof fn charges_every_share(world: World, finisher: Site, host: Site, notice: Notice) {
+  require world.is_at_rest(), world.has(finisher), world.has(host)
+  require finisher.vouches_for(notice, host.node.me)
+
+  claim host.has_charged(notice)
+
+  charges_what_it_knows_of(host, notice)
+  if host.node.me != finisher.node.me {
+    sends_what_it_vouches_for(finisher, notice, host.node.me)
+    link_is_reliable(world, finisher, host)
+    prove messages_with(host.node.post.delivered, finisher.node.me).has(:notice(notice))
+    prove host.node.post.delivered.any(letter => letter.message == :notice(notice))
+  }
+}
+
+proof fn gets_its_share(world: World, finisher: Site, job: Job, host: Site) {
+  require world.is_at_rest(), world.has(finisher), world.has(host), finisher.has_finished(job)
+
+  claim is_credited(job, host.node.me, finisher.node.me, host.node.ledger)
+
+  me = host.node.me
+  share = share_of(job, me, finisher.node.me)
+  notice_gives_share(job, me, finisher.node.me)
+  if credit_for(job, host.node.ledger) is some(seconds) {
+    notice = Notice { owner: job.owner, receipt: Receipt { job: job.number, seconds } }
+    charges_only_shares(world, host, notice)
+    if world.sites.first_where(site => site.vouches_for(notice, me)) is some(site)
+        and site.node.finished.first_where(run => is_share(notice, run.job, me, site.node.me))
+          is some(last) {
+      finishes_in_one_way(world, finisher, job, site, last.job)
+      prove is_share(notice, job, me, finisher.node.me)
+    }
+  } else if share > 0 {
+    notice = Notice { owner: job.owner, receipt: Receipt { job: job.number, seconds: share } }
+    prove is_share(notice, job, me, finisher.node.me)
+    charges_every_share(world, finisher, host, notice)
+  }
+}
+
+proof fn notice_gives_share(job: Job, host: Coop, finisher: Coop) {
+  spec share = share_of(job, host, finisher)
+  claim 0 <= share <= job.takes
+  claim every notice: Notice {
+    is_share(notice, job, host, finisher)
+      == (notice.is_about(job) and share > 0 and notice.receipt.seconds == share)
+  }
+
+  prove job.kept_at(job.owner) == 0
+  prove job.kept_at(host) <= total(job.shares())
+}
+
+proof fn hosts_are_sites(world: World, finisher: Site, job: Job, share: Share) {
+  require world.is_at_rest(),
+    world.has(finisher),
+    finisher.has_finished(job),
+    job.shares().has(share)
+
+  claim 0 <= Int(share.host) < world.sites.size
+
+  if share.host != finisher.node.me {
+    notice = Notice {
+      owner: job.owner,
+      receipt: Receipt { job: job.number, seconds: share.seconds },
+    }
+
+    prove is_kept_share(notice, job, share.host)
+    prove finisher.vouches_for(notice, share.host)
+    sends_what_it_vouches_for(finisher, notice, share.host)
+    prove finisher.node.post.sent.any(letter => letter.peer == share.host)
+    has_heard_from_every_peer(finisher.node.post)
+  }
+}
+
+// Saved work can be added up host by host.
+proof fn sum_by_host(sites: [Site], shares: [Share]) {
+  require every at, site in sites { Int(site.node.me) == at }
+  require every share in shares { 0 <= Int(share.host) < sites.size }
+
+  claim sites.sum(site => total_at(shares, site.node.me)) == total(shares)
+
+  if shares.last() is some(last) {
+    rest = shares[..shares.size - 1]
+    sum_by_host(sites, rest)
+    sum_differs_at(
+      sites,
+      Int(last.host),
+      site => total_at(shares, site.node.me),
+      site => total_at(rest, site.node.me),
+    )
+  }
+}
+
+proof fn credits_add_up(world: World, finisher: Site, job: Job) {
+  require world.is_at_rest(), world.has(finisher), finisher.has_finished(job)
+
+  claim is_paid_in_full(job, finisher.node.me, world.sites.map(site => site.node.ledger))
+
+  prove every host in world.sites {
+    is_credited(job, host.node.me, finisher.node.me, host.node.ledger)
+  } by {
+    gets_its_share(world, finisher, job, host)
+  }
+
+  prove every share in job.shares() { 0 <= Int(share.host) < world.sites.size } by {
+    hosts_are_sites(world, finisher, job, share)
+  }
+
+  prove job.kept_at(job.owner) == 0
+
+  sum_by_host(world.sites, job.shares())
+  sum_differs_at(
+    world.sites,
+    Int(finisher.node.me),
+    site => credit_for(job, site.node.ledger) else 0,
+    site => total_at(job.shares(), site.node.me),
+  )
+}

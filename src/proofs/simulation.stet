@@ -227,11 +227,14 @@ proof fn finishes_once(world: World, job: Job) {
 }
 
 proof fn receipts_arrive(world: World, host: Site, owner: Site) {
-  require world.is_at_rest(), world.has(host), world.has(owner)
+  require world.has(host), world.has(owner)
 
   spec issued = receipts_to(host.node.post.sent, owner.node.me)
   spec arrived = receipts_from(owner.node.post.heard, host.node.me)
-  claim every receipt in issued { arrived.has(receipt) }
+  claim if world.is_at_rest() {
+    every receipt in issued { arrived.has(receipt) }
+  }
+
   claim every receipt in arrived { issued.has(receipt) }
 
   link_is_reliable(world, host, owner)
