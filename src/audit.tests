@@ -9,7 +9,7 @@ import ./post { Packet }
 import ./progress { Progress }
 import ./samples { Loss, crowded, interrupted, resumable, swamped }
 import ./scenario { Scenario }
-import ./simulation { Step }
+import ./simulation { JobStats, Step }
 
 type Place = waiting(Coop) | running(Coop, since: Seconds) | traveling(Coop) | done(Coop)
 
@@ -26,6 +26,8 @@ type Auditor {
   scenario: Scenario,
   places: Map<Job, Place> = Map(),
   kept: Map<Job, Map<Coop, Seconds>> = Map(),  // the work that still counts, by where it was done
+  submitted_at: Map<Job, Seconds> = Map(),
+  stats: List<JobStats>,
   sent: Set<(Coop, Coop, Int)> = Set(),
   arrived: Map<(Coop, Coop, Int), Message> = Map(),
   read_count: Map<(Coop, Coop), Int> = Map(),
@@ -81,13 +83,26 @@ fn Auditor.work_of_run(self, job: Job, now: Seconds) -> Seconds {
   max(now - since - resuming, 0)
 }
 
+fn Auditor.count_resuming(edit self, run: Run, work: Seconds, now: Seconds) {
+  if @saved(as_submitted(run.job)) == 0 { return }
+  edit stats = @stats[Int(run.job.owner)]
+  stats.resumed += 1
+  stats.time_resuming += now - run.started - work
+}
+
 fn Auditor.see_eviction(edit self, run: Run, host: Coop, now: Seconds) {
   job = as_submitted(run.job)
   expect job.owner != host
 
   // Rule 10.
   gained = run.work_saved(now) - @saved(job)
-  expect 0 <= gained <= @work_of_run(job, now)
+  work = @work_of_run(job, now)
+  expect 0 <= gained <= work
+
+  edit stats = @stats[Int(job.owner)]
+  stats.work_lost += work - gained
+  stats.work_kept += gained
+  @count_resuming(run, work, now)
 
   @move(run.job, :running(host, run.started), :waiting(host))
   if gained > 0 { @kept[job].get_or_insert(host, 0) += gained }
@@ -98,6 +113,8 @@ fn Auditor.see_finish(edit self, run: Run, coop: Coop, now: Seconds) {
   job = as_submitted(run.job)
   work = @work_of_run(job, now)
   expect @saved(job) + work == job.takes  // Rule 9.
+  @stats[Int(job.owner)].waits.push(now - @submitted_at[job] - job.takes)
+  @count_resuming(run, work, now)
   @move(run.job, :running(coop, run.started), :done(coop))
   @kept[job].get_or_insert(coop, 0) += work
   if job.owner != coop { @earn(job, coop) }
@@ -165,6 +182,8 @@ fn Auditor.could_fill_offer(self, job: Job, step: Step) -> Set<Job> {
 fn Auditor.see_guest_leave(edit self, job: Job, to: Coop, step: Step) {
   host = @displaced.swap_remove(job) else return
   @no_room.swap_remove(job)
+  edit stats = @stats[Int(job.owner)]
+  if to == job.owner { stats.sent_home += 1 } else if to != host { stats.sent_onward += 1 }
 
   // Rule 8.
   if to != host and to != job.owner { expect @could_fill_offer(job, step).has(job) }
@@ -294,6 +313,7 @@ fn Auditor.see_submission(edit self, job: Job, coop: Coop, now: Seconds) {
 
   expect job == as_submitted(job)
   @kept[job] = Map()
+  @submitted_at[job] = now
 }
 
 fn Auditor.see(edit self, step: Step) {
@@ -328,8 +348,9 @@ fn Auditor.see(edit self, step: Step) {
 }
 
 fn audit(scenario: Scenario) -> simulation.Outcome {
-  var auditor = Auditor { scenario }
+  var auditor = Auditor { scenario, stats: List.filled(scenario.members.size, JobStats {}) }
   outcome = simulation.run(scenario, step => auditor.see(step))
+  expect outcome.stats == auditor.stats
 
   for a, member in scenario.members {
     // Rule 7.

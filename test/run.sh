@@ -66,3 +66,15 @@ END
 "$PROGRAM" evicted.json > out
 expect_text out 'Finished 200,001 jobs'
 expect_text out 'Private tallies, which all agree'
+
+# The same guests save their work, so no eviction should have to search them all either.
+sed 's/"name": "Uno",/& "saves_every": "4m", "resume_takes": "1m",/' evicted.json > saved.json
+"$PROGRAM" saved.json > out
+expect_text out 'Finished 200,001 jobs'
+expect_text out '100000  555d 13h 20m    69d 10h 40m'
+expect_text out 'Private tallies, which all agree'
+
+sed 's/"name": "Uno",/& "saves_every": "1s",/' largest.json > saved.json
+"$PROGRAM" saved.json > out
+expect_text out 'Finished 5,000,000 jobs'
+expect_text out 'Saved work, by owner'
