@@ -273,6 +273,7 @@ pub fn Node.step(edit self, now: Seconds, submitted: [Job], arrived: [Packet]) -
 
   @start_own_jobs(now)
   for packet in arrived {
+    // Every message that a packet makes ready is read before the next packet.
     invariant @took_on(old self, submitted) and @lists_every_request() and @has_read_every_notice()
 
     @receive(packet, now)

@@ -210,18 +210,12 @@ proof fn is_in_one_place(world: World, job: Job) {
     }
   } by {
     is_submitted_once(world, version)
-    prove world.times_submitted(version) == start.count_of(version)
     versions_add_up(world, version)
   }
 
   as_many_survive(start, evictions, job)
-  prove every version: Job {
-    survivors(start, evictions, job).count_of(version) == Int(latest == version)
-  }
 
-  if latest is some(found) { prove survivors(start, evictions, job).count_of(found) == 1 }
   sent_jobs_arrive(world, job)
-  is_submitted_once(world, job)
 }
 
 // Between any two steps, a job that's in either side's tally has finished.

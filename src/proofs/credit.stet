@@ -8,7 +8,6 @@ proof fn finished_is_latest(world: World, site: Site, job: Job) {
 
   claim world.has_submitted(job) and world.times_finished(job) == 1
 
-  prove site.node.finished.count(run => run.job == job) > 0
   prove world.times_finished(job) > 0
 
   versions_add_up(world, job)
@@ -25,7 +24,6 @@ proof fn finishes_in_one_way(world: World, site: Site, job: Job, other_site: Sit
 
   finished_is_latest(world, site, job)
   finished_is_latest(world, other_site, other)
-  prove other.is_version_of(job)
   prove job == other by {
     versions_add_up(world, job)
     versions_add_up(world, other)
@@ -40,14 +38,6 @@ proof fn has_one_finisher(sites: [Site], job: Job, at: Int, other: Int) {
   require sites[at].has_finished(job), sites[other].has_finished(job)
 
   claim at == other or sites.sum(site => site.node.finished.count(run => run.job == job)) >= 2
-
-  if at != other {
-    middle = max(at, other)
-    prove sites[..middle][min(at, other)].node.finished.count(run => run.job == job) > 0
-    prove sites[middle..][0].node.finished.count(run => run.job == job) > 0
-    prove sites[..middle].sum(site => site.node.finished.count(run => run.job == job)) > 0
-    prove sites[middle..].sum(site => site.node.finished.count(run => run.job == job)) > 0
-  }
 }
 
 // This node has finished a job of which the notice gives the host's share.
@@ -85,11 +75,6 @@ proof fn charges_what_it_knows_of(host: Site, notice: Notice) {
       or host.node.post.delivered.any(letter => letter.message == :notice(notice)))
 
   notices_are_messages(host.node.post.delivered, notice)
-  prove host.has_charged(notice)
-    == (receipts_to(host.node.post.sent, notice.owner).count_of(notice.receipt) > 0)
-  prove host.node.notices.has(notice) == (host.node.notices.count_of(notice) > 0)
-  prove host.vouches_for(notice, host.node.me)
-    == (host.node.finished.count(run => is_finishers_share(notice, run.job, host.node.me)) > 0)
 }
 
 proof fn charges_only_shares(world: World, host: Site, notice: Notice) {
@@ -158,11 +143,9 @@ proof fn gets_its_share(world: World, finisher: Site, job: Job, host: Site) {
         and site.node.finished.first_where(run => is_share(notice, run.job, me, site.node.me))
           is some(last) {
       finishes_in_one_way(world, finisher, job, site, last.job)
-      prove is_share(notice, job, me, finisher.node.me)
     }
   } else if share > 0 {
     notice = Notice { owner: job.owner, receipt: Receipt { job: job.number, seconds: share } }
-    prove is_share(notice, job, me, finisher.node.me)
     charges_every_share(world, finisher, host, notice)
   }
 }
@@ -174,9 +157,6 @@ proof fn notice_gives_share(job: Job, host: Coop, finisher: Coop) {
     is_share(notice, job, host, finisher)
       == (notice.is_about(job) and share > 0 and notice.receipt.seconds == share)
   }
-
-  prove job.kept_at(job.owner) == 0
-  prove job.kept_at(host) <= total(job.shares())
 }
 
 proof fn hosts_are_sites(world: World, finisher: Site, job: Job, share: Share) {
@@ -193,7 +173,6 @@ proof fn hosts_are_sites(world: World, finisher: Site, job: Job, share: Share) {
       receipt: Receipt { job: job.number, seconds: share.seconds },
     }
 
-    prove is_kept_share(notice, job, share.host)
     prove finisher.vouches_for(notice, share.host)
     sends_what_it_vouches_for(finisher, notice, share.host)
     prove finisher.node.post.sent.any(letter => letter.peer == share.host)

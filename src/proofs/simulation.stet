@@ -41,7 +41,6 @@ proof fn sends_only_what_it_got(site: Site, packet: Packet, job: Job) {
     }
 
     as_many_survive([], site.node.evictions, job)
-    prove survivors([], site.node.evictions, job).count_of(job) == 0
   }
 }
 

@@ -16,10 +16,7 @@ proof fn removes_each(jobs: [Job], removed: [Job]) {
     without_each(jobs, removed).count_of(job) == jobs.count_of(job) - removed.count_of(job)
   }
 
-  if removed.last() is some(last) {
-    removes_each(jobs, removed[..removed.size - 1])
-    prove without_each(jobs, removed[..removed.size - 1]).count_of(last) > 0
-  }
+  if removed.last() is some(last) { removes_each(jobs, removed[..removed.size - 1]) }
 }
 
 // What these evictions leave of some versions of a job.
