@@ -31,8 +31,8 @@ but Tero never lends, so it's served second.
     Yerba        2200  1m 53s  3d 7h 55m 26s  46m 29s  8d 12h 21m 37s
     Tero         2200  6m 24s  3d 6h 57m 32s  56m 38s   8d 11h 13m 4s
 
-A job's wait runs from its submission to the start of the run that finished it, so it includes
-travel, and any work that was lost to an eviction.
+A job's wait is the time from its submission to its finish, less its `takes`. So it includes travel,
+resuming, and any work that was lost to an eviction.
 
 ## A scenario
 
@@ -43,7 +43,7 @@ travel, and any work that was lost to an eviction.
   "cooperatives": [
     {"name": "Hornero", "machines": 2, "lending_limit": 1, "excludes": ["Tero"], "jobs": [
       {"at": "0s", "over": "5d", "count": 500, "takes": "30m"},
-      {"at": "2d", "takes": "2h", "excludes": ["Ceibo"]}
+      {"at": "2d", "takes": "2h", "excludes": ["Ceibo"], "saves_every": "10m", "resume_takes": "1m"}
     ]},
     {"name": "Ceibo", "machines": 3, "lending_limit": 2},
     {"name": "Tero", "machines": 2, "lending_limit": 2}
@@ -60,6 +60,9 @@ travel, and any work that was lost to an eviction.
   take minutes. Thousands of machines at one cooperative are slow too, and so are thousands of
   different lists of exclusions.
 - `excludes` names the cooperatives that all of an owner's jobs, or one entry's, must never visit.
+- `saves_every` (at least 1s, and never by default) is how often a job saves its work, and
+  `resume_takes` (0s) is how long it takes to pick up from a save. A cooperative may give either,
+  for those of its entries that don't.
 - Times are whole seconds, up to 100 years, written as in `90s`, `1h30m` or `2w`.
 - `seed` (1) and `network` (no faults, and a delay of 1s) are optional. The loss is at most 99%.
 
@@ -69,14 +72,27 @@ travel, and any work that was lost to an eviction.
 2. A host with spare machines holds them, and **offers** them to the requester that it owes the
    most.
 3. The requester **answers** with jobs. What it doesn't use is offered to the next.
-4. If local work displaces a guest, the host asks the owner whether it has **room**. If it has, the
+4. If local work must evict a guest, it takes the one with the least to lose. That guest keeps its
+   work up to its last **save**, and resumes from there wherever it runs next.
+5. If local work displaces a guest, the host asks the owner whether it has **room**. If it has, the
    guest goes **home**. If not, the host asks the others in the owner's name, and the guest goes
    **onward** if one of them offers, or home if no machine turns up soon. Until it leaves, it's
    ranked with the requesters for the host's own machines.
-5. When a guest finishes, the host credits itself and sends the owner a **receipt**.
+6. When a guest finishes, the host credits itself with its share, and sends the owner a **receipt**.
+   Whoever finishes a job sends a **notice** to each other host whose work was kept, and each of
+   those then credits itself and sends its own receipt.
 
 Every message is sent again until it's acknowledged. The rules are in src/node.stet, and NOTES.md
 has the finer points.
+
+If a scenario has `saves_every` anywhere, the report has one more table:
+
+    Saved work, by owner
+    Cooperative  Resumed  Work kept  Time resuming
+    A                  1        20m             1m
+
+Resumed counts the runs that began with saved work, and Work kept adds up the saved work with which
+each job began its last run. Time resuming includes any that an eviction cut short.
 
 **Beware of slow networks.** A host holds all of its spare machines for one requester until that one
 answers. With delays near a minute, a requester that's owed little can wait hours while machines run
@@ -101,14 +117,16 @@ a run ends, or that it ends without a panic. The numbers are those of the rules 
    when a guest is sent home, or after a step that leaves anyone waiting. A machine that's held for
    an offer doesn't count as spare, though it runs nothing. That the requester then uses the offer
    is only tested.
-4. **A job earns credit once.** Each guest that finishes gets one receipt, to its owner and for its
-   length, and no other receipt is sent. A ledger has just the receipts that its node sent or that
-   reached it, and counts each job once.
+4. **A share is credited once.** Whoever finishes a job sends one notice to each other host that has
+   a share. A host sends the owner one receipt, for its share, for each guest that it finishes and
+   each notice that it reads. No other notice or receipt is sent. A ledger has just the receipts
+   that its node sent or that reached it, and each tally counts a job once.
 5. **Tallies agree.** When a run ends, each host's tally equals the owner's, job by job.
 6. **Exclusions are obeyed.** A cooperative's jobs are those that its file asks for, with the same
-   lengths and the cooperatives that it names in `excludes`. A job on the network is exactly as its
-   owner submitted it, and is never addressed to one of those. A packet only reaches the node that
-   it's addressed to. Which of the jobs is submitted when is only tested.
+   lengths, times for saving and cooperatives that it names in `excludes`. Apart from its saved
+   work, a job on the network is exactly as its owner submitted it, and it's never addressed to one
+   of those. A packet only reaches the node that it's addressed to. Which of the jobs is submitted
+   when is only tested.
 7. **No job is lost or repeated.** Messages from one node to another are delivered in order, and at
    most once. Between any two steps, each submitted job is in exactly one place: at a node, on its
    way to one, or finished. When a run ends, every message has been delivered, and every job has
@@ -119,8 +137,15 @@ a run ends, or that it ends without a panic. The numbers are those of the rules 
    it, says "no room" just when all of its machines run its own jobs, and reserves and evicts
    nothing in answering. That the question is sent and answered, and that the guest then goes home
    or onward, is only tested.
+9. **Credits add up.** When a run ends, each host's tally has just its share of each job, and a
+   job's shares, plus its work at home, come to its `takes`. Between any two steps, a job that's in
+   either side's tally has finished.
+10. **Saved work is kept, and is real.** A job is submitted with none, and only an eviction changes
+    it. That never shrinks it, adds no more than the run lasted, less resuming, and adds only to the
+    evicting host's share. That a run's start and eviction carry the right times is only tested.
 
-It's also proved that a scenario with more than 5,000,000 jobs is refused.
+It's also proved that an evicted guest has no more unsaved work than any that stays, and that a
+scenario with more than 5,000,000 jobs is refused.
 
 The proofs begin with what the JSON library decodes, and end with the nodes' state and the ledgers
 that a run returns. `stet prove --list-claims` lists the claims, and src/proofs/ has the longer
@@ -129,18 +154,21 @@ arguments.
 ### Only tested
 
 - That runs end, with no panic, and that a node acts at the right second.
-- Rules 1 to 8 as they look from outside. An auditor (src/audit.tests) keeps its own books from the
+- Rules 1 to 10 as they look from outside. An auditor (src/audit.tests) keeps its own books from the
   packets and events of generated runs, and checks them and the node's ledger after each step. It
-  can't see held machines, and checks at the end that all jobs and receipts got through.
+  can't see held machines, and checks at the end that all jobs and receipts got through, and that
+  the waits and the figures on lost and saved work match its own.
 - The finer rules in NOTES.md on how nodes behave, such as oldest job first, ties between
-  requesters, which machine local work takes, and when a displaced guest goes home. A plain model
-  (src/model.tests) has to give the same events and packets as each node, at each step of generated
-  runs. Those runs have up to five cooperatives, with up to three machines each. test/room/ has
-  seven whole runs with displaced guests, and what each has to print.
+  requesters or guests, which machine local work takes, the order of notices, and when a displaced
+  guest goes home. A plain model (src/model.tests) has to give the same events and packets as each
+  node, at each step of generated runs. Those runs have up to five cooperatives, with up to three
+  machines each. test/room/ and test/saving/ each have seven whole runs with displaced guests, and
+  what each has to print.
 - Reading JSON, the messages for a bad scenario, the network's rates and delays, the options, the
   waiting times, the report and the trace. test/run.sh runs the built program on 5,000,000 jobs.
 
 ### Checked at run time
 
-A job takes at least a second and doesn't exclude its owner, and an offer is answered only once. A
-bug that broke one of these would stop the program with exit code 101.
+A job takes at least a second and doesn't exclude its owner. Its saved work is less than its `takes`,
+and none of it is its owner's share. A run isn't evicted before it starts, and an offer is answered
+only once. A bug that broke one of these would stop the program with exit code 101.
