@@ -83,6 +83,6 @@ notices.
 - An exclusion works one way: a cooperative still hosts the jobs of one that it excludes.
 - Names are compared without regard to case. A repeated name, an unknown name in `excludes`, an
   unknown field and a cooperative that excludes itself are all refused.
-- A `saves_every` or `resume_takes` of `null` counts as not given. Any other `saves_every` brings the
-  report's table of saved work, even if it applies to no job.
+- A `saves_every` or `resume_takes` of `null` counts as not given. Any other `saves_every` brings
+  the report's table of saved work, even if it applies to no job.
 - A `lending_limit` above `machines` is allowed, and means that every idle machine may be lent.

@@ -169,6 +169,6 @@ arguments.
 
 ### Checked at run time
 
-A job takes at least a second and doesn't exclude its owner. Its saved work is less than its `takes`,
-and none of it is its owner's share. A run isn't evicted before it starts, and an offer is answered
-only once. A bug that broke one of these would stop the program with exit code 101.
+A job takes at least a second and doesn't exclude its owner. Its saved work is less than its
+`takes`, and none of it is its owner's share. A run isn't evicted before it starts, and an offer is
+answered only once. A bug that broke one of these would stop the program with exit code 101.
