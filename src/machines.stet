@@ -7,13 +7,8 @@ pub data Run { job: Job, started: Seconds, order: Int }
 
 // The time for which it has run, less any that it has to spend on resuming first.
 pub spec fn Run.time_working(self, now: Seconds) -> Int {
-  now
-    - @started
-    - if @job.progress is some(progress) and progress.shares.size > 0 {
-      progress.saving.resume_takes
-    } else {
-      0
-    }
+  resuming = if @job.shares().is_empty() { 0 } else { @job.saving()?.resume_takes else 0 }
+  now - @started - resuming
 }
 
 pub spec fn Run.is_over(self, now: Seconds) -> Bool { @time_working(now) >= @job.work_left() }
@@ -205,9 +200,17 @@ pub fn Machines.release(edit self, ticket: Ticket) -> Size {
   @holds.remove(at).slots
 }
 
-// Removes and returns the runs that have ended: our own and then the guests, as they started.
+// These are the runs whose time is up: our own and then the guests, in the order that they started.
+pub spec fn Machines.are_ended(self, runs: [Run], now: Seconds) -> Bool {
+  own = @own.filter(run => run.is_over(now))
+  own.is_prefix_of(runs)
+    and is_permutation(runs[own.size..], @guests.filter(run => run.is_over(now)))
+    and every at in own.size + 1..runs.size { runs[at - 1].order <= runs[at].order }
+}
+
+// Removes and returns the runs that have ended.
 pub fn Machines.finish(edit self, now: Seconds) -> List<Run> {
-  claim is_permutation(result, (old @own + old @guests).filter(run => run.is_over(now)))
+  claim (old self).are_ended(result, now)
   claim every job: Job {
     @copies(job) + result.count(run => run.job == job) == (old self).copies(job)
   }

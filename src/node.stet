@@ -232,9 +232,8 @@ pub spec fn Node.took_on(self, earlier: Node, jobs: [Job]) -> Bool {
 }
 
 spec fn Node.has_finished_runs_of(self, earlier: Node, now: Seconds) -> Bool {
-  running = earlier.machines.own + earlier.machines.guests
   earlier.finished.is_prefix_of(@finished)
-    and is_permutation(@finished[earlier.finished.size..], running.filter(run => run.is_over(now)))
+    and earlier.machines.are_ended(@finished[earlier.finished.size..], now)
 }
 
 // Handles everything that reaches the node in one second. Lending comes after the packets, so that
