@@ -1,7 +1,11 @@
 # Notes
 
 ## Open questions about the spec
-None.
+Should local work wait when every guest on its machines is nearly done? The ticket for `lets_finish`
+says that such a guest is left to finish, but SPEC.md and rule 1 below say that local work never
+waits for a guest, and the ticket doesn't lift that. So rule 1 is kept, and one of those guests is
+evicted. It follows that `lets_finish` spares nobody at a host that runs just one guest. Waiting
+would spare them all, but would change rule 1, and delay a host's own job by up to `lets_finish`.
 
 ## Rules that must always hold
 1. Our own jobs never wait at home while a guest has one of our machines, or one is idle or held for
@@ -20,6 +24,8 @@ None.
 9. A finished job's credits, plus its work at home, add up to exactly its `takes`. An unfinished job
    has earned nothing.
 10. A job's saved work never shrinks, and never exceeds the work really done on it.
+11. Only the host's `lets_finish` decides whether a guest is nearly done, and never its owner's.
+12. A scenario with no `lets_finish` above 0s prints exactly what it does without that field.
 
 They hold however messages are lost, repeated or delayed, and that includes questions, answers and
 notices.
@@ -60,8 +66,12 @@ notices.
   displaced guest that's already at the host goes before them. Among such guests, the owner of the
   one that has waited longest goes first.
 - A guest is never evicted for another guest, however much that one's owner is owed.
-- Local work takes an idle machine first, then one held for a guest, then that of the guest that
-  would lose the least work. Of those, it takes the last to start or resume.
+- A running guest is nearly done when its run would end within its host's `lets_finish`, or exactly
+  then, counting any resuming still to do. Whether it saves, and what its owner is owed, make no
+  difference.
+- Local work takes an idle machine first, then one held for a guest, then that of a guest that isn't
+  nearly done, and only then that of one that is. Among either kind of guest, it evicts the one that
+  would lose the least work, and of those the last to start or resume.
 - A displaced guest is ranked by what its owner is owed, and its owner pays. A host neither earns
   nor owes anything for passing it on.
 - When a guest loses its machine, or the one held for it, the host asks its owner whether it has
@@ -83,6 +93,6 @@ notices.
 - An exclusion works one way: a cooperative still hosts the jobs of one that it excludes.
 - Names are compared without regard to case. A repeated name, an unknown name in `excludes`, an
   unknown field and a cooperative that excludes itself are all refused.
-- A `saves_every` or `resume_takes` of `null` counts as not given. Any other `saves_every` brings
-  the report's table of saved work, even if it applies to no job.
+- A `saves_every`, `resume_takes` or `lets_finish` of `null` counts as not given. Any other
+  `saves_every` brings the report's table of saved work, even if it applies to no job.
 - A `lending_limit` above `machines` is allowed, and means that every idle machine may be lent.
