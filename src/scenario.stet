@@ -19,7 +19,13 @@ pub data Scenario {
   mentions_saving: Bool = false,  // It has `saves_every` somewhere, even if that applies to no job.
 }
 
-pub data Member { name: Text, machines: MachineCount, lending_limit: Size, batches: List<Batch> }
+pub data Member {
+  name: Text,
+  machines: MachineCount,
+  lending_limit: Size,
+  lets_finish: Seconds = 0,  // A guest here with no more than this left to run is nearly done.
+  batches: List<Batch>,
+}
 
 // Jobs that are alike. Each is submitted at a random time from `at` to `at + over`.
 pub data Batch {
@@ -59,6 +65,7 @@ data CoopEntry {
   name: Name,
   machines: MachineCount,
   lending_limit: Size,
+  lets_finish: Span? = none,
   excludes: List<Text> = [],
   saves_every: SaveInterval? = none,
   resume_takes: Span? = none,
@@ -85,6 +92,7 @@ fn is_name(text: Str) -> Bool {
 
 spec fn Member.is_as_written(self, entry: CoopEntry, all: [CoopEntry]) -> Bool {
   (@name, @machines, @lending_limit) == (entry.name, entry.machines, entry.lending_limit)
+    and @lets_finish == (entry.lets_finish?.seconds else 0)
     and @batches.size == entry.jobs.size
     and every at, batch in @batches { batch.is_as_written(entry.jobs[at], entry, all) }
 }
@@ -125,7 +133,7 @@ pub fn parse(source: [u8]) -> Scenario {
     result.members.sum(member => member.batches.sum(batch => batch.count)) <= 5_000_000
   }
 
-  // Each cooperative has the machines, limit, jobs and exclusions that the file gives it.
+  // Each cooperative has the machines, lending terms, jobs and exclusions that the file gives it.
   claim if succeeds {
     json.decode_strict<ScenarioFile>(source) returns written
       and result.members.size == written.cooperatives.size
@@ -194,7 +202,13 @@ fn read_member(entry: CoopEntry, me: Coop, directory: Map<Text, Coop>) -> Member
     batches.push(read_batch(jobs, excluded, always_excluded, read_saving(jobs, entry)))
   }
 
-  Member { name: entry.name, machines: entry.machines, lending_limit: entry.lending_limit, batches }
+  Member {
+    name: entry.name,
+    machines: entry.machines,
+    lending_limit: entry.lending_limit,
+    lets_finish: entry.lets_finish?.seconds else 0,
+    batches,
+  }
 }
 
 fn read_saving(jobs: JobEntry, owner: CoopEntry) -> Saving? {

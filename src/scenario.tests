@@ -131,6 +131,23 @@ test "a bad time for saving is refused by name, even where it applies to no job"
   expect problem_with(beside, "{beside}, \"{field}\": {value}").contains("{path}.{field}")
 }
 
+test "lets_finish is each cooperative's own, and 0s unless it's given" {
+  (value, seconds) = each((`"1h30m"`, 5400), (`"0s"`, 0), ("null", 0))
+  members = parse(sample.replace(`"Ceibo"`, "\"Ceibo\", \"lets_finish\": {value}")).members
+  expect members.map(member => member.lets_finish) == [0, seconds, 0]
+}
+
+test "a bad lets_finish is refused by name" {
+  value = each(`"soon"`, `""`, `"-1s"`, `"1.5s"`, `"101y"`, "60")
+  expect problem_with(`"Ceibo"`, "\"Ceibo\", \"lets_finish\": {value}")
+    .contains("cooperatives[1].lets_finish")
+}
+
+test "an entry in jobs can't give lets_finish" {
+  expect problem_with(`"90s"`, `"90s", "lets_finish": "5m"`)
+    == `"cooperatives[0].jobs[1]": line 6: the name at column 34 isn't allowed here`
+}
+
 test "the limit on jobs counts every entry of every cooperative" {
   too_many = "a scenario can have at most 5,000,000 jobs in all"
   expect problem_with(`"count": 50`, `"count": 4999999`) == "none"
