@@ -91,6 +91,7 @@ pub data Hold { ticket: Ticket, slots: Size }
 pub type Machines {
   pub readonly count: Size,
   pub readonly lending_limit: Size,
+  pub readonly lets_finish: Seconds,  // A guest with no more than this left to run is nearly done.
   pub readonly own: List<Run> = [],
   pub readonly guests: List<Run> = [],
   pub readonly holds: List<Hold> = [],
@@ -110,8 +111,8 @@ spec fn are_ranked(guests: [Run], now: Seconds) -> Bool {
   }
 }
 
-pub fn Machines.new(count: Size, lending_limit: Size) -> Machines {
-  Machines { count, lending_limit }
+pub fn Machines.new(count: Size, lending_limit: Size, lets_finish: Seconds = 0) -> Machines {
+  Machines { count, lending_limit, lets_finish }
 }
 
 pub spec fn Machines.copies(self, job: Job) -> Int {
@@ -138,6 +139,7 @@ pub fn Machines.has_room_for_own(self) -> Bool { @own.size < @count }
 
 // Takes an idle machine if there is one, or else a held one. The last resort is the machine of the
 // guest that has the least work to lose, and of those the last to start. Returns that guest's run.
+// Guests that are nearly done are passed over, unless there's no other: local work never waits.
 pub fn Machines.start_own(edit self, take run: Run) -> Run? {
   require @has_room_for_own()
   claim @own == old @own + [old run]
@@ -172,7 +174,8 @@ fn Machines.rank_guests(edit self, now: Seconds) {
   claim @ranked_at == now and is_permutation(@guests, old @guests)
 
   if @ranked_at == now { return }
-  @guests.sort_by(run => (-run.work_unsaved(now), run.order))
+  spared_until = now + @lets_finish
+  @guests.sort_by(run => (run.ends() > spared_until, -run.work_unsaved(now), run.order))
   @ranked_at = now
 }
 

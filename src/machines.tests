@@ -79,3 +79,43 @@ test "guests that end together finish in the order that they started, even after
   expect machines.start_own(run_of(0, 9, started: 8))?.order == 1
   expect machines.finish(100).map(run => run.order) == [0, 2, 3]
 }
+
+// A guest on each machine, given by when it starts and how long it takes. None of them saves.
+fn lenient_host(lets_finish: Seconds, guests: [(Seconds, Seconds)]) -> Machines {
+  var machines = Machines.new(guests.size, guests.size, lets_finish)
+  for order, (started, takes) in guests {
+    machines.start_guest(Run { job: Job { owner: Coop(1), number: order, takes }, started, order })
+  }
+
+  machines
+}
+
+test "a guest is passed over from the second that it has just lets_finish to go" {
+  var machines = lenient_host(10, [(0, 999), (20, 30)])
+  (now, order) = each((39, 1), (40, 0), (49, 0))
+  expect machines.start_own(run_of(0, 9, started: now))?.order == order
+}
+
+test "nearly done guests go last, and then by the least to lose and the newest" {
+  var machines = lenient_host(10, [(0, 999), (1, 49), (2, 40), (2, 43), (3, 999)])
+  for order in [4, 0, 3, 2, 1] {
+    expect machines.start_own(run_of(0, 9, started: 40))?.order == order
+  }
+}
+
+test "a guest that becomes nearly done between two evictions is passed over by the second" {
+  var machines = lenient_host(10, [(0, 999), (20, 30), (30, 999)])
+  expect machines.start_own(run_of(0, 8, started: 39))?.order == 2
+  expect machines.start_own(run_of(0, 9, started: 40))?.order == 0
+}
+
+test "local work takes an idle machine and a held one before a nearly done guest's" {
+  var machines = Machines.new(3, 2, lets_finish: 100)
+  machines.start_guest(run_of(1, 1))
+  expect machines.hold_spare(9) == 1
+
+  expect machines.start_own(run_of(0, 1)) is none
+  expect machines.holds == [Hold { ticket: 9, slots: 1 }]
+  expect machines.start_own(run_of(0, 2)) is none
+  expect machines.start_own(run_of(0, 3)) == run_of(1, 1)
+}

@@ -156,9 +156,10 @@ test "a reader that goes away ends the tool with 141" with scenarios {
 // Whole runs in which a guest is displaced, and what each has to print.
 const room_cases: [(Str, [u8])] = embed "../test/room/"
 const saving_cases: [(Str, [u8])] = embed "../test/saving/"
+const finishing_cases: [(Str, [u8])] = embed "../test/finishing/"
 
 fn case_file(name: Str) -> Text {
-  files = room_cases + saving_cases
+  files = room_cases + saving_cases + finishing_cases
   (files.first_where(((file, _)) => file == name) else panic("no such file")).1.utf8_lossy()
 }
 
@@ -230,5 +231,48 @@ test "a saves_every of 0s is refused" with scenarios {
     input = `{"cooperatives": [{"name": "A", "machines": 1, "lending_limit": 0, "jobs": [JOB]}]}`
     result = run_command("-", input: input.replace("JOB", job))
     expect result.exit_code == 1 and result.stdout == "" and result.stderr.contains("saves_every")
+  })
+}
+
+test "a guest with just lets_finish to go is left to finish" with scenarios {
+  with_tool(() => expect_case("spared"))
+}
+
+test "the host's lets_finish counts, and not the owner's" with scenarios {
+  with_tool(() => expect_case("hosts_time", "-"))
+}
+
+test "the time that a guest has left includes its resuming" with scenarios {
+  with_tool(() => expect_case("still_resuming"))
+}
+
+test "two local jobs pass over a nearly done guest, for those with the least to lose"
+    with scenarios {
+  with_tool(() => expect_case("two_at_once"))
+}
+
+test "a lets_finish of 0s doesn't spare a guest with a second to go" with scenarios {
+  with_tool(() => expect_case("zero", "-"))
+}
+
+test "local work doesn't wait for a nearly done guest, if there's no other" with scenarios {
+  with_tool(() => {
+    owner =
+      `{"name":"A","machines":1,"lending_limit":0,"jobs":[{"at":"0s","takes":"1m","count":2}]}`
+    host = `{"name":"B","machines":1,"lending_limit":1,"lets_finish":"5m","jobs":[JOB]}`.replace(
+      "JOB",
+      `{"at":"1m","takes":"1h"}`,
+    )
+    result = run_command("- --trace", input: "\{\"cooperatives\": [{owner}, {host}]}")
+    expect result.stdout.contains("[1m] B submits B#1\n[1m] B evicts A#2\n[1m] B starts B#1\n")
+  })
+}
+
+test "a lets_finish that isn't a time is refused" with scenarios {
+  with_tool(() => {
+    owner = `{"name":"A","machines":1,"lending_limit":0,"jobs":[{"at":"0s","takes":"1h"}]}`
+    host = `{"name":"B","machines":2,"lending_limit":2,"lets_finish":"soon","jobs":[]}`
+    result = run_command("-", input: "\{\"cooperatives\": [{owner}, {host}]}")
+    expect result.exit_code == 1 and result.stdout == "" and result.stderr.contains("lets_finish")
   })
 }

@@ -16,6 +16,7 @@ pub data Settings {
   partners: List<Coop>,
   machines: Size,
   lending_limit: Size,
+  lets_finish: Seconds,  // how near its end a guest has to be for local work to pass it over
   retry_after: Seconds,  // how long to wait for an ack
   onward_wait: Seconds,  // how long to look for another machine before a displaced guest goes home
 }
@@ -184,7 +185,7 @@ pub fn Node.new(settings: Settings) -> Node {
     me: settings.me,
     partners: settings.partners,
     onward_wait: settings.onward_wait,
-    machines: Machines.new(settings.machines, settings.lending_limit),
+    machines: Machines.new(settings.machines, settings.lending_limit, settings.lets_finish),
     post: Post.new(settings.me, settings.retry_after),
   }
 }

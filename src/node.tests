@@ -25,6 +25,7 @@ fn Bench.new(capacities: [(Size, Size)]) -> Bench {
       partners,
       machines,
       lending_limit,
+      lets_finish: 0,
       retry_after: 3,
       onward_wait: 9,
     }))

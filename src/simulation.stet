@@ -101,6 +101,7 @@ fn Site.new(scenario: Scenario, me: Coop) -> Site {
     partners: List.filled_by(scenario.members.size, at => Coop(at)).filter(coop => coop != me),
     machines: member.machines,
     lending_limit: member.lending_limit,
+    lets_finish: member.lets_finish,
     retry_after,
     onward_wait: 3 * retry_after,  // enough to ask the owner and then a host, and for one retry
   }
