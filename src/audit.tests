@@ -7,7 +7,7 @@ import ./messages { Message, Notice }
 import ./node { Event }
 import ./post { Packet }
 import ./progress { Progress }
-import ./samples { Loss, crowded, interrupted, resumable, swamped }
+import ./samples { Loss, crowded, interrupted, lenient, resumable, swamped }
 import ./scenario { Scenario }
 import ./simulation { JobStats, Step }
 
@@ -42,6 +42,8 @@ type Auditor {
   receipts_arrived: Map<Favor, Receipts> = Map(),
   receipts_told: Map<Favor, Receipts> = Map(),  // in events, and so in the trace
   shares_earned: Map<Favor, Receipts> = Map(),  // of the jobs that the host knows have finished
+  spared: Int = 0,                              // evictions that passed over a nearly done guest
+  unspared: Int = 0,                            // evictions of one
 }
 
 fn as_submitted(job: Job) -> Job {
@@ -90,9 +92,28 @@ fn Auditor.count_resuming(edit self, run: Run, work: Seconds, now: Seconds) {
   stats.time_resuming += now - run.started - work
 }
 
+// Rule 11.
+fn Auditor.is_nearly_done(self, job: Job, host: Coop, now: Seconds) -> Bool {
+  @saved(job) + @work_of_run(job, now + @scenario.members[Int(host)].lets_finish) >= job.takes
+}
+
+// A nearly done guest is only evicted if all of its host's guests are nearly done.
+fn Auditor.check_sparing(edit self, evicted: Job, host: Coop, now: Seconds) {
+  guests = @places.keys()
+    .filter(job => job.owner != host and @places[job] is :running(at, _) and at == host)
+  nearly_done = guests.filter(job => @is_nearly_done(job, host, now))
+  if nearly_done.has(evicted) {
+    expect nearly_done == guests
+    @unspared += 1
+  } else if not nearly_done.is_empty() {
+    @spared += 1
+  }
+}
+
 fn Auditor.see_eviction(edit self, run: Run, host: Coop, now: Seconds) {
   job = as_submitted(run.job)
   expect job.owner != host
+  @check_sparing(job, host, now)
 
   // Rule 10.
   gained = run.work_saved(now) - @saved(job)
@@ -347,7 +368,9 @@ fn Auditor.see(edit self, step: Step) {
   }
 }
 
-fn audit(scenario: Scenario) -> simulation.Outcome {
+fn audit(scenario: Scenario) -> simulation.Outcome { audit_with_books(scenario).0 }
+
+fn audit_with_books(scenario: Scenario) -> (simulation.Outcome, Auditor) {
   var auditor = Auditor { scenario, stats: List.filled(scenario.members.size, JobStats {}) }
   outcome = simulation.run(scenario, step => auditor.see(step))
   expect outcome.stats == auditor.stats
@@ -365,7 +388,7 @@ fn audit(scenario: Scenario) -> simulation.Outcome {
     }
   }
 
-  outcome
+  (outcome, auditor)
 }
 
 test "every rule holds at every step" (seed: Int, loss: Loss) { _ = audit(crowded(seed, loss)) }
@@ -387,6 +410,16 @@ test "every rule holds when an owner often has no room, and its guests go onward
 
 test "every rule holds when jobs save their work" (seed: Int, loss: Loss) {
   _ = audit(resumable(seed, loss))
+}
+
+test "every rule holds when hosts let guests finish" (seed: Int, loss: Loss) {
+  _ = audit(lenient(seed, loss))
+}
+
+test "every rule holds when nearly done guests are spared, and when they can't be" {
+  loss = each(0, 20, 50)
+  books = List.filled_by(60, seed => audit_with_books(lenient(1000 * loss + seed, loss)).1)
+  expect books.sum(each => each.spared) > 20 and books.sum(each => each.unspared) > 20
 }
 
 test "every rule holds when nine packets in ten are lost" {

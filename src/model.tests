@@ -8,7 +8,7 @@ import ./messages { Message, Notice, Offer, Question }
 import ./node { Event, Request }
 import ./post { Content, Packet }
 import ./progress { Share, with_shares }
-import ./samples { Loss, crowded, interrupted, resumable, swamped }
+import ./samples { Loss, crowded, interrupted, lenient, resumable, swamped }
 import ./scenario { Member, Scenario }
 import ./simulation { Step }
 
@@ -171,16 +171,23 @@ fn Model.with_saved_work(self, run: Run) -> Job {
   }
 }
 
+// The guests that local work chooses among: those that aren't nearly done, if there are any.
+fn Model.evictable(self) -> List<Run> {
+  guests = @running.filter(run => run.job.owner != @me)
+  far_from_done = guests.filter(run => end_of(run) - @now > @member.lets_finish)
+  if far_from_done.is_empty() { guests } else { far_from_done }
+}
+
 // The oldest job goes first. It takes an idle machine, then a held one, then that of the newest
-// guest among those with the least to lose.
+// evictable guest among those with the least to lose.
 fn Model.start_own_jobs(edit self) {
   @waiting.sort_by(job => job.number)
   while @waiting.size > 0 and @running.count(run => run.job.owner == @me) < @member.machines {
     if @running.size == @member.machines {
-      least = @running.filter(run => run.job.owner != @me).map(run => at_stake(run, @now)).min()
-      newest = @running.find_last_where(
-        run => run.job.owner != @me and at_stake(run, @now) == least
-      ) else panic("one is a guest")
+      guests = @evictable()
+      least = guests.map(run => at_stake(run, @now)).min()
+      newest = @running.find_last_where(run => guests.has(run) and at_stake(run, @now) == least)
+        else panic("one is a guest")
       guest = @running.remove(newest)
       @events.push(:evicted(guest))
       @displace(@with_saved_work(guest))
@@ -367,4 +374,9 @@ test "each node does just what the model does, when an owner often has no room" 
 test "each node does just what the model does, when jobs save their work" {
   loss = each(0, 20, 50)
   for seed in 0..60 { compare(resumable(1000 * loss + seed, loss)) }
+}
+
+test "each node does just what the model does, when hosts let guests finish" {
+  loss = each(0, 20, 50)
+  for seed in 0..60 { compare(lenient(1000 * loss + seed, loss)) }
 }

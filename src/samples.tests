@@ -95,4 +95,17 @@ pub fn resumable(seed: Int, loss_percent: Int) -> Scenario {
   Scenario { ..scenario, mentions_saving: true }
 }
 
+// The same, with hosts that let guests finish, each by its own measure. They have more machines, so
+// that there's often a choice of guests.
+pub fn lenient(seed: Int, loss_percent: Int) -> Scenario {
+  var rng = random.stream(seed, 100), scenario = resumable(seed, loss_percent)
+  for edit member in scenario.members { member.lets_finish = [0, 20, 100, 300][rng.below(4)] }
+  for edit host in scenario.members[1..] {
+    host.machines += 1
+    host.lending_limit += 2
+  }
+
+  scenario
+}
+
 pub type Loss = Int where 0 <= it <= 60

@@ -1,5 +1,5 @@
 import ./network { Conditions }
-import ./samples { Loss, crowded }
+import ./samples { Loss, crowded, lenient }
 import ./scenario { Batch }
 
 // Each job takes the machine that is free soonest, in the order of submission.
@@ -24,7 +24,7 @@ test "with no pool, each cooperative is a plain queue" (seed: Int, loss: Loss) {
 }
 
 test "lending never delays the lender's own jobs" (seed: Int, loss: Loss) {
-  var scenario = crowded(seed, loss)
+  var scenario = each(crowded(seed, loss), lenient(seed, loss))
   everyone_else = List.filled_by(scenario.members.size - 1, at => Coop(at + 1))
   for edit batch in scenario.members[0].batches { batch.excludes = everyone_else }
   expect run(scenario, _ => {}).stats[0].waits.sorted()
