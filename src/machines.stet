@@ -19,6 +19,11 @@ pub fn Run.ends(self) -> Seconds {
   @started + @job.time_to_resume() + @job.takes - @job.saved()
 }
 
+// A run that's still going has at least a second left, so for 0s its end needn't be worked out.
+fn Run.is_nearly_done(self, lets_finish: Seconds, now: Seconds) -> Bool {
+  lets_finish > 0 and @ends() - now <= lets_finish
+}
+
 pub fn Run.time_resuming(self, now: Seconds) -> Seconds {
   min(now - @started, @job.time_to_resume())
 }
@@ -174,8 +179,10 @@ fn Machines.rank_guests(edit self, now: Seconds) {
   claim @ranked_at == now and is_permutation(@guests, old @guests)
 
   if @ranked_at == now { return }
-  spared_until = now + @lets_finish
-  @guests.sort_by(run => (run.ends() > spared_until, -run.work_unsaved(now), run.order))
+  @guests.sort_by(run => {
+    (not run.is_nearly_done(@lets_finish, now), -run.work_unsaved(now), run.order)
+  })
+
   @ranked_at = now
 }
 
