@@ -19,8 +19,14 @@ pub fn Run.ends(self) -> Seconds {
   @started + @job.time_to_resume() + @job.takes - @job.saved()
 }
 
+spec fn Run.ends_within(self, seconds: Seconds, now: Seconds) -> Bool {
+  seconds > 0 and @time_working(now) + seconds >= @job.work_left()
+}
+
 // A run that's still going has at least a second left, so for 0s its end needn't be worked out.
 fn Run.is_nearly_done(self, lets_finish: Seconds, now: Seconds) -> Bool {
+  claim result == @ends_within(lets_finish, now)
+
   lets_finish > 0 and @ends() - now <= lets_finish
 }
 
@@ -55,9 +61,18 @@ spec fn Run.at_stake(self, now: Seconds) -> Int {
 }
 
 // It has less to lose than the other, or as much and didn't start earlier.
-spec fn Run.gives_way_before(self, other: Run, now: Seconds) -> Bool {
+spec fn Run.is_cheaper_than(self, other: Run, now: Seconds) -> Bool {
   @at_stake(now) < other.at_stake(now)
     or (@at_stake(now) == other.at_stake(now) and @order >= other.order)
+}
+
+// A guest that's nearly done gives way after any that isn't.
+spec fn Run.gives_way_before(self, other: Run, lets_finish: Seconds, now: Seconds) -> Bool {
+  if @ends_within(lets_finish, now) == other.ends_within(lets_finish, now) {
+    @is_cheaper_than(other, now)
+  } else {
+    other.ends_within(lets_finish, now)
+  }
 }
 
 // The job that leaves has no less saved work than it came with, and has gained no more than this
@@ -108,11 +123,13 @@ pub type Machines {
   claim @own.size + @guests.size + @holds.sum(hold => hold.slots) <= @count
   // Guests, along with those that were promised a machine, stay within the limit.
   claim @guests.size + @holds.sum(hold => hold.slots) <= @lending_limit
-  claim if @ranked_at is some(now) { are_ranked(@guests, now) }
+  claim if @ranked_at is some(now) { are_ranked(@guests, @lets_finish, now) }
 
-spec fn are_ranked(guests: [Run], now: Seconds) -> Bool {
+spec fn are_ranked(guests: [Run], lets_finish: Seconds, now: Seconds) -> Bool {
   every later in 0..guests.size {
-    every earlier in 0..later { guests[later].gives_way_before(guests[earlier], now) }
+    every earlier in 0..later {
+      guests[later].gives_way_before(guests[earlier], lets_finish, now)
+    }
   }
 }
 
@@ -158,7 +175,22 @@ pub fn Machines.start_own(edit self, take run: Run) -> Run? {
   }
 
   claim if result is some(evicted) {
-    every guest in @guests { evicted.gives_way_before(guest, old run.started) }
+    every guest in @guests {
+      evicted.gives_way_before(guest, @lets_finish, old run.started)
+    }
+  }
+
+  // A guest that's nearly done never loses its machine while one that isn't keeps its own.
+  claim if result is some(evicted) and evicted.ends_within(@lets_finish, old run.started) {
+    every guest in @guests { guest.ends_within(@lets_finish, old run.started) }
+  }
+
+  // Nobody loses extra work, except to spare a guest that's nearly done.
+  claim if result is some(evicted) {
+    every guest in @guests {
+      evicted.is_cheaper_than(guest, old run.started)
+        or guest.ends_within(@lets_finish, old run.started)
+    }
   }
 
   var evicted: Run? = none

@@ -54,6 +54,7 @@ spec fn Site.is_set_up(self, scenario: Scenario, me: Coop) -> Bool {
     and @node.me == me
     and @node.machines.count == member.machines
     and @node.machines.lending_limit == member.lending_limit
+    and @node.machines.lets_finish == member.lets_finish
     and (every at in 0..scenario.members.size { @node.partners.has(Coop(at)) == (Coop(at) != me) })
     and member.asks_for(@submissions, me)
 }
