@@ -78,3 +78,18 @@ sed 's/"name": "Uno",/& "saves_every": "1s",/' largest.json > saved.json
 "$PROGRAM" saved.json > out
 expect_text out 'Finished 5,000,000 jobs'
 expect_text out 'Saved work, by owner'
+
+# Half of 100,000 guests are nearly done, and have the least to lose. Local work needs 75,000
+# machines, so it evicts all of the others and just 25,000 of those, each with 8m saved.
+cat > spared.json <<'END'
+{"cooperatives": [
+  {"name": "Uno", "machines": 1, "lending_limit": 0, "jobs": [
+    {"at": "0s", "count": 50001, "takes": "1h"},
+    {"at": "0s", "count": 50000, "takes": "12m", "saves_every": "4m"}]},
+  {"name": "Dos", "machines": 100000, "lending_limit": 100000, "lets_finish": "5m", "jobs": [
+    {"at": "10m", "count": 75000, "takes": "5m"}]}]}
+END
+"$PROGRAM" spared.json > out
+expect_text out 'Finished 175,001 jobs'
+expect_text out ' 25000  138d 21h 20m'
+expect_text out 'Private tallies, which all agree'
