@@ -63,6 +63,10 @@ resuming, and any work that was lost to an eviction.
 - `saves_every` (at least 1s, and never by default) is how often a job saves its work, and
   `resume_takes` (0s) is how long it takes to pick up from a save. A cooperative may give either,
   for those of its entries that don't.
+- `lets_finish` (0s by default) is given by a cooperative, for the guests on its own machines. One
+  with at most that long to go, resuming included, is nearly done, and local work evicts another
+  guest instead. **If there's no other, it's still evicted,** since local work never waits for a
+  guest.
 - Times are whole seconds, up to 100 years, written as in `90s`, `1h30m` or `2w`.
 - `seed` (1) and `network` (no faults, and a delay of 1s) are optional. The loss is at most 99%.
 
@@ -72,8 +76,9 @@ resuming, and any work that was lost to an eviction.
 2. A host with spare machines holds them, and **offers** them to the requester that it owes the
    most.
 3. The requester **answers** with jobs. What it doesn't use is offered to the next.
-4. If local work must evict a guest, it takes the one with the least to lose. That guest keeps its
-   work up to its last **save**, and resumes from there wherever it runs next.
+4. If local work must evict a guest, it takes the one with the least to lose, passing over those
+   that are nearly done if it can. That guest keeps its work up to its last **save**, and resumes
+   from there wherever it runs next.
 5. If local work displaces a guest, the host asks the owner whether it has **room**. If it has, the
    guest goes **home**. If not, the host asks the others in the owner's name, and the guest goes
    **onward** if one of them offers, or home if no machine turns up soon. Until it leaves, it's
@@ -143,9 +148,12 @@ a run ends, or that it ends without a panic. The numbers are those of the rules 
 10. **Saved work is kept, and is real.** A job is submitted with none, and only an eviction changes
     it. That never shrinks it, adds no more than the run lasted, less resuming, and adds only to the
     evicting host's share. That a run's start and eviction carry the right times is only tested.
+11. **The host's `lets_finish` decides.** Each node goes by the one that the file gives its own
+    cooperative. A guest that's nearly done is only evicted if all those that stay are nearly done
+    too. An evicted guest has no more unsaved work than any that stays, unless that one is nearly
+    done and it isn't. That they're compared at the right second is only tested.
 
-It's also proved that an evicted guest has no more unsaved work than any that stays, and that a
-scenario with more than 5,000,000 jobs is refused.
+It's also proved that a scenario with more than 5,000,000 jobs is refused.
 
 The proofs begin with what the JSON library decodes, and end with the nodes' state and the ledgers
 that a run returns. `stet prove --list-claims` lists the claims, and src/proofs/ has the longer
@@ -154,16 +162,17 @@ arguments.
 ### Only tested
 
 - That runs end, with no panic, and that a node acts at the right second.
-- Rules 1 to 10 as they look from outside. An auditor (src/audit.tests) keeps its own books from the
+- Rules 1 to 11 as they look from outside. An auditor (src/audit.tests) keeps its own books from the
   packets and events of generated runs, and checks them and the node's ledger after each step. It
   can't see held machines, and checks at the end that all jobs and receipts got through, and that
   the waits and the figures on lost and saved work match its own.
 - The finer rules in NOTES.md on how nodes behave, such as oldest job first, ties between
   requesters or guests, which machine local work takes, the order of notices, and when a displaced
   guest goes home. A plain model (src/model.tests) has to give the same events and packets as each
-  node, at each step of generated runs. Those runs have up to five cooperatives, with up to three
-  machines each. test/room/ and test/saving/ each have seven whole runs with displaced guests, and
-  what each has to print.
+  node, at each step of generated runs. Those runs have up to five cooperatives, with up to four
+  machines each. test/room/, test/saving/ and test/finishing/ have whole runs with displaced guests,
+  and what each has to print.
+- Rule 12, that a `lets_finish` of 0s changes nothing that's printed.
 - Reading JSON, the messages for a bad scenario, the network's rates and delays, the options, the
   waiting times, the report and the trace. test/run.sh runs the built program on 5,000,000 jobs.
 
