@@ -107,57 +107,57 @@ nothing.
 
 ### Proved
 
-These hold for every scenario, however packets are lost, repeated or reordered. They don't show that
-a run ends, or that it ends without a panic. The numbers are those of the rules in NOTES.md.
+These hold for every scenario, however packets are lost, repeated or reordered. The numbers are
+those of the rules in NOTES.md. A *step* is all that one node does in one second. A host's *share*
+of a job is the saved work that was kept from there, plus the rest of the job if it finished there.
 
-1. **Local work comes first.** After each step of a node, if a job is in its queue at home, all of
-   its machines are running its own jobs, and it has a standing request at each partner that the job
-   may go to. This says nothing of a job that's away. That a node never takes its own job for a
-   guest is only tested.
+The proofs don't show that a run ends, or that it ends without a panic. Nor do they show that a node
+uses the right times: when a job is submitted, when it starts, and when it's evicted. So rules 9 to
+11 are proved for the times that the node uses, and those times are only tested.
+
+1. **Local work comes first.** After each step, if a node has a job waiting at home, all of its
+   machines are running its own jobs, and it's asking each partner that the job may go to. This says
+   nothing of a job that's away. That a node never treats its own job as a guest is only tested.
 2. **Limits are kept.** Running jobs and held machines never outnumber the machines that the
    scenario gives a cooperative. Guests and held machines never outnumber its lending limit.
-3. **The one that's owed most goes first.** A node's list has every request that was delivered to it
-   and not ended. A spare machine is offered to one of those, or given to a displaced guest that's
-   waiting there, and by the node's tallies none of the others is owed more. No machine is spare
-   when a guest is sent home, or after a step that leaves anyone waiting. A machine that's held for
-   an offer doesn't count as spare, though it runs nothing. That the requester then uses the offer
-   is only tested.
+3. **The one that's owed most goes first.** A host forgets no request. When it offers a spare
+   machine, or gives one to a displaced guest, its tallies show nobody else waiting who is owed
+   more. No machine is spare when a guest is sent home, or after a step that leaves anyone waiting.
+   But a held machine doesn't count as spare, though it runs nothing. That every held machine is
+   really offered, and that the requester then uses it, is only tested.
 4. **A share is credited once.** Whoever finishes a job sends one notice to each other host that has
-   a share. A host sends the owner one receipt, for its share, for each guest that it finishes and
-   each notice that it reads. No other notice or receipt is sent. A ledger has just the receipts
-   that its node sent or that reached it, and each tally counts a job once.
+   a share. A host sends the owner one receipt, for its share, when it finishes the job or reads the
+   notice. No other notice or receipt is sent. A node's tallies have just the receipts that it sent
+   or that reached it, and each tally counts a job once.
 5. **Tallies agree.** When a run ends, each host's tally equals the owner's, job by job.
-6. **Exclusions are obeyed.** A cooperative's jobs are those that its file asks for, with the same
-   lengths, times for saving and cooperatives that it names in `excludes`. Apart from its saved
-   work, a job on the network is exactly as its owner submitted it, and it's never addressed to one
-   of those. A packet only reaches the node that it's addressed to. Which of the jobs is submitted
-   when is only tested.
+6. **Exclusions are obeyed.** A job is never sent to, and never reaches, a cooperative that the
+   scenario excludes for it. Each cooperative has just the jobs that the scenario asks for, and
+   nothing about a job changes as it travels, except its saved work.
 7. **No job is lost or repeated.** Messages from one node to another are delivered in order, and at
    most once. Between any two steps, each submitted job is in exactly one place: at a node, on its
    way to one, or finished. When a run ends, every message has been delivered, and every job has
    finished once.
-8. **The owner is asked before a job goes onward.** A guest is only sent in reply to an offer once
-   its owner has answered "no room" to a question that's new since the guest last lost a machine. An
-   answer that no guest is waiting on changes nothing. A node only answers questions that reached
-   it, says "no room" just when all of its machines run its own jobs, and reserves and evicts
-   nothing in answering. That the question is sent and answered, and that the guest then goes home
-   or onward, is only tested.
+8. **The owner is asked before a job goes onward.** A guest only goes onward if its owner has
+   answered "no room" to a question asked since the guest last lost a machine. An answer that no
+   guest is waiting for changes nothing. An owner says "no room" just when all of its machines are
+   running its own jobs, and answering reserves and evicts nothing. That the question is sent and
+   answered, and that the guest then goes home or onward, is only tested.
 9. **Credits add up.** When a run ends, each host's tally has just its share of each job, and a
-   job's shares, plus its work at home, come to its `takes`. Between any two steps, a job that's in
-   either side's tally has finished.
-10. **Saved work is kept, and is real.** A job is submitted with none, and only an eviction changes
-    it. That never shrinks it, adds no more than the run lasted, less resuming, and adds only to the
-    evicting host's share. That a run's start and eviction carry the right times is only tested.
-11. **The host's `lets_finish` decides.** Each node goes by the one that the file gives its own
-    cooperative. A guest that's nearly done is only evicted if all those that stay are nearly done
-    too. An evicted guest has no more unsaved work than any that stays, unless that one is nearly
-    done and it isn't. That they're compared at the right second is only tested.
+   job's shares, plus its work at home, come to its `takes`. No job is in either side's tally before
+   it has finished.
+10. **Saved work never shrinks, and is real.** A job starts with none, and only an eviction adds to
+    it. What's added goes to that host's share, and is no more than the job's time on that machine,
+    less resuming. That an evicted job keeps all of the work up to its last save is only tested.
+11. **The host's `lets_finish` decides.** Each node goes by the one that the scenario gives its own
+    cooperative. A guest that's nearly done can still be evicted, but only if all of the host's
+    other guests are nearly done too. Apart from sparing those, local work evicts the guest with the
+    least unsaved work.
 
 It's also proved that a scenario with more than 5,000,000 jobs is refused.
 
-The proofs begin with what the JSON library decodes, and end with the nodes' state and the ledgers
-that a run returns. `stet prove --list-claims` lists the claims, and src/proofs/ has the longer
-arguments.
+The proofs begin with what the JSON library decodes, and end with the nodes' state and the tallies
+that a run returns, so they don't cover the printed report. `stet prove --list-claims` lists the
+claims, and src/proofs/ has the longer arguments.
 
 ### Only tested
 
