@@ -157,9 +157,10 @@ test "a reader that goes away ends the tool with 141" with scenarios {
 const room_cases: [(Str, [u8])] = embed "../test/room/"
 const saving_cases: [(Str, [u8])] = embed "../test/saving/"
 const finishing_cases: [(Str, [u8])] = embed "../test/finishing/"
+const homebound_cases: [(Str, [u8])] = embed "../test/homebound/"
 
 fn case_file(name: Str) -> Text {
-  files = room_cases + saving_cases + finishing_cases
+  files = room_cases + saving_cases + finishing_cases + homebound_cases
   (files.first_where(((file, _)) => file == name) else panic("no such file")).1.utf8_lossy()
 }
 
@@ -275,4 +276,21 @@ test "a lets_finish that isn't a time is refused" with scenarios {
     result = run_command("-", input: "\{\"cooperatives\": [{owner}, {host}]}")
     expect result.exit_code == 1 and result.stdout == "" and result.stderr.contains("lets_finish")
   })
+}
+
+test "a long job isn't sent out and evicted for as long as its owner has a backlog" with scenarios {
+  with_tool(() => expect_case("backlog", "-"))
+}
+
+test "after its third fruitless eviction, a job waits at home while a newer one goes out"
+    with scenarios {
+  with_tool(() => expect_case("passed_over_at_home"))
+}
+
+test "evictions at all hosts count together, and the job keeps its saved work" with scenarios {
+  with_tool(() => expect_case("two_hosts"))
+}
+
+test "an eviction that adds saved work starts the count again" with scenarios {
+  with_tool(() => expect_case("count_restarts", "-"))
 }
