@@ -35,6 +35,7 @@ type Auditor {
   asks_heard: Set<Ask> = Set(),
   displaced: Map<Job, Coop> = Map(),  // guests that have no machine, and their hosts
   losses: Map<Job, Int> = Map(),
+  gains: Map<Job, List<Seconds>> = Map(),  // the saved work that each of its evictions added
   inquiries: Map<(Coop, Coop), Deque<Inquiry>> = Map(),  // not yet answered, by host and owner
   no_room: Set<Job> = Set(),  // displaced, and refused by its owner since its last loss
   no_room_at_offer: Map<(Coop, Int), Set<Job>> = Map(),  // when each offer was read
@@ -68,11 +69,22 @@ fn track_asks(edit asks: Set<Ask>, packet: Packet, message: Message) {
   }
 }
 
+// Rule 13: at some time, three evictions in a row added nothing to its saved work.
+fn Auditor.must_stay_home(self, job: Job) -> Bool {
+  gains = @gains.get(job) else return false
+  gains.split_where(gain => gain > 0).any(in_a_row => in_a_row.size >= 3)
+}
+
+fn Auditor.may_go(self, job: Job, to: Coop) -> Bool {
+  not job.excludes.has(to) and (to == job.owner or not @must_stay_home(job))
+}
+
 // Rule 7: a job can only leave the one place where it is. Rule 10: its saved work goes with it.
 fn Auditor.move(edit self, seen: Job, from: Place, to: Place) {
   job = as_submitted(seen)
   expect @places.get(job) == from
   expect Map.of(seen.progress?.shares else [], share => (share.host, share.seconds)) == @kept[job]
+  if to is :running(coop, _) | :traveling(coop) { expect @may_go(job, coop) }  // Rules 6 and 13.
   @places[job] = to
 }
 
@@ -127,6 +139,7 @@ fn Auditor.see_eviction(edit self, run: Run, host: Coop, now: Seconds) {
 
   @move(run.job, :running(host, run.started), :waiting(host))
   if gained > 0 { @kept[job].get_or_insert(host, 0) += gained }
+  @gains.get_or_insert(job, []).push(gained)
   @see_loss(job, host)
 }
 
@@ -266,6 +279,12 @@ fn Auditor.see_event(edit self, event: Event, step: Step) {
       expect told.put(receipt.job, receipt.seconds) is none
     }
     :turned_away(job) => @see_loss(as_submitted(job), coop)
+    :asked_room(job) => expect not @must_stay_home(as_submitted(job))
+    :asked(host, owner) if owner == coop => {
+      expect @places.any((job, place) => {
+        job.owner == coop and place == :waiting(coop) and @may_go(job, host)
+      })
+    }
     :sent(job, to) => @see_guest_leave(as_submitted(job), to, step)
     else => {}
   }
@@ -355,6 +374,9 @@ fn Auditor.see(edit self, step: Step) {
   own = running.count(job => job.owner == me)
   expect running.size <= member.machines and running.size - own <= member.lending_limit
 
+  // Rule 13: it leaves for home in the second of that eviction.
+  expect not @displaced.any((job, _) => @must_stay_home(job))
+
   // Rule 1. And a job that waits at home has asked everyone who could help.
   for job, place in @places {
     if job.owner != me or place != :waiting(me) { continue }
@@ -362,7 +384,7 @@ fn Auditor.see(edit self, step: Step) {
     for at in 0..@scenario.members.size {
       host = Coop(at)
       expect host == me
-        or job.excludes.has(host)
+        or not @may_go(job, host)
         or @asks_sent.has(Ask { from: me, host, owner: me })
     }
   }
@@ -420,6 +442,24 @@ test "every rule holds when nearly done guests are spared, and when they can't b
   loss = each(0, 20, 50)
   books = List.filled_by(60, seed => audit_with_books(lenient(1000 * loss + seed, loss)).1)
   expect books.sum(each => each.spared) > 20 and books.sum(each => each.unspared) > 20
+}
+
+test "every rule holds when jobs have to stay home, and when a save spares them that" {
+  loss = each(0, 20, 50)
+  var homebound = 0, with_shares = 0, spared = 0
+  for seed in 0..30 {
+    books = audit_with_books(resumable(1000 * loss + seed, loss)).1
+    for job, gains in books.gains {
+      if books.must_stay_home(job) {
+        homebound += 1
+        if gains.sum() > 0 { with_shares += 1 }
+      } else if gains.count(gain => gain == 0) >= 3 {
+        spared += 1
+      }
+    }
+  }
+
+  expect homebound > 10 and with_shares > 0 and spared > 0
 }
 
 test "every rule holds when nine packets in ten are lost" {
