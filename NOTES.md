@@ -26,6 +26,7 @@ would spare them all, but would change rule 1, and delay a host's own job by up 
 10. A job's saved work never shrinks, and never exceeds the work really done on it.
 11. Only the host's `lets_finish` decides whether a guest is nearly done, and never its owner's.
 12. A scenario with no `lets_finish` above 0s prints exactly what it does without that field.
+13. After three evictions in a row that add no saved work, a job runs only at home.
 
 They hold however messages are lost, repeated or delayed, and that includes questions, answers and
 notices.
@@ -38,6 +39,13 @@ notices.
   `resume_takes`.
 - An evicted job keeps its work up to its last save, wherever it goes next, and only the rest is
   lost. One that has no save starts again from the beginning.
+- An eviction is fruitless if it adds nothing to the job's saved work. Those in a row are counted at
+  all hosts together. An eviction that adds some sets the count to zero, and losing a held machine
+  leaves it as it is.
+- At the third, the job is homebound. It goes home in that second, with no question to its owner,
+  and never leaves again. It keeps its old place and its saved work, and earlier hosts get their
+  shares when it finishes. Offers pass over it, and no host is asked for its sake, though a request
+  that was already made stands until an offer isn't filled.
 - Each run of a job with saved work first occupies its machine for `resume_takes`, even at home or
   at the same host. Resuming isn't work, so it's never saved, lost or credited.
 - A host's share of a job is the work that was kept from its runs there, plus the last run's work if
@@ -75,8 +83,8 @@ notices.
 - A displaced guest is ranked by what its owner is owed, and its owner pays. A host neither earns
   nor owes anything for passing it on.
 - When a guest loses its machine, or the one held for it, the host asks its owner whether it has
-  room for that job. If the guest excludes every other host, there's no question, and it goes home
-  in the same second.
+  room for that job. If the guest is homebound, or excludes every other host, there's no question,
+  and it goes home in the same second.
 - The owner answers every question as it reads it. It has room if any of its machines isn't running
   one of its own jobs, so one that's held or runs a guest counts. Answering reserves nothing and
   evicts nobody.

@@ -21,7 +21,7 @@ type Inquiry { job: Job, losses: Int }
 type Favor { host: Coop, owner: Coop }
 type Receipts = Map<JobNumber, Seconds>
 
-// Its books know each job as it was submitted, with no saved work.
+// Its books know each job as it was submitted, with no saved work and no evictions.
 type Auditor {
   scenario: Scenario,
   places: Map<Job, Place> = Map(),
@@ -48,7 +48,8 @@ type Auditor {
 }
 
 fn as_submitted(job: Job) -> Job {
-  Job { ..job, progress: job.saving().map(saving => Frozen.of(Progress.new(saving))) }
+  progress = job.saving().map(saving => Frozen.of(Progress.new(saving)))
+  Job { ..job, progress, fruitless_evictions: 0 }
 }
 
 fn jobs_in(message: Message) -> List<Job> {
@@ -422,7 +423,7 @@ test "every rule holds when short jobs keep displacing guests" (seed: Int, loss:
 test "every rule holds when an owner often has no room, and its guests go onward" {
   var sent_onward = 0
   for loss in [0, 20, 50] {
-    for seed in 0..60 {
+    for seed in 0..120 {
       sent_onward += audit(swamped(1000 * loss + seed, loss)).stats[0].sent_onward
     }
   }

@@ -10,6 +10,9 @@ pub type Seconds = Int
 // Each cooperative numbers its own jobs, in the order that they were submitted.
 pub type JobNumber = Int
 
+// After this many fruitless evictions in a row, a job is homebound: it only runs at home.
+const max_fruitless_evictions = 3
+
 // A job carries its owner's exclusions, so that a host can obey them when it sends the job onward.
 pub data Job {
   owner: Coop,
@@ -18,6 +21,8 @@ pub data Job {
   excludes: List<Coop> = [],
   // This is none if the job never saves. It's behind a pointer, since a run holds millions of jobs.
   progress: Frozen<Progress>? = none,
+  // How many of its latest evictions in a row, at any hosts, added nothing to its saved work.
+  fruitless_evictions: Int = 0,
 } where takes > 0, not excludes.has(owner), is_partly_done(progress, takes, owner)
 
 // Its saved work is less than all of it, and none of that was done at home.
@@ -26,7 +31,7 @@ fn is_partly_done(progress: Frozen<Progress>?, takes: Seconds, owner: Coop) -> B
   so_far.saved() < takes and so_far.shares.all(share => share.host != owner)
 }
 
-// The two differ in nothing but their saved work.
+// The two differ in nothing but what evictions change: saved work, and the count of fruitless ones.
 pub spec fn Job.is_version_of(self, other: Job) -> Bool {
   @owner == other.owner
     and @number == other.number
@@ -71,19 +76,35 @@ pub fn Job.time_to_resume(self) -> Seconds {
   if @saving() is some(saving) and @saved() > 0 { saving.resume_takes } else { 0 }
 }
 
-pub fn Job.may_visit(self, coop: Coop) -> Bool { not @excludes.has(coop) }
+pub fn Job.is_homebound(self) -> Bool { @fruitless_evictions >= max_fruitless_evictions }
+
+// Its owner hasn't excluded this cooperative, and the job isn't away from home after three
+// fruitless evictions in a row.
+pub spec fn Job.belongs_at(self, coop: Coop) -> Bool {
+  not @excludes.has(coop) and (coop == @owner or @fruitless_evictions < 3)
+}
+
+pub fn Job.may_visit(self, coop: Coop) -> Bool {
+  claim result == @belongs_at(coop)
+
+  if @is_homebound() { coop == @owner } else { not @excludes.has(coop) }
+}
+
+fn go_to_same_places(a: Job, b: Job) -> Bool {
+  a.excludes == b.excludes and a.is_homebound() == b.is_homebound() and a.owner == b.owner
+}
 
 fn is_older(a: Job, b: Job) -> Bool { a.number < b.number }
 
-// One cooperative's waiting jobs. Jobs with the same exclusions share a lane, so finding work for a
-// host never means passing over a long run of jobs that can't go there.
+// One cooperative's waiting jobs. Jobs that may go to the same places share a lane, so finding work
+// for a host never means passing over a long run of jobs that can't go there.
 pub type Backlog { lanes: List<Heap<Job>> = [] }
   claim every lane in @lanes { is_lane(lane.items()) }
 
 spec fn is_lane(jobs: [Job]) -> Bool {
   jobs.size > 0
     and is_heap(jobs, is_older)
-    and every job in jobs { job.excludes == jobs[0].excludes }
+    and every job in jobs { go_to_same_places(job, jobs[0]) }
 }
 
 pub spec fn Backlog.copies(self, job: Job) -> Int { @lanes.sum(lane => lane.items().count_of(job)) }
@@ -104,7 +125,7 @@ pub fn Backlog.add(edit self, take job: Job) {
     @copies(other) == (old self).copies(other) + Int(other == old job)
   }
 
-  if @lanes.find_where(lane => front(lane).excludes == job.excludes) is some(at) {
+  if @lanes.find_where(lane => go_to_same_places(front(lane), job)) is some(at) {
     @lanes[at].push(job, is_older)
   } else {
     @lanes.push(Heap.of([job], is_older))
@@ -113,7 +134,7 @@ pub fn Backlog.add(edit self, take job: Job) {
 
 pub fn Backlog.has_job_for(self, coop: Coop) -> Bool {
   claim every job: Job {
-    if @copies(job) > 0 and not job.excludes.has(coop) { result }
+    if @copies(job) > 0 and job.belongs_at(coop) { result }
   }
 
   @lanes.any(lane => front(lane).may_visit(coop))
@@ -121,14 +142,14 @@ pub fn Backlog.has_job_for(self, coop: Coop) -> Bool {
 
 // Removes the oldest job that may run at `coop`.
 pub fn Backlog.take_for(edit self, coop: Coop) -> Job? {
-  claim if result is some(job) { not job.excludes.has(coop) }
+  claim if result is some(job) { job.belongs_at(coop) }
 
   // The job that's returned is removed, and no other is.
   claim every job: Job { @copies(job) == (old self).copies(job) - Int(result == job) }
 
   // No job that may run there is passed over for a newer one, or for none.
   claim every job: Job {
-    if (old self).copies(job) > 0 and not job.excludes.has(coop) {
+    if (old self).copies(job) > 0 and job.belongs_at(coop) {
       result is some(taken) and taken.number <= job.number
     }
   }

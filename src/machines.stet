@@ -90,9 +90,13 @@ pub fn Run.evicted_job(self, host: Coop, now: Seconds) -> Job {
   claim @does_no_harm(result, host, now)
   claim total(result.shares()) == @work_saved(now)
 
-  var progress = copy (@job.progress else return @job).value
+  if @work_saved(now) == @job.saved() {
+    return Job { ..@job, fruitless_evictions: @job.fruitless_evictions + 1 }
+  }
+
+  var progress = copy (@job.progress else panic("only a job that saves gains saved work")).value
   progress.keep(host, @work_done(now))
-  Job { ..@job, progress: Frozen.of(progress) }
+  Job { ..@job, progress: Frozen.of(progress), fruitless_evictions: 0 }
 }
 
 // A run that was cut short, and the job as it left. Only claims use this.

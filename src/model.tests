@@ -46,6 +46,10 @@ fn kept_at(job: Job, host: Coop) -> Seconds {
   shares_of(job).first_where(share => share.host == host)?.seconds else 0
 }
 
+fn may_go(job: Job, host: Coop) -> Bool {
+  job.fruitless_evictions < 3 and not job.excludes.has(host)
+}
+
 // How far a run has got.
 type Stopwatch { left_to_resume: Seconds, done: Seconds, saved: Seconds }
 
@@ -106,7 +110,7 @@ fn Model.send_home(edit self, job: Job) {
 }
 
 fn Model.displace(edit self, job: Job) {
-  if @partners.all(host => host == job.owner or job.excludes.has(host)) {
+  if @partners.all(host => host == job.owner or not may_go(job, host)) {
     @displaced.push(Displaced { job, stays_until: @now })
   } else {
     @events.push(:asked_room(job))
@@ -127,7 +131,8 @@ fn Model.tell_room(edit self, host: Coop, question: Question) {
 // question.
 fn Model.hear_room(edit self, question: Question, has_room: Bool) {
   job = @losses[question.serial]
-  if @losses[question.serial + 1..].has(job) { return }
+  later_losses = @losses[question.serial + 1..]
+  if later_losses.any(each => (each.owner, each.number) == (job.owner, job.number)) { return }
   at = @displaced.find_where(guest => guest.job == job) else return
   if has_room {
     @displaced[at].stays_until = @now
@@ -171,6 +176,12 @@ fn Model.with_saved_work(self, run: Run) -> Job {
   }
 }
 
+fn Model.evicted(self, run: Run) -> Job {
+  job = @with_saved_work(run)
+  has_gained = shares_of(job) != shares_of(run.job)
+  Job { ..job, fruitless_evictions: if has_gained { 0 } else { job.fruitless_evictions + 1 } }
+}
+
 // The guests that local work chooses among: those that aren't nearly done, if there are any.
 fn Model.evictable(self) -> List<Run> {
   guests = @running.filter(run => run.job.owner != @me)
@@ -190,7 +201,7 @@ fn Model.start_own_jobs(edit self) {
         else panic("one is a guest")
       guest = @running.remove(newest)
       @events.push(:evicted(guest))
-      @displace(@with_saved_work(guest))
+      @displace(@evicted(guest))
     } else if @running.size + @held.size == @member.machines {
       @held.pop()
     }
@@ -203,7 +214,7 @@ fn Model.start_own_jobs(edit self) {
 fn Model.answer(edit self, host: Coop, offer: Offer) {
   guests = @displaced.filter(guest => guest.owner_is_full).map(guest => guest.job)
   here = @waiting + guests.sorted_by(job => job.number)
-  var jobs = here.filter(job => job.owner == offer.owner and not job.excludes.has(host))
+  var jobs = here.filter(job => job.owner == offer.owner and may_go(job, host))
   jobs.truncate(offer.slots)
   @waiting.retain(job => not jobs.has(job))
   @displaced.retain(guest => not jobs.has(guest.job))
@@ -304,7 +315,7 @@ fn Model.step(edit self, submitted: [Job], arrived: [Packet]) {
   @start_own_jobs()
   for packet in arrived { @receive(packet) }
   for host in copy @partners {
-    if @waiting.any(job => not job.excludes.has(host)) { @ask(host, @me) }
+    if @waiting.any(job => may_go(job, host)) { @ask(host, @me) }
   }
 
   @restart_guests()

@@ -203,7 +203,7 @@ pub spec fn Node.has_read_every_notice(self) -> Bool { @notices == notices_in(@p
 // We have a standing request at this host, if a job that's waiting at home may go there.
 spec fn Node.has_asked(self, host: Coop) -> Bool {
   every job: Job {
-    if @backlog.copies(job) > 0 and not job.excludes.has(host) {
+    if @backlog.copies(job) > 0 and job.belongs_at(host) {
       @asked.has(Request { peer: host, owner: @me })
     }
   }
@@ -215,8 +215,7 @@ pub spec fn Node.copies(self, job: Job) -> Int {
 }
 
 // The times that a job is here, finished here or was sent away, less the times that it arrived.
-// The same job with other saved work counts as another, and only an eviction turns one into the
-// next.
+// Each version of a job counts as another, and only an eviction turns one into the next.
 pub spec fn Node.balance(self, job: Job) -> Int {
   @copies(job)
     + @finished.count(run => run.job == job)
@@ -226,7 +225,7 @@ pub spec fn Node.balance(self, job: Job) -> Int {
 }
 
 // The node has taken on these jobs, and hasn't lost, copied or altered any, but for what an
-// eviction saves.
+// eviction changes.
 pub spec fn Node.took_on(self, earlier: Node, jobs: [Job]) -> Bool {
   earlier.post.sent.is_prefix_of(@post.sent)
     and every job: Job { @balance(job) == earlier.balance(job) + jobs.count_of(job) }
@@ -390,8 +389,8 @@ fn Node.other_hosts(self, job: Job) -> List<Coop> {
   @partners.filter(host => host != job.owner and job.may_visit(host))
 }
 
-// Asks the guest's owner whether it has room. If the guest has nowhere else to go, there's nothing
-// to ask, and it only stays until the end of this step.
+// Asks the guest's owner whether it has room. If the guest is homebound, or excludes every other
+// host, there's nothing to ask, and it only stays until the end of this step.
 fn Node.displace(edit self, job: Job, now: Seconds) {
   claim @took_on(old self, [job])
 
@@ -676,7 +675,7 @@ spec fn Node.may_send_onward(self, job: Job) -> Bool {
 // None of these guests is an older one of the same owner's that could go to `host` instead.
 spec fn is_oldest(job: Job, guests: [Displaced], host: Coop) -> Bool {
   every guest in guests {
-    if guest.job.owner == job.owner and not guest.job.excludes.has(host) {
+    if guest.job.owner == job.owner and guest.job.belongs_at(host) {
       job.number <= guest.job.number
     }
   }

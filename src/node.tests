@@ -48,6 +48,15 @@ fn Bench.submit(
   job
 }
 
+// So that a test can look for a job by the value that it submitted, even after an eviction.
+fn without_count(event: Event) -> Event {
+  match event {
+    :started(job) => :started(Job { ..job, fruitless_evictions: 0 })
+    :sent(job, to) => :sent(Job { ..job, fruitless_evictions: 0 }, to)
+    else => event
+  }
+}
+
 fn Bench.pass(edit self, seconds: Seconds) {
   for _ in 0..seconds {
     submitted = replace(edit @submitted, [])
@@ -59,7 +68,7 @@ fn Bench.pass(edit self, seconds: Seconds) {
         arrived.filter(packet => packet.to == Coop(at)),
       )
       @in_flight += output.packets
-      for event in output.events { @events.push((Coop(at), event)) }
+      for event in output.events { @events.push((Coop(at), without_count(event))) }
     }
 
     @now += 1
@@ -398,4 +407,47 @@ test "a host earns its share when it reads the notice, and once, though that's l
   expect bench.in_flight.all(packet => packet.content is not :message(:receipt(_)))
   bench.pass(10)
   expect bench.owed(b, a) == -15 and bench.owed(a, b) == 15 and bench.owed(b, c) == 0
+}
+
+// Local work takes b's only machine for a second, and the guest starts there again.
+fn Bench.interrupt(edit self) {
+  @submit(b, 1)
+  @pass(5)
+}
+
+test "a guest that restarts at one host goes home at its third eviction, with no question" {
+  var bench = Bench.new([(1, 0), (1, 1), (1, 0)])
+  bench.submit(a, 500)
+  guest = bench.submit(a, 100)
+  bench.pass(10)
+  for _ in 0..2 { bench.interrupt() }
+  expect bench.starts(guest) == [b, b, b]
+
+  bench.events.clear()
+  bench.submit(b, 1)
+  bench.pass(1)
+  expect bench.events.has((b, :sent(guest, a)))
+  bench.pass(500)
+  expect bench.starts(guest) == [a]
+  expect not bench.events.any(((_, event)) => event is :asked_room(_) | :asked(_, _))
+}
+
+test "losing a held machine neither adds to a job's fruitless evictions nor clears them" {
+  var bench = Bench.new([(1, 0), (1, 1)])
+  bench.submit(a, 500)
+  guest = bench.submit(a, 100)
+  bench.pass(10)
+  bench.interrupt()
+
+  // The second eviction. Then b offers its machine again, and takes it back for 5s.
+  bench.submit(b, 1)
+  bench.pass(2)
+  bench.submit(b, 5)
+  bench.pass(20)
+  expect bench.events.count(((_, event)) => event is :turned_away(_)) == 1
+  expect bench.starts(guest) == [b, b, b]
+
+  bench.interrupt()
+  bench.pass(500)
+  expect bench.starts(guest) == [b, b, b, a]
 }
