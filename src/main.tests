@@ -158,9 +158,10 @@ const room_cases: [(Str, [u8])] = embed "../test/room/"
 const saving_cases: [(Str, [u8])] = embed "../test/saving/"
 const finishing_cases: [(Str, [u8])] = embed "../test/finishing/"
 const homebound_cases: [(Str, [u8])] = embed "../test/homebound/"
+const offer_cases: [(Str, [u8])] = embed "../test/offers/"
 
 fn case_file(name: Str) -> Text {
-  files = room_cases + saving_cases + finishing_cases + homebound_cases
+  files = room_cases + saving_cases + finishing_cases + homebound_cases + offer_cases
   (files.first_where(((file, _)) => file == name) else panic("no such file")).1.utf8_lossy()
 }
 
@@ -293,4 +294,12 @@ test "evictions at all hosts count together, and the job keeps its saved work" w
 
 test "an eviction that adds saved work starts the count again" with scenarios {
   with_tool(() => expect_case("count_restarts", "-"))
+}
+
+test "two hosts that are alike get as many guests, whichever is listed first" with scenarios {
+  with_tool(() => expect_case("alike_hosts", "-"))
+}
+
+test "offers are ranked by tallies that have all of that second's receipts" with scenarios {
+  with_tool(() => expect_case("receipt_first"))
 }
