@@ -3,7 +3,7 @@
 import ./jobs { Coop, Job, JobNumber, Seconds }
 import ./ledger { Ledger, Tally }
 import ./machines { Run }
-import ./messages { Message, Notice }
+import ./messages { Message, Notice, Offer }
 import ./node { Event }
 import ./post { Packet }
 import ./progress { Progress }
@@ -38,7 +38,7 @@ type Auditor {
   gains: Map<Job, List<Seconds>> = Map(),  // the saved work that each of its evictions added
   inquiries: Map<(Coop, Coop), Deque<Inquiry>> = Map(),  // not yet answered, by host and owner
   no_room: Set<Job> = Set(),  // displaced, and refused by its owner since its last loss
-  no_room_at_offer: Map<(Coop, Int), Set<Job>> = Map(),  // when each offer was read
+  unanswered: List<(Coop, Offer)> = [],  // the offers read in this step, and their hosts
   receipts_sent: Map<Favor, Receipts> = Map(),
   receipts_arrived: Map<Favor, Receipts> = Map(),
   receipts_told: Map<Favor, Receipts> = Map(),  // in events, and so in the trace
@@ -199,29 +199,18 @@ fn Auditor.see_loss(edit self, job: Job, host: Coop) {
   @losses.increment(job)
 }
 
-// The guests that had a "no room" answer when the node read the offer that it fills with this job.
-fn Auditor.could_fill_offer(self, job: Job, step: Step) -> Set<Job> {
-  for packet in step.output.packets {
-    if @sent.has((packet.from, packet.to, packet.number)) { continue }
-    if packet.content is :message(:answer(offer, jobs)) and jobs.map(as_submitted).has(job) {
-      return @no_room_at_offer[(packet.to, offer.ticket)]
-    }
-  }
-
-  panic("a job only goes onward in reply to an offer")
-}
-
 // A displaced guest that's given a place never overtakes an older job of its owner's that could
 // have had it. Going home isn't a scarce place, so there it's only compared with those that go with
 // it.
 fn Auditor.see_guest_leave(edit self, job: Job, to: Coop, step: Step) {
   host = @displaced.swap_remove(job) else return
+  had_no_room = @no_room.has(job)
   @no_room.swap_remove(job)
   edit stats = @stats[Int(job.owner)]
   if to == job.owner { stats.sent_home += 1 } else if to != host { stats.sent_onward += 1 }
 
   // Rule 8.
-  if to != host and to != job.owner { expect @could_fill_offer(job, step).has(job) }
+  if to != host and to != job.owner { expect had_no_room }
 
   for other, place in @displaced {
     is_rival = if to == job.owner {
@@ -229,7 +218,7 @@ fn Auditor.see_guest_leave(edit self, job: Job, to: Coop, step: Step) {
         event => event is :sent(sent, coop) and as_submitted(sent) == other and coop == to
       )
     } else {
-      not other.excludes.has(to) and (to == host or @could_fill_offer(job, step).has(other))
+      not other.excludes.has(to) and (to == host or @no_room.has(other))
     }
 
     if place == host and other.owner == job.owner and is_rival { expect job.number < other.number }
@@ -255,7 +244,7 @@ fn Auditor.see_arrival(edit self, packet: Packet) {
   var next = @read_count.get((packet.from, packet.to)) else 0
   while copy @arrived.get((packet.from, packet.to, next)) is some(message) {
     track_asks(edit @asks_heard, packet, message)
-    if message is :offer(offer) { @no_room_at_offer[(packet.from, offer.ticket)] = @no_room }
+    if message is :offer(offer) { @unanswered.push((packet.from, offer)) }
     for job in jobs_in(message) { @move(job, :traveling(packet.to), :waiting(packet.to)) }
     if message is :tell_room(_, has_room) { @see_room_told(packet.to, packet.from, has_room) }
     if message is :notice(notice) { @see_notice(notice, packet.to) }
@@ -291,6 +280,12 @@ fn Auditor.see_event(edit self, event: Event, step: Step) {
   }
 }
 
+// Rule 14: no offer that's still unanswered is from a host that's owed less.
+fn Auditor.see_answer(edit self, me: Coop, host: Coop, offer: Offer) {
+  @unanswered.remove(@unanswered.find((host, offer)) else panic("an answer follows an offer"))
+  for (other, _) in @unanswered { expect @owed(me, host) <= @owed(me, other) }
+}
+
 fn Auditor.see_departure(edit self, packet: Packet) {
   :message(message) = packet.content else return
 
@@ -301,6 +296,7 @@ fn Auditor.see_departure(edit self, packet: Packet) {
 
   if not @sent.add((packet.from, packet.to, packet.number)) { return }
 
+  if message is :answer(offer, _) { @see_answer(packet.from, packet.to, offer) }
   track_asks(edit @asks_sent, packet, message)
   for job in jobs_in(message) { @move(job, :waiting(packet.from), :traveling(packet.to)) }
 
@@ -367,6 +363,7 @@ fn Auditor.see(edit self, step: Step) {
 
   for event in step.output.events { @see_event(event, step) }
   for packet in step.output.packets { @see_departure(packet) }
+  expect @unanswered.is_empty()
   @check_ledger(me, step.ledger)
 
   // Rule 2.

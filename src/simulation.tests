@@ -54,3 +54,28 @@ test "a guest's wait includes its travels and the work that it lost" {
   expect outcome.last_finish == 550
   expect outcome.ledgers[0].owed_to(Coop(1)) == 40 and outcome.ledgers[0].owed_to(Coop(2)) == 0
 }
+
+type HostCount = Int where 2 <= it <= 5
+type Length = Int where 1 <= it <= 600
+
+// The owner's machine is busy throughout, and its other jobs come when every host is idle.
+test "hosts that are alike earn the same to within one job, wherever they're listed" (
+  hosts: HostCount,
+  position: u8,
+  lengths: List<Length>,
+) {
+  var jobs: List<(Seconds, Seconds)> = [(0, 1000 * (lengths.size + 1))]
+  for at, takes in lengths { jobs.push((1000 * at + 1, takes)) }
+
+  owner = Int(position) % (hosts + 1)
+  var members = List.filled_by(hosts, at => member("host {at}", []))
+  members.insert(owner, member("owner", jobs))
+  network = Conditions { loss_percent: 0, repeat_percent: 0, min_delay: 1, max_delay: 1 }
+  var earned = run(Scenario { seed: 1, network, members }, _ => {}).ledgers
+    .map(ledger => ledger.given_to(Coop(owner)))
+
+  earned.remove(owner)
+  earned.sort()
+  expect earned.sum() == lengths.sum()
+  expect earned[hosts - 1] - earned[0] <= (lengths.max() else 0)
+}
