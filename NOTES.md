@@ -7,6 +7,11 @@ waits for a guest, and the ticket doesn't lift that. So rule 1 is kept, and one 
 evicted. It follows that `lets_finish` spares nobody at a host that runs just one guest. Waiting
 would spare them all, but would change rule 1, and delay a host's own job by up to `lets_finish`.
 
+Should a host put off asking in an owner's name until it has answered that second's offers? Offers
+are answered "before it asks or lends", but a host also asks the others "as it reads" an answer of
+"no room". Both are kept, by taking the first to mean asking for its own jobs. So that request can
+go out, and show in the trace, before an offer of the same second is answered.
+
 ## Rules that must always hold
 1. Our own jobs never wait at home while a guest has one of our machines, or one is idle or held for
    a guest. This stops when a job is sent away: it isn't called back, so it may be traveling, or
@@ -27,6 +32,8 @@ would spare them all, but would change rule 1, and delay a host's own job by up 
 11. Only the host's `lets_finish` decides whether a guest is nearly done, and never its owner's.
 12. A scenario with no `lets_finish` above 0s prints exactly what it does without that field.
 13. After three evictions in a row that add no saved work, a job runs only at home.
+14. Of the offers that a node reads in one second, it answers none before one from a host that it
+    owes less.
 
 They hold however messages are lost, repeated or delayed, and that includes questions, answers and
 notices.
@@ -66,6 +73,11 @@ notices.
 - Within one second, a node finishes its runs, starts waiting jobs, and then reads its packets one
   at a time. So a job that comes home in the second that a machine comes free is too late for that
   machine, and of two that come home from different hosts, the first to be read gets an idle one.
+- A node answers a second's offers after it has read all of that second's packets, and before it
+  asks for its own jobs or lends. It begins with the host that it owes the least by its own tallies,
+  even for a guest that it's passing on, and a host that owes it counts as below zero. Of hosts owed
+  the same, the offer read first goes first. On a network with a fixed delay, that's the one listed
+  first.
 - A job is only sent away when all of its owner's machines are busy. The owner doesn't call it back
   if one of them comes free.
 - A debt is between two cooperatives: the machine time received from a partner, less that given to

@@ -31,6 +31,7 @@ type Model {
   offer_count: Int = 0,
   requests: List<Request> = [],
   asked: List<Request> = [],
+  offers: List<(Coop, Offer)> = [],  // read in this second, and not yet answered
   debts: Map<Coop, Seconds> = Map(),
   sent_counts: Map<Coop, Int> = Map(),
   read_counts: Map<Coop, Int> = Map(),
@@ -263,7 +264,7 @@ fn Model.receive(edit self, packet: Packet) {
     @read_counts.increment(from)
     match message {
       :ask(owner) => @requests.push(Request { peer: from, owner })
-      :offer(offer) => @answer(from, offer)
+      :offer(offer) => @offers.push((from, offer))
       :answer(offer, jobs) => @admit(from, offer, jobs)
       :ask_room(question) => @tell_room(from, question)
       :tell_room(question, has_room) => @hear_room(question, has_room)
@@ -282,6 +283,15 @@ fn Model.spare(self) -> Int {
 }
 
 fn Model.debt(self, owner: Coop) -> Seconds { @debts.get(owner) else 0 }
+
+// The host that's owed the least goes first, and of those the one whose offer was read first.
+fn Model.answer_offers(edit self) {
+  while @offers.map(((host, _)) => @debt(host)).min() is some(least) {
+    at = @offers.find_where(((host, _)) => @debt(host) == least) else panic("one is owed the least")
+    (host, offer) = @offers.remove(at)
+    @answer(host, offer)
+  }
+}
 
 // An owner with guests waiting here gets a spare machine for the oldest, unless another is owed
 // more.
@@ -314,6 +324,7 @@ fn Model.step(edit self, submitted: [Job], arrived: [Packet]) {
   @waiting.extend(submitted)
   @start_own_jobs()
   for packet in arrived { @receive(packet) }
+  @answer_offers()
   for host in copy @partners {
     if @waiting.any(job => may_go(job, host)) { @ask(host, @me) }
   }

@@ -57,6 +57,9 @@ spec fn updated(requests: [Request], peer: Coop, message: Message) -> [Request] 
   }
 }
 
+// An offer, and the host that made it.
+data HostOffer { host: Coop, offer: Offer }
+
 // A guest that has lost its machine. It waits for one here, for its owner's answer and then for
 // another host's offer.
 type Displaced {
@@ -236,8 +239,9 @@ spec fn Node.has_finished_runs_of(self, earlier: Node, now: Seconds) -> Bool {
     and earlier.machines.are_ended(@finished[earlier.finished.size..], now)
 }
 
-// Handles everything that reaches the node in one second. Lending comes after the packets, so that
-// requests that arrive together are ranked together, and by tallies that are up to date.
+// Handles everything that reaches the node in one second. Borrowing and lending come after the
+// packets, so that offers or requests that arrive together are ranked together, and by tallies that
+// are up to date.
 pub fn Node.step(edit self, now: Seconds, submitted: [Job], arrived: [Packet]) -> Output {
   proved require submitted.all(job => job.owner == @me), arrived.all(packet => packet.to == @me)
   proved require @lists_every_request(), @has_read_every_notice()
@@ -271,13 +275,15 @@ pub fn Node.step(edit self, now: Seconds, submitted: [Job], arrived: [Packet]) -
   }
 
   @start_own_jobs(now)
+  var offers = List<HostOffer>()
   for packet in arrived {
     // Every message that a packet makes ready is read before the next packet.
     invariant @took_on(old self, submitted) and @lists_every_request() and @has_read_every_notice()
 
-    @receive(packet, now)
+    @receive(packet, edit offers, now)
   }
 
+  @answer_offers(offers, now)
   @ask_for_machines(now)
   @lend_spare_machines(now)
   @send_unplaced_guests_home(now)
@@ -488,7 +494,8 @@ fn Node.send_home(edit self, job: Job, now: Seconds) {
   @post.send(job.owner, :send_home(job), now)
 }
 
-fn Node.receive(edit self, packet: Packet, now: Seconds) {
+// Offers are added to `offers`, for the caller to answer.
+fn Node.receive(edit self, packet: Packet, edit offers: List<HostOffer>, now: Seconds) {
   proved require packet.to == @me
   claim if (old self).puts_own_work_first() { @puts_own_work_first() }
   claim @took_on(old self, [])
@@ -522,11 +529,17 @@ fn Node.receive(edit self, packet: Packet, now: Seconds) {
       @notices == notices_in(@post.delivered[..old @post.delivered.size + at])
     }
 
-    @handle(packet.from, message, now)
+    @handle(packet.from, message, edit offers, now)
   }
 }
 
-fn Node.handle(edit self, from: Coop, message: Message, now: Seconds) {
+fn Node.handle(
+  edit self,
+  from: Coop,
+  message: Message,
+  edit offers: List<HostOffer>,
+  now: Seconds,
+) {
   proved require may_go_to(message, @me), @post.delivered.has(Letter { peer: from, message })
   claim if (old self).puts_own_work_first() { @puts_own_work_first() }
   claim @took_on(old self, cargo(message))
@@ -535,7 +548,7 @@ fn Node.handle(edit self, from: Coop, message: Message, now: Seconds) {
 
   match message {
     :ask(owner) => @requests.push(Request { peer: from, owner })
-    :offer(offer) => @answer_offer(from, offer, now)
+    :offer(offer) => offers.push(HostOffer { host: from, offer })
     :answer(offer, jobs) => @admit_guests(from, offer, jobs, now)
     :ask_room(question) => @tell_room(from, question, now)
     :tell_room(question, has_room) => @hear_room(from, question, has_room, now)
@@ -634,6 +647,20 @@ fn Node.offer_spare_machines(edit self, now: Seconds) {
   offer = Offer { ticket, owner: request.owner, slots: @machines.hold_spare(ticket) }
   @events.push(:offered(request.peer, offer))
   @post.send(request.peer, :offer(offer), now)
+}
+
+// The host that we owe the least has the first chance to earn credit. The sort is stable, so of
+// hosts that are owed the same, the offer that was read first goes first.
+fn Node.answer_offers(edit self, take offers: List<HostOffer>, now: Seconds) {
+  claim if (old self).puts_own_work_first() { @puts_own_work_first() }
+  claim @took_on(old self, [])
+
+  offers.sort_by(each => @ledger.owed_to(each.host))
+  for each in offers {
+    invariant @took_on(old self, [])
+
+    @answer_offer(each.host, each.offer, now)
+  }
 }
 
 fn Node.answer_offer(edit self, host: Coop, offer: Offer, now: Seconds) {

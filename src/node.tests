@@ -451,3 +451,20 @@ test "losing a held machine neither adds to a job's fruitless evictions nor clea
   bench.pass(500)
   expect bench.starts(guest) == [b, b, b, a]
 }
+
+test "a guest goes onward to the host that its own host owes the least, whatever its owner owes" {
+  // The debtor borrows from c first.
+  (debtor, next_host) = each((a, c), (b, d))
+  var bench = Bench.new([(1, 0), (1, 1), (1, 1), (1, 1)])
+  bench.submit(debtor, 30)
+  bench.submit(debtor, 10, [b, d].filter(coop => coop != debtor))
+  bench.pass(40)
+  expect bench.owed(debtor, c) == 10
+
+  bench.submit(a, 500)
+  guest = bench.submit(a, 100)
+  bench.pass(10)
+  bench.submit(b, 500)
+  bench.pass(10)
+  expect bench.starts(guest) == [b, next_host]
+}
