@@ -107,6 +107,26 @@ test "a seed repeats a run, and another seed changes it" with scenarios {
   })
 }
 
+// A cooperative's mean and longest waits alone, which are the last two columns of its first row.
+fn waits_alone(report: Str, name: Str) -> List<Text> {
+  row = report.lines().first_where(line => line.starts_with(name)) else panic("it has a row")
+  cells = row.split_text("  ").map(cell => Text(cell.trim())).filter(cell => not cell.is_empty())
+  [cells[3], cells[5]]
+}
+
+test "a newcomer that's listed first leaves the others' waits alone as they were" with scenarios {
+  with_tool(() => {
+    newcomer = `"cooperatives": [{"name": "New", "machines": 1, "lending_limit": 0},`
+    without = run_command("month.json").stdout
+    joined =
+      run_command("-", input: month.utf8_lossy().replace(`"cooperatives": [`, newcomer)).stdout
+    expect joined.contains("\nNew ")
+    for name in ["Hornero", "Ceibo", "Ñandú", "Yerba", "Tero"] {
+      expect waits_alone(joined, name) == waits_alone(without, name)
+    }
+  })
+}
+
 // The packets that were sent, lost and repeated, other than receipts.
 fn traffic(arguments: Str) -> List<Int> {
   lines = run_command(arguments).stdout.lines().map(line => Text(line))
