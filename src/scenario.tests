@@ -74,6 +74,45 @@ test "the network and each cooperative draw different numbers" {
   expect faults.below(1_000_000) != times.below(1_000_000)
 }
 
+type Neighbor { is_before: Bool, job_count: u8 }
+
+fn busy_entry(name: Str, job_count: Int) -> Text {
+  jobs = `{"at": "1h", "over": "1w", "count": COUNT, "takes": "5m"}`.replace("COUNT", "{job_count}")
+  "\{\"name\": \"{name}\", \"machines\": 1, \"lending_limit\": 1, \"jobs\": [{jobs}, {jobs}]}"
+}
+
+// When the jobs of a cooperative with this name are submitted, if it's listed among these others.
+fn times_among(name: Str, neighbors: [Neighbor], seed: Int) -> List<Seconds> {
+  var entries: List<Text> = [busy_entry(name, 20)], position = 0
+  for at, neighbor in neighbors {
+    entry = busy_entry("neighbor {at}", neighbor.job_count)
+    entries.insert(if neighbor.is_before { 0 } else { entries.size }, entry)
+    if neighbor.is_before { position += 1 }
+  }
+
+  scenario = parse("\{\"seed\": {seed}, \"cooperatives\": [{entries.join(",")}]}")
+  scenario.submissions(Coop(position)).map(each => each.at)
+}
+
+test "a cooperative's jobs come at the same times, whoever else is listed and wherever" (
+  seed: Int,
+  neighbors: List<Neighbor>,
+) {
+  expect times_among("Ñandú", neighbors, seed) == times_among("Ñandú", [], seed)
+}
+
+test "a name draws the same times however it's spelled, and another name draws others" (seed: Int) {
+  times = times_among("Ñandú", [], seed)
+  for same in ["ñANDÚ", " Ñandú ", "N\u{303}andu\u{301}"] {
+    expect times_among(same, [], seed) == times
+  }
+
+  // Of 40 times in a week, hardly any should coincide.
+  for other in ["Nandu", "Ñandú 2", "úÑand"] {
+    expect times_among(other, [], seed).count(time => times.has(time)) < 5
+  }
+}
+
 test "a mistake in a scenario is named" {
   expect problem_with(`["Yerba"]`, `["Yerva"]`)
     == `Ñandú excludes "Yerva", which isn't a cooperative`
