@@ -34,6 +34,7 @@ go out, and show in the trace, before an offer of the same second is answered.
 13. After three evictions in a row that add no saved work, a job runs only at home.
 14. Of the offers that a node reads in one second, it answers none before one from a host that it
     owes less.
+15. Adding, removing or moving a cooperative never changes when another's jobs are submitted.
 
 They hold however messages are lost, repeated or delayed, and that includes questions, answers and
 notices.
@@ -111,6 +112,9 @@ notices.
   that long after it lost its machine, whether or not its owner has answered.
 - Each question, answer and notice is one message, which the report counts under Others.
 - An exclusion works one way: a cooperative still hosts the jobs of one that it excludes.
+- A cooperative's submission times depend only on the seed, its own entries and its name, compared
+  as names are elsewhere. So renaming one redraws its jobs, and two with the same entries draw their
+  times independently.
 - Names are compared without regard to case. A repeated name, an unknown name in `excludes`, an
   unknown field and a cooperative that excludes itself are all refused.
 - A `saves_every`, `resume_takes` or `lets_finish` of `null` counts as not given. Any other

@@ -21,15 +21,15 @@ reader went away. If memory runs out, it's 102, with a stack trace.
 The first example begins like this. Yerba and Tero have the same machines and the same busy week,
 but Tero never lends, so it's served second.
 
-    Finished 12,000 jobs in 28d 8m 16s, with seed 1.
+    Finished 12,000 jobs in 28d 9m 32s, with seed 1.
 
     Waiting times, in the pool and if each had worked alone
-    Cooperative  Jobs    Mean     Mean alone  Longest   Longest alone
-    Hornero      2300      6s        25m 48s  28m 38s      2h 40m 43s
-    Ceibo        1900      4s        56m 16s  23m 19s       5h 3m 19s
-    Ñandú        3400     24s     3h 26m 24s  46m 42s      17h 1m 43s
-    Yerba        2200  1m 53s  3d 7h 55m 26s  46m 29s  8d 12h 21m 37s
-    Tero         2200  6m 24s  3d 6h 57m 32s  56m 38s   8d 11h 13m 4s
+    Cooperative  Jobs     Mean     Mean alone    Longest   Longest alone
+    Hornero      2300       7s        14m 47s    25m 13s       2h 35m 1s
+    Ceibo        1900       5s        31m 26s    31m 55s      2h 42m 20s
+    Ñandú        3400      20s     3h 52m 23s    46m 39s      17h 52m 9s
+    Yerba        2200   2m 24s  3d 5h 53m 38s    37m 19s  8d 10h 13m 24s
+    Tero         2200  12m 11s  3d 7h 50m 11s  1h 39m 3s    8d 11h 8m 6s
 
 A job's wait is the time from its submission to its finish, less its `takes`. So it includes travel,
 resuming, and any work that was lost to an eviction.
@@ -53,7 +53,9 @@ resuming, and any work that was lost to an eviction.
 
 - `machines` is at least 1, and `lending_limit` is the most of them that are lent at one time.
 - An entry in `jobs` is `count` jobs (1 by default). Each needs one machine for `takes`, and is
-  submitted at a random time from `at` to `at` + `over` (exactly `at` by default).
+  submitted at a random time from `at` to `at` + `over` (exactly `at` by default). Those times
+  depend only on the seed, and on the cooperative's own name and entries. So you can compare a pool
+  with and without a member, and the others' jobs stay as they were.
 - A scenario has at most 5,000,000 jobs in all. They're kept in memory, and that many take about
   1.3 GB if they all wait at once, or more if they have long lists of exclusions.
 - It's made for several cooperatives. A month of 30 takes about a second, but 100 take 20s, and 300

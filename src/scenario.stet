@@ -2,6 +2,7 @@
 import json { Json }
 import random
 import unicode
+import xxh
 import ./jobs { Coop, Job, Seconds }
 import ./network { Conditions, LossPercent, Percent }
 import ./progress { Progress, Saving }
@@ -266,7 +267,11 @@ fn look_up_excluded(
 // leaves the others' draws as they were.
 pub fn Scenario.network_rng(self) -> random.Rng { random.stream(@seed, 0) }
 
-fn Scenario.jobs_rng(self, owner: Coop) -> random.Rng { random.stream(@seed, 1 + Int(owner)) }
+// The name chooses the stream, so it doesn't matter who else is listed, or where. The index is
+// never the network's, and is below 2^62, where streams begin to repeat.
+fn jobs_rng(seed: Int, name: Str) -> random.Rng {
+  random.stream(seed, 1 + Int(xxh.xxh64(unicode.name_key(name)) >> 3))
+}
 
 // How many of these batches' jobs have the same length, exclusions and way of saving as this one.
 pub spec fn count_alike(batches: [Batch], job: Job) -> Int {
@@ -297,7 +302,7 @@ pub fn Scenario.submissions(self, owner: Coop) -> List<Submission> {
   claim @members[Int(owner)].asks_for(result, owner)
 
   batches = @members[Int(owner)].batches
-  var rng = @jobs_rng(owner), submissions = List<Submission>()
+  var rng = jobs_rng(@seed, @members[Int(owner)].name), submissions = List<Submission>()
   for at, batch in batches {
     invariant every each in submissions { each.job.owner == owner and each.job.shares().is_empty() }
     invariant every job: Job {

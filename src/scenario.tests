@@ -58,7 +58,7 @@ test "max_delay is min_delay unless it's given" {
 fn twins(over: Seconds) -> Scenario {
   batch = Batch { at: 10, over, count: 200, takes: 1, excludes: [] }
   member = Member { name: "twin", machines: 1, lending_limit: 1, batches: [batch] }
-  Scenario { ..parse(sample), members: [member, member] }
+  Scenario { ..parse(sample), members: [member, Member { ..member, name: "other twin" }] }
 }
 
 test "a job can come in any second of its period, the first and last included" {
@@ -70,7 +70,7 @@ test "the network and each cooperative draw different numbers" {
   expect scenario.submissions(Coop(0)).map(each => each.at)
     != scenario.submissions(Coop(1)).map(each => each.at)
 
-  var faults = scenario.network_rng(), times = scenario.jobs_rng(Coop(each(0, 1)))
+  var faults = scenario.network_rng(), times = jobs_rng(scenario.seed, each("twin", "other twin"))
   expect faults.below(1_000_000) != times.below(1_000_000)
 }
 
