@@ -101,9 +101,12 @@ If a scenario has `saves_every` anywhere, the report has one more table:
 Resumed counts the runs that began with saved work, and Work kept adds up the saved work with which
 each job began its last run. Time resuming includes any that an eviction cut short.
 
-**Beware of slow networks.** A host holds all of its spare machines for one requester until that one
-answers. With delays near a minute, a requester that's owed little can wait hours while machines run
-nothing.
+**Beware of slow or lossy networks.** A host holds all of its spare machines for one requester until
+that one answers. With delays near a minute, a requester that's owed little can wait hours while
+machines run nothing. Heavy loss does the same even when delays are short, since the machines stay
+held while a lost offer or answer is sent again. In the scenario under item 4 of REVIEWS.md, the
+host has machines to spare, and X's mean wait is 3s. With a `max_delay` of 3s, it's over a minute at
+60% loss, and over 13 hours at 90%.
 
 ## What's proved, and what's tested
 
