@@ -323,3 +323,15 @@ test "two hosts that are alike get as many guests, whichever is listed first" wi
 test "offers are ranked by tallies that have all of that second's receipts" with scenarios {
   with_tool(() => expect_case("receipt_first"))
 }
+
+test "a number of machines that's out of range is refused with the limit that it broke"
+    with scenarios {
+  with_tool(() => {
+    (machines, limit) = each(("-1", "least 1"), ("9223372036854775807", "most 72057594037927936"))
+    input = `{"cooperatives": [{"name": "A", "machines": COUNT, "lending_limit": 0, "jobs": []}]}`
+    expect run_command("-", input: input.replace("COUNT", machines)) == CommandResult {
+      exit_code: 1,
+      stderr: "buildpool: \"cooperatives[0].machines\": must be at {limit}\n",
+    }
+  })
+}
