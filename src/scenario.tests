@@ -131,6 +131,58 @@ test "a mistake in a scenario is named" {
   expect problem_with(sample, `{"cooperatives": []}`).contains("at least one cooperative")
 }
 
+fn problem_with_machines(number: Str) -> Text {
+  problem_with(`"machines": 3`, "\"machines\": {number}")
+}
+
+const too_few_machines = `"cooperatives[1].machines": must be at least 1`
+const too_many_machines = `"cooperatives[1].machines": must be at most 72057594037927936`
+
+test "machines is allowed from 1 to 2^56, and otherwise told the limit that it broke" (
+  drawn: i128,
+) {
+  number = each(drawn, -1, 0, 1, 1 << 56, (1 << 56) + 1, (1 << 63) - 1, 1 << 63, -(1 << 63) - 1)
+  expect problem_with_machines("{number}")
+    == if number < 1 {
+      too_few_machines
+    } else if number > 1 << 56 {
+      too_many_machines
+    } else {
+      "none"
+    }
+}
+
+test "so is a number of machines with any number of digits" (more_digits: u8) {
+  huge = "9".repeat(17 + Int(more_digits))
+  expect problem_with_machines(huge) == too_many_machines
+    and problem_with_machines("-{huge}") == too_few_machines
+}
+
+// The first word in the message that begins with a digit.
+fn lowest_named(message: Str) -> Text {
+  reason = message.cut_text(": ").1 else panic("a refusal names its field")
+  word = reason.words().first_where(word => word[0].is_digit()) else panic("it gives a range")
+  word.trim_suffix(",")
+}
+
+test "a field accepts the lowest value that its refusal names" {
+  fields = """
+    \{"network": \{"loss_percent": 7, "repeat_percent": 7, "min_delay": "1s", "max_delay": "7s"},
+     "cooperatives": [\{"name": "A", "machines": 7, "lending_limit": 7, "lets_finish": "7s",
+      "saves_every": "7s", "resume_takes": "7s", "jobs": [\{"at": "7s", "over": "7s", "count": 7,
+        "takes": "7s", "saves_every": "7s", "resume_takes": "7s"}]}]}
+    """
+
+  at = each(List.filled_by(fields.size, index => index).filter(index => fields[index].is_digit()))
+  _ = parse("{fields[..at]}-{fields[at..]}") catch e {
+    lowest = lowest_named(e.message).trim_suffix("s")
+    _ = parse("{fields[..at]}{lowest}{fields[at + 1..]}")
+    return
+  }
+
+  panic("no field may be negative")
+}
+
 // A cooperative with one job. Each argument is some more fields, with a comma after each.
 fn one_job(of_owner: Str, of_job: Str) -> Scenario {
   job = "\{{of_job} \"at\": \"0s\", \"takes\": \"1h\"}"
