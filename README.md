@@ -51,7 +51,7 @@ resuming, and any work that was lost to an eviction.
 }
 ```
 
-- `machines` is at least 1, and `lending_limit` is the most of them that are lent at one time.
+- `machines` is from 1 to 2^56, and `lending_limit` is the most of them that are lent at one time.
 - An entry in `jobs` is `count` jobs (1 by default). Each needs one machine for `takes`, and is
   submitted at a random time from `at` to `at` + `over` (exactly `at` by default). Those times
   depend only on the seed, and on the cooperative's own name and entries. So you can compare a pool

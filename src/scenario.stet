@@ -6,12 +6,14 @@ import xxh
 import ./jobs { Coop, Job, Seconds }
 import ./network { Conditions, LossPercent, Percent }
 import ./progress { Progress, Saving }
-import ./spans { Span }
+import ./spans { Interval, Span }
 
 // A run keeps every job in memory, at some 250 bytes each, so this many fit in 2 GB.
 const max_jobs = 5_000_000
 
-pub type MachineCount = Size where it >= 1, "must be at least 1"
+// This has the range of a Size, less 0. A Size would be refused first, in its own words.
+pub type MachineCount = Int
+  where it >= 1, "must be at least 1", it <= 1 << 56, "must be at most 72057594037927936"
 
 pub data Scenario {
   seed: Int,
@@ -56,8 +58,8 @@ data ScenarioFile is Json {
 data NetworkEntry {
   loss_percent: LossPercent = 0,
   repeat_percent: Percent = 0,
-  min_delay: Span = Span { seconds: 1 },
-  max_delay: Span? = none,
+  min_delay: Interval = Interval { seconds: 1 },
+  max_delay: Interval? = none,
 }
   where min_delay.seconds >= 1, "min_delay must be at least 1s",
     (max_delay else min_delay).seconds >= min_delay.seconds, "max_delay is below min_delay"
@@ -73,13 +75,13 @@ data CoopEntry {
   jobs: List<JobEntry> = [],
 }
 
-type SaveInterval = Span where it.seconds >= 1, "must be at least 1s"
+type SaveInterval = Interval where it.seconds >= 1, "must be at least 1s"
 
 type Name = Text where is_name(it), "can't be blank or hold control characters"
 
 data JobEntry {
   at: Span,
-  takes: Span,
+  takes: Interval,
   count: Size = 1,
   over: Span = Span { seconds: 0 },
   excludes: List<Text> = [],
@@ -143,7 +145,7 @@ pub fn parse(source: [u8]) -> Scenario {
       }
   }
 
-  file = json.decode_strict<ScenarioFile>(source) catch e { fail Invalid { message: "{e}" } }
+  file = json.decode_strict<ScenarioFile>(source) catch e { fail explain(e, source) }
 
   var directory = Map<Text, Coop>()
   for at, entry in file.cooperatives {
@@ -181,6 +183,19 @@ pub fn parse(source: [u8]) -> Scenario {
   })
 
   Scenario { seed: file.seed, network, members, mentions_saving }
+}
+
+// A number of machines that fits no Int never reaches MachineCount's rules, so it gets their words
+// here.
+fn explain(error: json.Error, source: [u8]) -> Invalid {
+  if error.path.ends_with(".machines")
+      and error.reason == "is out of range"
+      and error.offset is some(at) {
+    limit = if source[at] == '-' { "at least 1" } else { "at most 72057594037927936" }
+    return Invalid { message: "{json.quote(error.path)}: must be {limit}" }
+  }
+
+  Invalid { message: "{error}" }
 }
 
 fn read_member(entry: CoopEntry, me: Coop, directory: Map<Text, Coop>) -> Member {

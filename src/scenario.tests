@@ -135,27 +135,20 @@ fn problem_with_machines(number: Str) -> Text {
   problem_with(`"machines": 3`, "\"machines\": {number}")
 }
 
-const too_few_machines = `"cooperatives[1].machines": must be at least 1`
-const too_many_machines = `"cooperatives[1].machines": must be at most 72057594037927936`
+const too_few = `"cooperatives[1].machines": must be at least 1`
+const too_large = `"cooperatives[1].machines": must be at most 72057594037927936`
 
 test "machines is allowed from 1 to 2^56, and otherwise told the limit that it broke" (
   drawn: i128,
 ) {
   number = each(drawn, -1, 0, 1, 1 << 56, (1 << 56) + 1, (1 << 63) - 1, 1 << 63, -(1 << 63) - 1)
   expect problem_with_machines("{number}")
-    == if number < 1 {
-      too_few_machines
-    } else if number > 1 << 56 {
-      too_many_machines
-    } else {
-      "none"
-    }
+    == if number < 1 { too_few } else if number > 1 << 56 { too_large } else { "none" }
 }
 
 test "so is a number of machines with any number of digits" (more_digits: u8) {
   huge = "9".repeat(17 + Int(more_digits))
-  expect problem_with_machines(huge) == too_many_machines
-    and problem_with_machines("-{huge}") == too_few_machines
+  expect problem_with_machines(huge) == too_large and problem_with_machines("-{huge}") == too_few
 }
 
 // The first word in the message that begins with a digit.
@@ -176,7 +169,7 @@ test "a field accepts the lowest value that its refusal names" {
   at = each(List.filled_by(fields.size, index => index).filter(index => fields[index].is_digit()))
   _ = parse("{fields[..at]}-{fields[at..]}") catch e {
     lowest = lowest_named(e.message).trim_suffix("s")
-    _ = parse("{fields[..at]}{lowest}{fields[at + 1..]}")
+    expect parse("{fields[..at]}{lowest}{fields[at + 1..]}") succeeds
     return
   }
 

@@ -22,6 +22,20 @@ pub Span is FromText {
   }
 }
 
+// A span for a field that needs at least 1s, so that its refusal doesn't offer 0s. It does read 0s,
+// which the field's own rule then refuses.
+pub data Interval { seconds: Seconds } where 0 <= seconds <= longest
+
+pub Interval is Shown {
+  fn text(self) -> Text { describe(@seconds) }
+}
+
+pub Interval is FromText {
+  misfit = "must be whole seconds from 1s to 100y, written as in 90s, 1h30m or 2w"
+
+  fn read(text: Str) -> Interval? { Interval { seconds: (try Span.read(text)).seconds } }
+}
+
 table Unit | letter: Str | seconds: Seconds {
   day      | "d"         | 86_400
   hour     | "h"         | 3600
