@@ -1,12 +1,6 @@
 # Notes
 
 ## Open questions about the spec
-Should local work wait when every guest on its machines is nearly done? The ticket for `lets_finish`
-says that such a guest is left to finish, but SPEC.md and rule 1 below say that local work never
-waits for a guest, and the ticket doesn't lift that. So rule 1 is kept, and one of those guests is
-evicted. It follows that `lets_finish` spares nobody at a host that runs just one guest. Waiting
-would spare them all, but would change rule 1, and delay a host's own job by up to `lets_finish`.
-
 Should a host put off asking in an owner's name until it has answered that second's offers? Offers
 are answered "before it asks or lends", but a host also asks the others "as it reads" an answer of
 "no room". Both are kept, by taking the first to mean asking for its own jobs. So that request can

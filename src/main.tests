@@ -290,6 +290,10 @@ test "local work doesn't wait for a nearly done guest, if there's no other" with
   })
 }
 
+test "a host's only guest is evicted even a second from its end" with scenarios {
+  with_tool(() => expect_case("no_other_guest", "-"))
+}
+
 test "a lets_finish that isn't a time is refused" with scenarios {
   with_tool(() => {
     owner = `{"name":"A","machines":1,"lending_limit":0,"jobs":[{"at":"0s","takes":"1h"}]}`
