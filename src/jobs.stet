@@ -40,6 +40,8 @@ pub spec fn Job.is_version_of(self, other: Job) -> Bool {
     and @saving() == other.saving()
 }
 
+pub spec fn Job.is_new(self) -> Bool { @shares().is_empty() and @fruitless_evictions == 0 }
+
 pub fn Job.saving(self) -> Saving? { @progress?.saving }
 
 pub fn Job.saved(self) -> Seconds { @progress?.saved() else 0 }
@@ -78,10 +80,13 @@ pub fn Job.time_to_resume(self) -> Seconds {
 
 pub fn Job.is_homebound(self) -> Bool { @fruitless_evictions >= max_fruitless_evictions }
 
-// Its owner hasn't excluded this cooperative, and the job isn't away from home after three
-// fruitless evictions in a row.
+// After three fruitless evictions in a row, it's barred from everywhere but home.
+pub spec fn Job.is_barred_from(self, coop: Coop) -> Bool {
+  coop != @owner and @fruitless_evictions >= 3
+}
+
 pub spec fn Job.belongs_at(self, coop: Coop) -> Bool {
-  not @excludes.has(coop) and (coop == @owner or @fruitless_evictions < 3)
+  not @excludes.has(coop) and not @is_barred_from(coop)
 }
 
 pub fn Job.may_visit(self, coop: Coop) -> Bool {

@@ -84,11 +84,18 @@ pub spec fn Run.does_no_harm(self, left_as: Job, host: Coop, now: Seconds) -> Bo
   }
 }
 
+// An eviction that adds no saved work adds one to the job's count, and any other clears it.
+pub spec fn Run.is_counted_in(self, left_as: Job) -> Bool {
+  has_gained = total(left_as.shares()) > total(@job.shares())
+  left_as.fruitless_evictions == if has_gained { 0 } else { @job.fruitless_evictions + 1 }
+}
+
 // The job as it leaves this run, if its host evicts it now.
 pub fn Run.evicted_job(self, host: Coop, now: Seconds) -> Job {
   require @started <= now
   claim @does_no_harm(result, host, now)
   claim total(result.shares()) == @work_saved(now)
+  claim @is_counted_in(result)
 
   if @work_saved(now) == @job.saved() {
     return Job { ..@job, fruitless_evictions: @job.fruitless_evictions + 1 }
@@ -153,6 +160,8 @@ fn Machines.idle(self) -> Int { @count - @own.size - @lent() }
 pub spec fn Machines.lendable(self) -> Int {
   min(@count - @own.size, @lending_limit) - @guests.size - @holds.sum(hold => hold.slots)
 }
+
+pub spec fn Machines.are_all_running(self) -> Bool { @own.size + @guests.size == @count }
 
 pub fn Machines.spare(self) -> Size {
   claim result == @lendable()

@@ -64,10 +64,10 @@ pub spec fn copies_in(letters: [Letter], job: Job) -> Int {
   letters.sum(letter => cargo(letter.message).count_of(job))
 }
 
-// No job in the message is one whose owner excluded this cooperative, and home is its owner.
+// No job in the message excludes this cooperative or is barred from it, and home is its owner.
 pub spec fn may_go_to(message: Message, coop: Coop) -> Bool {
   match message {
-    :answer(_, jobs) => every job in jobs { not job.excludes.has(coop) }
+    :answer(_, jobs) => every job in jobs { job.belongs_at(coop) }
     :send_home(job) => job.owner == coop and not job.excludes.has(coop)
     :ask(_) | :offer(_) | :ask_room(_) | :tell_room(_, _) | :notice(_) | :receipt(_) => true
   }

@@ -104,6 +104,9 @@ pub type Node {
   claim every request in @asked { standing(@post.sent).has(request) }
   // Saved work never shrinks, and never exceeds the work that was done.
   claim every each in @evictions { each.run.does_no_harm(each.left_as, @me, each.at) }
+  // Fruitless evictions in a row are counted, and after three a job never runs as a guest.
+  claim every each in @evictions { each.run.is_counted_in(each.left_as) }
+  claim every run in @machines.guests { not run.job.is_barred_from(@me) }
   // We send one receipt for each guest that finishes here and each notice that we read, and no
   // others.
   claim every notice: Notice {
@@ -203,6 +206,17 @@ pub spec fn Node.lists_every_request(self) -> Bool { @requests == standing(@post
 
 pub spec fn Node.has_read_every_notice(self) -> Bool { @notices == notices_in(@post.delivered) }
 
+pub spec fn Node.has_no_homebound_guest(self) -> Bool {
+  every guest in @displaced { not guest.job.is_barred_from(@me) }
+}
+
+// During a step, a guest that has become homebound is due to leave, and no machine is free for it.
+spec fn Node.sends_homebound_guests_by(self, now: Seconds) -> Bool {
+  every guest in @displaced {
+    if guest.job.is_barred_from(@me) { guest.goes_home_at <= now and @machines.are_all_running() }
+  }
+}
+
 // We have a standing request at this host, if a job that's waiting at home may go there.
 spec fn Node.has_asked(self, host: Coop) -> Bool {
   every job: Job {
@@ -244,11 +258,14 @@ spec fn Node.has_finished_runs_of(self, earlier: Node, now: Seconds) -> Bool {
 // are up to date.
 pub fn Node.step(edit self, now: Seconds, submitted: [Job], arrived: [Packet]) -> Output {
   proved require submitted.all(job => job.owner == @me), arrived.all(packet => packet.to == @me)
-  proved require @lists_every_request(), @has_read_every_notice()
+  proved require @lists_every_request(), @has_read_every_notice(), @has_no_homebound_guest()
   claim @lists_every_request()
   claim @has_read_every_notice()
   claim @puts_own_work_first()
   claim every host in @partners { @has_asked(host) }
+
+  // A guest leaves in the second of its third fruitless eviction.
+  claim @has_no_homebound_guest()
 
   // A machine that could be lent isn't left idle while someone asks for it, or a guest waits here.
   claim (@requests.is_empty() and @displaced.is_empty()) or @machines.lendable() == 0
@@ -370,6 +387,7 @@ fn Node.next_run(edit self, take job: Job, now: Seconds) -> Run {
 }
 
 fn Node.start_own_jobs(edit self, now: Seconds) {
+  claim if (old self).sends_homebound_guests_by(now) { @sends_homebound_guests_by(now) }
   claim @puts_own_work_first()
   claim @took_on(old self, [])
 
@@ -406,6 +424,11 @@ fn Node.displace(edit self, job: Job, now: Seconds) {
     and guest.job == job
     and not guest.may_go_onward
     and every letter in old @post.sent { letter.message != :ask_room(guest.question) }
+
+  // A homebound guest's owner isn't asked.
+  claim if job.is_barred_from(@me) {
+    @post.sent == old @post.sent and @displaced.last()?.goes_home_at == now
+  }
 
   question = Question { job: job.number, serial: @next_serial }
   @next_serial += 1
@@ -471,6 +494,7 @@ fn Node.hear_room(edit self, owner: Coop, question: Question, has_room: Bool, no
 fn Node.send_unplaced_guests_home(edit self, now: Seconds) {
   proved require @displaced.is_empty() or @machines.lendable() == 0
   claim @displaced.size <= old @displaced.size
+  claim if (old self).sends_homebound_guests_by(now) { @has_no_homebound_guest() }
   claim @took_on(old self, [])
 
   // The oldest leaves first, since the first to be home may get its owner's only idle machine.
@@ -497,6 +521,7 @@ fn Node.send_home(edit self, job: Job, now: Seconds) {
 // Offers are added to `offers`, for the caller to answer.
 fn Node.receive(edit self, packet: Packet, edit offers: List<HostOffer>, now: Seconds) {
   proved require packet.to == @me
+  claim if (old self).sends_homebound_guests_by(now) { @sends_homebound_guests_by(now) }
   claim if (old self).puts_own_work_first() { @puts_own_work_first() }
   claim @took_on(old self, [])
   claim if (old self).lists_every_request() { @lists_every_request() }
@@ -511,6 +536,14 @@ fn Node.receive(edit self, packet: Packet, edit offers: List<HostOffer>, now: Se
   }
 
   ready = @post.receive(packet)
+  prove every host: Coop {
+    lists(@ledger.account(host).received, receipts_from(@post.heard, host))
+  } by {
+    spec before = receipts_from(old @post.heard, host)
+    prove lists((old @ledger).account(host).received, before)
+    prove receipts_from(@post.heard, host) == before + receipts_from([packet], host)
+  }
+
   prove every at, message in ready { may_go_to(message, @me) } by {
     delivers_what_it_heard(@post)
     prove @post.delivered[old @post.delivered.size + at].message == message
@@ -541,6 +574,7 @@ fn Node.handle(
   now: Seconds,
 ) {
   proved require may_go_to(message, @me), @post.delivered.has(Letter { peer: from, message })
+  claim if (old self).sends_homebound_guests_by(now) { @sends_homebound_guests_by(now) }
   claim if (old self).puts_own_work_first() { @puts_own_work_first() }
   claim @took_on(old self, cargo(message))
   claim @requests == updated(old @requests, from, message)
@@ -605,16 +639,23 @@ fn Node.favorite_guest(self) -> Size? {
 
 // Guests that wait here are ranked along with the requesters.
 fn Node.lend_spare_machines(edit self, now: Seconds) {
+  proved require @sends_homebound_guests_by(now)
+  claim @sends_homebound_guests_by(now)
   claim (@requests.is_empty() and @displaced.is_empty()) or @machines.lendable() == 0
   claim @took_on(old self, [])
 
-  while @machines.spare() > 0 and @favorite_guest() is some(at) { @restart_guest(at, now) }
+  while @machines.spare() > 0 and @favorite_guest() is some(at) {
+    invariant @sends_homebound_guests_by(now)
+
+    @restart_guest(at, now)
+  }
 
   @offer_spare_machines(now)
 }
 
 fn Node.restart_guest(edit self, at: Size, now: Seconds) {
   proved require at < @displaced.size, @machines.lendable() > 0
+  proved require not @displaced[at].job.is_barred_from(@me)
   proved require @owes_most(@displaced[at].job.owner),
     is_oldest(@displaced[at].job, @displaced, @me)
   claim @took_on(old self, [])
@@ -652,18 +693,21 @@ fn Node.offer_spare_machines(edit self, now: Seconds) {
 // The host that we owe the least has the first chance to earn credit. The sort is stable, so of
 // hosts that are owed the same, the offer that was read first goes first.
 fn Node.answer_offers(edit self, take offers: List<HostOffer>, now: Seconds) {
+  claim if (old self).sends_homebound_guests_by(now) { @sends_homebound_guests_by(now) }
   claim if (old self).puts_own_work_first() { @puts_own_work_first() }
   claim @took_on(old self, [])
 
   offers.sort_by(each => @ledger.owed_to(each.host))
   for each in offers {
     invariant @took_on(old self, [])
+    invariant if (old self).sends_homebound_guests_by(now) { @sends_homebound_guests_by(now) }
 
     @answer_offer(each.host, each.offer, now)
   }
 }
 
 fn Node.answer_offer(edit self, host: Coop, offer: Offer, now: Seconds) {
+  claim every guest in @displaced { (old @displaced).has(guest) }
   claim if (old self).puts_own_work_first() { @puts_own_work_first() }
   claim @took_on(old self, [])
 
@@ -723,6 +767,8 @@ fn Node.take_job(edit self, owner: Coop, host: Coop) -> Job? {
 }
 
 fn Node.admit_guests(edit self, from: Coop, offer: Offer, jobs: [Job], now: Seconds) {
+  proved require every job in jobs { not job.is_barred_from(@me) }
+  claim if (old self).sends_homebound_guests_by(now) { @sends_homebound_guests_by(now) }
   claim if (old self).puts_own_work_first() { @puts_own_work_first() }
   claim @took_on(old self, jobs)
 

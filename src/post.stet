@@ -14,7 +14,8 @@ pub type Packet {
   pub readonly number: Int,
   pub readonly content: Content,
 }
-  // Nothing else crosses the network, so a job never travels to a cooperative that it excludes.
+  // Nothing else crosses the network, so a job never travels to a cooperative that it excludes, and
+  // a homebound one only travels home.
   claim if @content is :message(message) { may_go_to(message, @to) }
 
 pub spec fn Packet.cargo(self) -> [Job] {

@@ -305,7 +305,7 @@ spec fn count_submitted(submissions: [Submission], job: Job) -> Int {
 // saving.
 pub spec fn Member.asks_for(self, submissions: [Submission], me: Coop) -> Bool {
   (every at, each in submissions { each.job.owner == me and each.job.number == at + 1 })
-    and (every each in submissions { each.job.shares().is_empty() })
+    and (every each in submissions { each.job.is_new() })
     and every job: Job {
       count_submitted(submissions, job) == count_alike(@batches, job)
     }
@@ -319,7 +319,7 @@ pub fn Scenario.submissions(self, owner: Coop) -> List<Submission> {
   batches = @members[Int(owner)].batches
   var rng = jobs_rng(@seed, @members[Int(owner)].name), submissions = List<Submission>()
   for at, batch in batches {
-    invariant every each in submissions { each.job.owner == owner and each.job.shares().is_empty() }
+    invariant every each in submissions { each.job.owner == owner and each.job.is_new() }
     invariant every job: Job {
       count_submitted(submissions, job) == count_alike(batches[..at], job)
     }

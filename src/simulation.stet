@@ -90,6 +90,7 @@ type Site {
 }
   claim @node.lists_every_request()
   claim @node.has_read_every_notice()
+  claim @node.has_no_homebound_guest()
 
 fn Site.new(scenario: Scenario, me: Coop) -> Site {
   claim result.is_set_up(scenario, me)
@@ -150,7 +151,7 @@ type World {
       packet.to == site.node.me and is_genuine(@sites, packet)
     }
   }
-  // Apart from its saved work, a job travels just as its owner submitted it, so never to a
+  // Apart from what evictions change, a job travels just as its owner submitted it, so never to a
   // cooperative that the owner excluded.
   claim every packet: Packet {
     if @network.carries(packet) { has_true_cargo(@sites, packet) }
@@ -178,7 +179,7 @@ spec fn World.times_anywhere(self, job: Job) -> Int {
   @times_at_nodes(job) + @times_traveling(job) + @times_finished(job)
 }
 
-// It has finished once, and never with any other saved work.
+// It has finished once, and never as any other version.
 spec fn World.has_finished_once(self, job: Job) -> Bool {
   @latest_version(job) is some(last) and last.is_version_of(job) and every version: Job {
     if version.is_version_of(job) { @times_finished(version) == Int(version == last) }
@@ -190,8 +191,7 @@ spec fn World.has_submitted(self, job: Job) -> Bool {
 }
 
 // Between any two steps, a job that has been submitted is in exactly one place: at a node, on its
-// way to one, or finished. No copy of it with other saved work is anywhere, and nor is any other
-// job.
+// way to one, or finished. No other version of it is anywhere, and nor is any other job.
 proof fn is_in_one_place(world: World, job: Job) {
   spec latest = world.latest_version(job)
   claim (latest is some(found) and found.is_version_of(job)) == world.has_submitted(job)

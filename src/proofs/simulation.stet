@@ -201,7 +201,8 @@ proof fn balances_add_up(sites: [Site], job: Job) {
       - sites.sum(site => net_copies(site.node.evictions, job))
 }
 
-// Apart from its saved work, the job is exactly the one that its owner has under that number.
+// Apart from what evictions change, the job is exactly the one that its owner has under that
+// number.
 spec fn is_as_submitted(sites: [Site], job: Job) -> Bool {
   sites.get(Int(job.owner)) is some(owner)
     and owner.submissions.get(job.number - 1) is some(each)
