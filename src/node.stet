@@ -60,6 +60,32 @@ spec fn updated(requests: [Request], peer: Coop, message: Message) -> [Request] 
 // An offer, and the host that made it.
 data HostOffer { host: Coop, offer: Offer }
 
+spec fn offers_in(letters: [Letter]) -> [HostOffer] {
+  letters.flat_map(letter => if letter.message is :offer(offer) {
+    [HostOffer { host: letter.peer, offer }]
+  } else {
+    []
+  })
+}
+
+// The offers that these letters answer.
+spec fn answers_in(letters: [Letter]) -> [HostOffer] {
+  letters.flat_map(letter => if letter.message is :answer(offer, _) {
+    [HostOffer { host: letter.peer, offer }]
+  } else {
+    []
+  })
+}
+
+// None of these offers comes before one from a host that's owed less.
+spec fn are_least_owed_first(offers: [HostOffer], ledger: Ledger) -> Bool {
+  every later in 0..offers.size {
+    every earlier in 0..later {
+      ledger.owed_to(offers[earlier].host) <= ledger.owed_to(offers[later].host)
+    }
+  }
+}
+
 // A guest that has lost its machine. It waits for one here, for its owner's answer and then for
 // another host's offer.
 type Displaced {
@@ -95,6 +121,7 @@ pub type Node {
   pub readonly finished: ProofOnly<List<Run>> = proof_only([]),  // every run that has ended here
   pub readonly evictions: ProofOnly<List<Eviction>> = proof_only([]),
   pub readonly notices: ProofOnly<List<Notice>> = proof_only([]),  // every one that we've read
+  answered: ProofOnly<List<HostOffer>> = proof_only([]),
 }
   claim @post.me == @me and every packet in @post.heard { packet.to == @me }
   // No guest passes for local work, and so gets round the limit or eviction.
@@ -129,6 +156,7 @@ pub type Node {
   claim every host: Coop {
     lists(@ledger.account(host).received, receipts_from(@post.heard, host))
   }
+  claim @answered == answers_in(@post.sent)
   // Each serial is used once, so no answer to an earlier question can match a new one.
   claim every letter in @post.sent {
     if letter.message is :ask_room(question) { question.serial < @next_serial }
@@ -253,6 +281,19 @@ spec fn Node.has_finished_runs_of(self, earlier: Node, now: Seconds) -> Bool {
     and earlier.machines.are_ended(@finished[earlier.finished.size..], now)
 }
 
+// Since then, it has answered each of these offers once and no other, starting with the host that
+// it owes the least.
+spec fn Node.has_answered(self, earlier: Node, offers: [HostOffer]) -> Bool {
+  earlier.answered.is_prefix_of(@answered)
+    and is_permutation(@answered[earlier.answered.size..], offers)
+    and are_least_owed_first(@answered[earlier.answered.size..], @ledger)
+}
+
+// Since then, it has read just these offers.
+spec fn Node.has_read(self, earlier: Node, offers: [HostOffer]) -> Bool {
+  offers_in(@post.delivered) == offers_in(earlier.post.delivered) + offers
+}
+
 // Handles everything that reaches the node in one second. Borrowing and lending come after the
 // packets, so that offers or requests that arrive together are ranked together, and by tallies that
 // are up to date.
@@ -280,6 +321,9 @@ pub fn Node.step(edit self, now: Seconds, submitted: [Job], arrived: [Packet]) -
   // The runs that finish are those whose time is up.
   claim @has_finished_runs_of(old self, now)
 
+  // Each offer that it reads is answered, in order by tallies that have all of this second's news.
+  claim @has_answered(old self, offers_in(@post.delivered)[offers_in(old @post.delivered).size..])
+
   // Every packet goes through the post, in both directions.
   claim @post.heard == old @post.heard + arrived
   claim every packet in result.packets { @post.wrote(packet) }
@@ -296,6 +340,7 @@ pub fn Node.step(edit self, now: Seconds, submitted: [Job], arrived: [Packet]) -
   for packet in arrived {
     // Every message that a packet makes ready is read before the next packet.
     invariant @took_on(old self, submitted) and @lists_every_request() and @has_read_every_notice()
+    invariant @has_read(old self, offers)
 
     @receive(packet, edit offers, now)
   }
@@ -527,6 +572,7 @@ fn Node.receive(edit self, packet: Packet, edit offers: List<HostOffer>, now: Se
   claim if (old self).lists_every_request() { @lists_every_request() }
   claim if (old self).has_read_every_notice() { @has_read_every_notice() }
   claim @post.heard == old @post.heard + [packet]
+  claim (old offers).is_prefix_of(offers) and @has_read(old self, offers[(old offers).size..])
 
   // A receipt is booked as it arrives, even if an earlier message is missing. The ledger ignores
   // repeats.
@@ -562,6 +608,8 @@ fn Node.receive(edit self, packet: Packet, edit offers: List<HostOffer>, now: Se
       @notices == notices_in(@post.delivered[..old @post.delivered.size + at])
     }
 
+    invariant offers == old offers + offers_in(@post.delivered[old @post.delivered.size..][..at])
+
     @handle(packet.from, message, edit offers, now)
   }
 }
@@ -579,6 +627,7 @@ fn Node.handle(
   claim @took_on(old self, cargo(message))
   claim @requests == updated(old @requests, from, message)
   claim @notices == old @notices + if message is :notice(notice) { [notice] } else { [] }
+  claim offers == old offers + offers_in([Letter { peer: from, message }])
 
   match message {
     :ask(owner) => @requests.push(Request { peer: from, owner })
@@ -696,9 +745,11 @@ fn Node.answer_offers(edit self, take offers: List<HostOffer>, now: Seconds) {
   claim if (old self).sends_homebound_guests_by(now) { @sends_homebound_guests_by(now) }
   claim if (old self).puts_own_work_first() { @puts_own_work_first() }
   claim @took_on(old self, [])
+  claim @has_answered(old self, old offers)
 
   offers.sort_by(each => @ledger.owed_to(each.host))
-  for each in offers {
+  for at, each in offers {
+    invariant @answered == old @answered + offers[..at]
     invariant @took_on(old self, [])
     invariant if (old self).sends_homebound_guests_by(now) { @sends_homebound_guests_by(now) }
 
@@ -707,6 +758,7 @@ fn Node.answer_offers(edit self, take offers: List<HostOffer>, now: Seconds) {
 }
 
 fn Node.answer_offer(edit self, host: Coop, offer: Offer, now: Seconds) {
+  claim @answered == old @answered + [HostOffer { host, offer }]
   claim every guest in @displaced { (old @displaced).has(guest) }
   claim if (old self).puts_own_work_first() { @puts_own_work_first() }
   claim @took_on(old self, [])
@@ -736,6 +788,7 @@ fn Node.answer_offer(edit self, host: Coop, offer: Offer, now: Seconds) {
     @asked.swap_remove(Request { peer: host, owner: offer.owner })
   }
 
+  @answered = proof_only(@answered + [HostOffer { host, offer }])
   @post.send(host, :answer(offer, jobs), now)
 }
 

@@ -24,11 +24,12 @@ spec fn notices_for(job: Job, shares: [Share], finisher: Coop) -> [Letter] {
     }
 }
 
-// Notices carry no job or receipt, and make or end no request.
+// Notices carry no job or receipt, answer no offer, and make or end no request.
 proof fn notices_change_nothing_else(sent: [Letter], notices: [Letter]) {
   require every letter in notices { letter.message is :notice(_) }
 
   claim standing(sent + notices) == standing(sent)
+  claim answers_in(sent + notices) == answers_in(sent)
   claim every owner: Coop {
     receipts_to(sent + notices, owner) == receipts_to(sent, owner)
   }
