@@ -93,3 +93,20 @@ END
 expect_text out 'Finished 175,001 jobs'
 expect_text out ' 25000  138d 21h 20m'
 expect_text out 'Private tallies, which all agree'
+
+# 50,000 guests are each evicted three times. They then wait at home, ahead of 200,000 newer jobs
+# that go out to Dos, so no offer should have to search them.
+cat > homebound.json <<'END'
+{"cooperatives": [
+  {"name": "Uno", "machines": 1, "lending_limit": 0, "jobs": [
+    {"at": "0s", "count": 50001, "takes": "1h"},
+    {"at": "1h", "over": "20w", "count": 200000, "takes": "1s"}]},
+  {"name": "Dos", "machines": 50000, "lending_limit": 50000, "jobs": [
+    {"at": "10m", "count": 50000, "takes": "5m"},
+    {"at": "20m", "count": 50000, "takes": "5m"},
+    {"at": "30m", "count": 50000, "takes": "5m"}]}]}
+END
+"$PROGRAM" homebound.json > out
+expect_text out 'Finished 400,001 jobs'
+expect_text out ' 0     150000 '
+expect_text out '2d 7h 33m 20s for 200,000 jobs'
