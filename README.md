@@ -77,7 +77,9 @@ resuming, and any work that was lost to an eviction.
 1. A node with waiting jobs **asks** each cooperative that they may go to.
 2. A host with spare machines holds them, and **offers** them to the requester that it owes the
    most.
-3. The requester **answers** with jobs. What it doesn't use is offered to the next.
+3. The requester **answers** with jobs. What it doesn't use is offered to the next. If several
+   offers arrive in one second, it begins with the host that it owes the least, so hosts that are
+   alike take turns at earning credit.
 4. If local work must evict a guest, it takes the one with the least to lose, passing over those
    that are nearly done if it can. That guest keeps its work up to its last **save**, and resumes
    from there wherever it runs next.
@@ -85,7 +87,10 @@ resuming, and any work that was lost to an eviction.
    guest goes **home**. If not, the host asks the others in the owner's name, and the guest goes
    **onward** if one of them offers, or home if no machine turns up soon. Until it leaves, it's
    ranked with the requesters for the host's own machines.
-6. When a guest finishes, the host credits itself with its share, and sends the owner a **receipt**.
+6. After three evictions in a row that add nothing to its saved work, a job is **homebound**. It
+   goes home at once, and waits in its old place for one of its owner's machines, while newer jobs
+   go out.
+7. When a guest finishes, the host credits itself with its share, and sends the owner a **receipt**.
    Whoever finishes a job sends a **notice** to each other host whose work was kept, and each of
    those then credits itself and sends its own receipt.
 
@@ -118,7 +123,7 @@ of a job is the saved work that was kept from there, plus the rest of the job if
 
 The proofs don't show that a run ends, or that it ends without a panic. Nor do they show that a node
 uses the right times: when a job is submitted, when it starts, and when it's evicted. So rules 9 to
-11 are proved for the times that the node uses, and those times are only tested.
+11 and 13 are proved for the times that the node uses, and those times are only tested.
 
 1. **Local work comes first.** After each step, if a node has a job waiting at home, all of its
    machines are running its own jobs, and it's asking each partner that the job may go to. This says
@@ -137,7 +142,7 @@ uses the right times: when a job is submitted, when it starts, and when it's evi
 5. **Tallies agree.** When a run ends, each host's tally equals the owner's, job by job.
 6. **Exclusions are obeyed.** A job is never sent to, and never reaches, a cooperative that the
    scenario excludes for it. Each cooperative has just the jobs that the scenario asks for, and
-   nothing about a job changes as it travels, except its saved work.
+   nothing about a job changes as it travels, except its saved work and its count of evictions.
 7. **No job is lost or repeated.** Messages from one node to another are delivered in order, and at
    most once. Between any two steps, each submitted job is in exactly one place: at a node, on its
    way to one, or finished. When a run ends, every message has been delivered, and every job has
@@ -158,6 +163,18 @@ uses the right times: when a job is submitted, when it starts, and when it's evi
     other guests are nearly done too. Apart from sparing those, local work evicts the guest with the
     least unsaved work.
 
+Rule 12 is only tested.
+
+13. **After three evictions in a row that save nothing, a job runs only at home.** Its count starts
+    at zero. An eviction that adds no saved work adds one to it, an eviction that adds some clears
+    it, and nothing else changes it. At three, the job leaves its host in that step. From then on
+    it's never sent anywhere but home, and never runs as a guest. That its owner isn't questioned,
+    and that no host is asked for its sake, is only tested.
+14. **The host that's owed least is answered first.** In each step, a node answers every offer that
+    it reads, once. It answers none before one from a host that it owes less, by its tallies at the
+    end of that step. The order of hosts that are owed the same, and which jobs fill an offer, are
+    only tested.
+
 It's also proved that a scenario with more than 5,000,000 jobs is refused.
 
 The proofs begin with what the JSON library decodes, and end with the nodes' state and the tallies
@@ -167,17 +184,18 @@ claims, and src/proofs/ has the longer arguments.
 ### Only tested
 
 - That runs end, with no panic, and that a node acts at the right second.
-- Rules 1 to 11 as they look from outside. An auditor (src/audit.tests) keeps its own books from the
-  packets and events of generated runs, and checks them and the node's ledger after each step. It
-  can't see held machines, and checks at the end that all jobs and receipts got through, and that
-  the waits and the figures on lost and saved work match its own.
+- Rules 1 to 11, 13 and 14 as they look from outside. An auditor (src/audit.tests) keeps its own
+  books from the packets and events of generated runs, and checks them and the node's ledger after
+  each step. It can't see held machines, and checks at the end that all jobs and receipts got
+  through, and that the waits and the figures on lost and saved work match its own.
 - The finer rules in NOTES.md on how nodes behave, such as oldest job first, ties between
-  requesters or guests, which machine local work takes, the order of notices, and when a displaced
-  guest goes home. A plain model (src/model.tests) has to give the same events and packets as each
-  node, at each step of generated runs. Those runs have up to five cooperatives, with up to four
-  machines each. test/room/, test/saving/ and test/finishing/ have whole runs with displaced guests,
-  and what each has to print.
+  requesters, hosts or guests, which machine local work takes, the order of notices, and when a
+  displaced guest goes home. A plain model (src/model.tests) has to give the same events and packets
+  as each node, at each step of generated runs. Those runs have up to five cooperatives, with up to
+  four machines each. The folders in test/ have whole runs, and what each has to print.
 - Rule 12, that a `lets_finish` of 0s changes nothing that's printed.
+- Rule 15, that a cooperative's jobs are submitted at the same times whoever else is listed.
+- That hosts that are alike earn the same, to within one job, when guests come one at a time.
 - Reading JSON, the messages for a bad scenario, the network's rates and delays, the options, the
   waiting times, the report and the trace. test/run.sh runs the built program on 5,000,000 jobs.
 
