@@ -89,7 +89,6 @@ proof fn charges_only_shares(world: World, host: Site, notice: Notice) {
     sender = world.sites[Int(letter.peer)]
     link_is_reliable(world, sender, host)
     prove messages_with(host.node.post.delivered, sender.node.me).has(:notice(notice))
-    prove messages_with(sender.node.post.sent, host.node.me).has(:notice(notice))
     sends_what_it_vouches_for(sender, notice, host.node.me)
   }
 }

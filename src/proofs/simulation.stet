@@ -37,7 +37,6 @@ proof fn sends_only_what_it_got(site: Site, packet: Packet, job: Job) {
       prove site.times_submitted(version) == 0
       prove site.node.copies(version) >= 0
       prove not site.node.post.delivered.any(letter => cargo(letter.message).has(version))
-      prove copies_in(site.node.post.delivered, version) == 0
     }
 
     as_many_survive([], site.node.evictions, job)
