@@ -123,7 +123,7 @@ of a job is the saved work that was kept from there, plus the rest of the job if
 
 The proofs don't show that a run ends, or that it ends without a panic. Nor do they show that a node
 uses the right times: when a job is submitted, when it starts, and when it's evicted. So rules 9 to
-11 and 13 are proved for the times that the node uses, and those times are only tested.
+12 are proved for the times that the node uses, and those times are only tested.
 
 1. **Local work comes first.** After each step, if a node has a job waiting at home, all of its
    machines are running its own jobs, and it's asking each partner that the job may go to. This says
@@ -162,15 +162,12 @@ uses the right times: when a job is submitted, when it starts, and when it's evi
     cooperative. A guest that's nearly done can still be evicted, but only if all of the host's
     other guests are nearly done too. Apart from sparing those, local work evicts the guest with the
     least unsaved work.
-
-Rule 12 is only tested.
-
-13. **After three evictions in a row that save nothing, a job runs only at home.** Its count starts
+12. **After three evictions in a row that save nothing, a job runs only at home.** Its count starts
     at zero. An eviction that adds no saved work adds one to it, an eviction that adds some clears
     it, and nothing else changes it. At three, the job leaves its host in that step. From then on
     it's never sent anywhere but home, and never runs as a guest. That its owner isn't questioned,
     and that no host is asked for its sake, is only tested.
-14. **The host that's owed least is answered first.** In each step, a node answers every offer that
+13. **The host that's owed least is answered first.** In each step, a node answers every offer that
     it reads, once. It answers none before one from a host that it owes less, by its tallies at the
     end of that step. The order of hosts that are owed the same, and which jobs fill an offer, are
     only tested.
@@ -184,7 +181,7 @@ claims, and src/proofs/ has the longer arguments.
 ### Only tested
 
 - That runs end, with no panic, and that a node acts at the right second.
-- Rules 1 to 11, 13 and 14 as they look from outside. An auditor (src/audit.tests) keeps its own
+- Rules 1 to 13 as they look from outside. An auditor (src/audit.tests) keeps its own
   books from the packets and events of generated runs, and checks them and the node's ledger after
   each step. It can't see held machines, and checks at the end that all jobs and receipts got
   through, and that the waits and the figures on lost and saved work match its own.
@@ -193,8 +190,8 @@ claims, and src/proofs/ has the longer arguments.
   displaced guest goes home. A plain model (src/model.tests) has to give the same events and packets
   as each node, at each step of generated runs. Those runs have up to five cooperatives, with up to
   four machines each. The folders in test/ have whole runs, and what each has to print.
-- Rule 12, that a `lets_finish` of 0s changes nothing that's printed.
-- Rule 15, that a cooperative's jobs are submitted at the same times whoever else is listed.
+- That a `lets_finish` of 0s changes nothing that's printed.
+- Rule 14, that a cooperative's jobs are submitted at the same times whoever else is listed.
 - That hosts that are alike earn the same, to within one job, when guests come one at a time.
 - Reading JSON, the messages for a bad scenario, the network's rates and delays, the options, the
   waiting times, the report and the trace. test/run.sh runs the built program on 5,000,000 jobs.

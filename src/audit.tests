@@ -70,7 +70,7 @@ fn track_asks(edit asks: Set<Ask>, packet: Packet, message: Message) {
   }
 }
 
-// Rule 13: at some time, three evictions in a row added nothing to its saved work.
+// Rule 12: at some time, three evictions in a row added nothing to its saved work.
 fn Auditor.must_stay_home(self, job: Job) -> Bool {
   gains = @gains.get(job) else return false
   gains.split_where(gain => gain > 0).any(in_a_row => in_a_row.size >= 3)
@@ -85,7 +85,7 @@ fn Auditor.move(edit self, seen: Job, from: Place, to: Place) {
   job = as_submitted(seen)
   expect @places.get(job) == from
   expect Map.of(seen.progress?.shares else [], share => (share.host, share.seconds)) == @kept[job]
-  if to is :running(coop, _) | :traveling(coop) { expect @may_go(job, coop) }  // Rules 6 and 13.
+  if to is :running(coop, _) | :traveling(coop) { expect @may_go(job, coop) }  // Rules 6 and 12.
   @places[job] = to
 }
 
@@ -280,7 +280,7 @@ fn Auditor.see_event(edit self, event: Event, step: Step) {
   }
 }
 
-// Rule 14: no offer that's still unanswered is from a host that's owed less.
+// Rule 13: no offer that's still unanswered is from a host that's owed less.
 fn Auditor.see_answer(edit self, me: Coop, host: Coop, offer: Offer) {
   @unanswered.remove(@unanswered.find((host, offer)) else panic("an answer follows an offer"))
   for (other, _) in @unanswered { expect @owed(me, host) <= @owed(me, other) }
@@ -372,7 +372,7 @@ fn Auditor.see(edit self, step: Step) {
   own = running.count(job => job.owner == me)
   expect running.size <= member.machines and running.size - own <= member.lending_limit
 
-  // Rule 13: it leaves for home in the second of that eviction.
+  // Rule 12: it leaves for home in the second of that eviction.
   expect not @displaced.any((job, _) => @must_stay_home(job))
 
   // Rule 1. And a job that waits at home has asked everyone who could help.
