@@ -173,80 +173,6 @@ test "a reader that goes away ends the tool with 141" with scenarios {
   })
 }
 
-// Whole runs in which a guest is displaced, and what each has to print.
-const room_cases: [(Str, [u8])] = embed "../test/room/"
-const saving_cases: [(Str, [u8])] = embed "../test/saving/"
-const finishing_cases: [(Str, [u8])] = embed "../test/finishing/"
-const homebound_cases: [(Str, [u8])] = embed "../test/homebound/"
-const offer_cases: [(Str, [u8])] = embed "../test/offers/"
-
-fn case_file(name: Str) -> Text {
-  files = room_cases + saving_cases + finishing_cases + homebound_cases + offer_cases
-  (files.first_where(((file, _)) => file == name) else panic("no such file")).1.utf8_lossy()
-}
-
-fn expect_case(name: Str, arguments: Str = "- --trace") {
-  expect run_command(arguments, input: case_file("{name}.json"))
-    == CommandResult { stdout: case_file("{name}.txt") }
-}
-
-test "a guest goes home to an idle owner, and isn't passed between hosts" with scenarios {
-  with_tool(() => expect_case("idle_owner", "-"))
-}
-
-test "a guest goes onward while its owner is busy, and home once it isn't" with scenarios {
-  with_tool(() => expect_case("onward_then_home"))
-}
-
-test "a machine that runs a guest counts as room" with scenarios {
-  with_tool(() => expect_case("guest_at_home"))
-}
-
-test "guests go home oldest first, and one that finds no machine is sent out again" with scenarios {
-  with_tool(() => expect_case("sent_out_again"))
-}
-
-test "an answer is ignored if the guest started again, though it's displaced once more"
-    with scenarios {
-  with_tool(() => expect_case("stale_answer"))
-}
-
-test "an offer passes over an older guest that has no answer yet" with scenarios {
-  with_tool(() => expect_case("passed_over"))
-}
-
-test "a guest that excludes every other host goes home with no question" with scenarios {
-  with_tool(() => expect_case("no_question"))
-}
-
-test "a job resumes at another host, and both hosts are credited" with scenarios {
-  with_tool(() => expect_case("shared"))
-}
-
-test "a job saves in the second that it's evicted, and its owner tells the host" with scenarios {
-  with_tool(() => expect_case("finished_at_home"))
-}
-
-test "a small save doesn't count, and an eviction can cut resuming short" with scenarios {
-  with_tool(() => expect_case("slow_to_resume"))
-}
-
-test "an older guest is evicted if it has less to lose" with scenarios {
-  with_tool(() => expect_case("least_to_lose"))
-}
-
-test "a share doesn't count in the ranking until its job has finished" with scenarios {
-  with_tool(() => expect_case("credit_waits"))
-}
-
-test "a host's runs of one job make one share and one receipt" with scenarios {
-  with_tool(() => expect_case("back_and_forth", "-"))
-}
-
-test "resume_takes changes nothing without saves_every" with scenarios {
-  with_tool(() => expect_case("never_saves", "-"))
-}
-
 test "a saves_every of 0s is refused" with scenarios {
   with_tool(() => {
     job = `{"at": "0s", "takes": "1h", "saves_every": "0s"}`
@@ -254,27 +180,6 @@ test "a saves_every of 0s is refused" with scenarios {
     result = run_command("-", input: input.replace("JOB", job))
     expect result.exit_code == 1 and result.stdout == "" and result.stderr.contains("saves_every")
   })
-}
-
-test "a guest with just lets_finish to go is left to finish" with scenarios {
-  with_tool(() => expect_case("spared"))
-}
-
-test "the host's lets_finish counts, and not the owner's" with scenarios {
-  with_tool(() => expect_case("hosts_time", "-"))
-}
-
-test "the time that a guest has left includes its resuming" with scenarios {
-  with_tool(() => expect_case("still_resuming"))
-}
-
-test "two local jobs pass over a nearly done guest, for those with the least to lose"
-    with scenarios {
-  with_tool(() => expect_case("two_at_once"))
-}
-
-test "a lets_finish of 0s doesn't spare a guest with a second to go" with scenarios {
-  with_tool(() => expect_case("zero", "-"))
 }
 
 test "local work doesn't wait for a nearly done guest, if there's no other" with scenarios {
@@ -290,10 +195,6 @@ test "local work doesn't wait for a nearly done guest, if there's no other" with
   })
 }
 
-test "a host's only guest is evicted even a second from its end" with scenarios {
-  with_tool(() => expect_case("no_other_guest", "-"))
-}
-
 test "a lets_finish that isn't a time is refused" with scenarios {
   with_tool(() => {
     owner = `{"name":"A","machines":1,"lending_limit":0,"jobs":[{"at":"0s","takes":"1h"}]}`
@@ -301,31 +202,6 @@ test "a lets_finish that isn't a time is refused" with scenarios {
     result = run_command("-", input: "\{\"cooperatives\": [{owner}, {host}]}")
     expect result.exit_code == 1 and result.stdout == "" and result.stderr.contains("lets_finish")
   })
-}
-
-test "a long job isn't sent out and evicted for as long as its owner has a backlog" with scenarios {
-  with_tool(() => expect_case("backlog", "-"))
-}
-
-test "after its third fruitless eviction, a job waits at home while a newer one goes out"
-    with scenarios {
-  with_tool(() => expect_case("passed_over_at_home"))
-}
-
-test "evictions at all hosts count together, and the job keeps its saved work" with scenarios {
-  with_tool(() => expect_case("two_hosts"))
-}
-
-test "an eviction that adds saved work starts the count again" with scenarios {
-  with_tool(() => expect_case("count_restarts", "-"))
-}
-
-test "two hosts that are alike get as many guests, whichever is listed first" with scenarios {
-  with_tool(() => expect_case("alike_hosts", "-"))
-}
-
-test "offers are ranked by tallies that have all of that second's receipts" with scenarios {
-  with_tool(() => expect_case("receipt_first"))
 }
 
 test "a number of machines that's out of range is refused with the limit that it broke"
@@ -337,5 +213,30 @@ test "a number of machines that's out of range is refused with the limit that it
       exit_code: 1,
       stderr: "buildpool: \"cooperatives[0].machines\": must be at {limit}\n",
     }
+  })
+}
+
+// Each case is two files. NAME.json is the scenario, which goes to standard input. NAME.txt has a
+// line that says what the case shows, then the command, and then all that it has to print.
+const case_files: [(Str, [u8])] = embed "../test/cases/"
+
+// Any file gives its case a name, so a case that lacks one of its two fails.
+fn case_names() -> List<Text> {
+  Set.of(case_files.map(((path, _)) => Text(path.cut_last('.').0))).keys()
+}
+
+fn case_file(path: Str) -> Text {
+  file = case_files.first_where(((found, _)) => found == path) else panic("a case has two files")
+  file.1.utf8_lossy()
+}
+
+test "each case in test/cases prints what it should" with scenarios {
+  name = each(case_names())
+  transcript = case_file("{name}.txt")
+  (_, some(rest)) = transcript.cut_text("\n$ buildpool ") else panic("a case has a command")
+  (arguments, some(printed)) = rest.cut('\n') else panic("a case has its output")
+  with_tool(() => {
+    expect run_command(arguments, input: case_file("{name}.json"))
+      == CommandResult { stdout: printed }
   })
 }

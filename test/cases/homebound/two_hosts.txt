@@ -1,3 +1,5 @@
+# Evictions at all hosts count together, and the job keeps its saved work.
+$ buildpool - --trace
 [0s] A submits A#1
 [0s] A submits A#2
 [0s] A starts A#1

@@ -1,3 +1,5 @@
+# A lets_finish of 0s doesn't spare a guest with a second to go.
+$ buildpool -
 Finished 4 jobs in 3h, with seed 1.
 
 Waiting times, in the pool and if each had worked alone

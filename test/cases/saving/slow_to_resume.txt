@@ -1,3 +1,5 @@
+# A small save doesn't count, and an eviction can cut resuming short.
+$ buildpool - --trace
 [0s] A submits A#1
 [0s] A submits A#2
 [0s] A starts A#1

@@ -1,3 +1,5 @@
+# An answer is ignored if the guest started again, though it's displaced once more.
+$ buildpool - --trace
 [0s] A submits A#1
 [0s] A submits A#2
 [0s] A starts A#1

@@ -1,3 +1,5 @@
+# A job resumes at another host, and both hosts are credited.
+$ buildpool - --trace
 [0s] A submits A#1
 [0s] A submits A#2
 [0s] A starts A#1

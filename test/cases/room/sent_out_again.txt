@@ -1,3 +1,5 @@
+# Guests go home oldest first, and one that finds no machine is sent out again.
+$ buildpool - --trace
 [0s] A submits A#1
 [0s] A submits A#2
 [0s] A submits A#3

@@ -1,3 +1,5 @@
+# An older guest is evicted if it has less to lose.
+$ buildpool - --trace
 [0s] A submits A#1
 [0s] A submits A#2
 [0s] A starts A#1

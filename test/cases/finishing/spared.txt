@@ -1,3 +1,5 @@
+# A guest with just lets_finish to go is left to finish.
+$ buildpool - --trace
 [0s] A submits A#1
 [0s] A submits A#2
 [0s] A starts A#1

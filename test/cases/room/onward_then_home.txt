@@ -1,3 +1,5 @@
+# A guest goes onward while its owner is busy, and home once it isn't.
+$ buildpool - --trace
 [0s] A submits A#1
 [0s] A submits A#2
 [0s] A starts A#1

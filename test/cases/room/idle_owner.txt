@@ -1,3 +1,5 @@
+# A guest goes home to an idle owner, and isn't passed between hosts.
+$ buildpool -
 Finished 26 jobs in 1d 5m, with seed 1.
 
 Waiting times, in the pool and if each had worked alone

@@ -1,3 +1,5 @@
+# An offer passes over an older guest that has no answer yet.
+$ buildpool - --trace
 [0s] A submits A#1
 [0s] A submits A#2
 [0s] A submits A#3

@@ -1,3 +1,5 @@
+# After its third fruitless eviction, a job waits at home while a newer one goes out.
+$ buildpool - --trace
 [0s] A submits A#1
 [0s] A submits A#2
 [0s] A starts A#1

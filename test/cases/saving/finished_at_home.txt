@@ -1,3 +1,5 @@
+# A job saves in the second that it's evicted, and its owner tells the host.
+$ buildpool - --trace
 [0s] A submits A#1
 [0s] A submits A#2
 [0s] A starts A#1

@@ -1,3 +1,5 @@
+# Two local jobs pass over a nearly done guest, for those with the least to lose.
+$ buildpool - --trace
 [0s] A submits A#1
 [0s] A submits A#2
 [0s] A submits A#3

@@ -1,3 +1,5 @@
+# An eviction that adds saved work starts the count again.
+$ buildpool -
 Finished 7 jobs in 3h, with seed 1.
 
 Waiting times, in the pool and if each had worked alone

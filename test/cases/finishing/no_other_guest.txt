@@ -1,3 +1,5 @@
+# A host's only guest is evicted even a second from its end.
+$ buildpool -
 Finished 3 jobs in 6h 3s, with seed 1.
 
 Waiting times, in the pool and if each had worked alone

@@ -1,3 +1,5 @@
+# A host's runs of one job make one share and one receipt.
+$ buildpool -
 Finished 26 jobs in 1d 5m, with seed 1.
 
 Waiting times, in the pool and if each had worked alone

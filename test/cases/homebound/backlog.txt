@@ -1,3 +1,5 @@
+# A long job isn't sent out and evicted for as long as its owner has a backlog.
+$ buildpool -
 Finished 176 jobs in 23h 1m 1s, with seed 1.
 
 Waiting times, in the pool and if each had worked alone

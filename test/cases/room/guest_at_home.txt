@@ -1,3 +1,5 @@
+# A machine that runs a guest counts as room.
+$ buildpool - --trace
 [0s] A submits A#1
 [0s] A submits A#2
 [0s] A starts A#1

@@ -1,3 +1,5 @@
+# A share doesn't count in the ranking until its job has finished.
+$ buildpool - --trace
 [0s] A submits A#1
 [0s] A submits A#2
 [0s] A starts A#1

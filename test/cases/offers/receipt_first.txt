@@ -1,3 +1,5 @@
+# Offers are ranked by tallies that have all of that second's receipts.
+$ buildpool - --trace
 [0s] A submits A#1
 [0s] A submits A#2
 [0s] A starts A#1

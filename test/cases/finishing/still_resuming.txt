@@ -1,3 +1,5 @@
+# The time that a guest has left includes its resuming.
+$ buildpool - --trace
 [0s] A submits A#1
 [0s] A submits A#2
 [0s] A submits A#3

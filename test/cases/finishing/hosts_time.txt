@@ -1,3 +1,5 @@
+# The host's lets_finish counts, and not the owner's.
+$ buildpool -
 Finished 4 jobs in 3h, with seed 1.
 
 Waiting times, in the pool and if each had worked alone

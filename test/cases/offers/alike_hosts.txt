@@ -1,3 +1,5 @@
+# Two hosts that are alike get as many guests, whichever is listed first.
+$ buildpool -
 Finished 141 jobs in 2d 4h 49s, with seed 1.
 
 Waiting times, in the pool and if each had worked alone
