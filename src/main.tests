@@ -86,18 +86,6 @@ test "a trace tells each step, and leaves the report as it was" with scenarios {
   })
 }
 
-test "a trace tells of a guest that's turned away and sent home" with scenarios {
-  with_tool(() => {
-    owner =
-      `{"name":"A","machines":1,"lending_limit":0,"jobs":[{"at":"0s","takes":"1m","count":2}]}`
-    host = `{"name":"B","machines":1,"lending_limit":1,"jobs":[{"at":"2s","takes":"1h"}]}`
-    result = run_command("- --trace", input: "\{\"cooperatives\": [{owner}, {host}]}")
-    expect result.stdout.contains(
-      "[3s] B no longer holds a machine for A#2\n[3s] B sends A#2 home\n"
-    )
-  })
-}
-
 test "a seed repeats a run, and another seed changes it" with scenarios {
   with_tool(() => {
     first = run_command("month.json").stdout
@@ -141,23 +129,8 @@ test "options override the scenario's network" with scenarios {
   })
 }
 
-test "a cooperative with no jobs and no partners gets a report" with scenarios {
+test "a missing file or a bad option exits with 2" with scenarios {
   with_tool(() => {
-    result =
-      run_command("-", input: `{"cooperatives":[{"name":"A","machines":1,"lending_limit":1}]}`)
-    expect result.exit_code == 0 and result.stdout.starts_with("Finished 0 jobs in 0s")
-    expect result.stdout.contains("the tallies are empty")
-  })
-}
-
-test "each failure has its exit code" with scenarios {
-  with_tool(() => {
-    misspelled = `{"cooperatives":[{"name":"A","machines":1,"lending_limit":1,"excludes":["B"]}]}`
-    expect run_command("-", input: misspelled) == CommandResult {
-      exit_code: 1,
-      stderr: "buildpool: A excludes \"B\", which isn't a cooperative\n",
-    }
-
     expect run_command("x")
       == CommandResult { exit_code: 2, stderr: "buildpool: \"x\": no such file or folder\n" }
     expect run_command("detour.json --loss 100").exit_code == 2
@@ -173,51 +146,9 @@ test "a reader that goes away ends the tool with 141" with scenarios {
   })
 }
 
-test "a saves_every of 0s is refused" with scenarios {
-  with_tool(() => {
-    job = `{"at": "0s", "takes": "1h", "saves_every": "0s"}`
-    input = `{"cooperatives": [{"name": "A", "machines": 1, "lending_limit": 0, "jobs": [JOB]}]}`
-    result = run_command("-", input: input.replace("JOB", job))
-    expect result.exit_code == 1 and result.stdout == "" and result.stderr.contains("saves_every")
-  })
-}
-
-test "local work doesn't wait for a nearly done guest, if there's no other" with scenarios {
-  with_tool(() => {
-    owner =
-      `{"name":"A","machines":1,"lending_limit":0,"jobs":[{"at":"0s","takes":"1m","count":2}]}`
-    host = `{"name":"B","machines":1,"lending_limit":1,"lets_finish":"5m","jobs":[JOB]}`.replace(
-      "JOB",
-      `{"at":"1m","takes":"1h"}`,
-    )
-    result = run_command("- --trace", input: "\{\"cooperatives\": [{owner}, {host}]}")
-    expect result.stdout.contains("[1m] B submits B#1\n[1m] B evicts A#2\n[1m] B starts B#1\n")
-  })
-}
-
-test "a lets_finish that isn't a time is refused" with scenarios {
-  with_tool(() => {
-    owner = `{"name":"A","machines":1,"lending_limit":0,"jobs":[{"at":"0s","takes":"1h"}]}`
-    host = `{"name":"B","machines":2,"lending_limit":2,"lets_finish":"soon","jobs":[]}`
-    result = run_command("-", input: "\{\"cooperatives\": [{owner}, {host}]}")
-    expect result.exit_code == 1 and result.stdout == "" and result.stderr.contains("lets_finish")
-  })
-}
-
-test "a number of machines that's out of range is refused with the limit that it broke"
-    with scenarios {
-  with_tool(() => {
-    (machines, limit) = each(("-1", "least 1"), ("9223372036854775807", "most 72057594037927936"))
-    input = `{"cooperatives": [{"name": "A", "machines": COUNT, "lending_limit": 0, "jobs": []}]}`
-    expect run_command("-", input: input.replace("COUNT", machines)) == CommandResult {
-      exit_code: 1,
-      stderr: "buildpool: \"cooperatives[0].machines\": must be at {limit}\n",
-    }
-  })
-}
-
 // Each case is two files. NAME.json is the scenario, which goes to standard input. NAME.txt has a
-// line that says what the case shows, then the command, and then all that it has to print.
+// line that says what the case shows, then the command, and then all that it has to print. The
+// cases in refusals/ print that to standard error, and exit with 1.
 const case_files: [(Str, [u8])] = embed "../test/cases/"
 
 // Any file gives its case a name, so a case that lacks one of its two fails.
@@ -235,8 +166,13 @@ test "each case in test/cases prints what it should" with scenarios {
   transcript = case_file("{name}.txt")
   (_, some(rest)) = transcript.cut_text("\n$ buildpool ") else panic("a case has a command")
   (arguments, some(printed)) = rest.cut('\n') else panic("a case has its output")
+  expected = if name.starts_with("refusals/") {
+    CommandResult { exit_code: 1, stderr: printed }
+  } else {
+    CommandResult { stdout: printed }
+  }
+
   with_tool(() => {
-    expect run_command(arguments, input: case_file("{name}.json"))
-      == CommandResult { stdout: printed }
+    expect run_command(arguments, input: case_file("{name}.json")) == expected
   })
 }

@@ -1,5 +1,23 @@
-# A host's only guest is evicted even a second from its end.
-$ buildpool -
+# Local work doesn't wait for a host's only guest, even a second from its end.
+$ buildpool - --trace
+[0s] A submits A#1
+[0s] A submits A#2
+[0s] A starts A#1
+[0s] A asks B for machines
+[1s] B offers A 1 machine
+[2s] A sends A#2 to B
+[3s] B starts A#2
+[3h] A finishes A#1
+[3h 2s] B submits B#1
+[3h 2s] B evicts A#2
+[3h 2s] B starts B#1
+[3h 2s] B sends A#2 home
+[3h 3s] A starts A#2
+[3h 1m 2s] B finishes B#1
+[3h 1m 2s] B offers A 1 machine
+[3h 1m 3s] A declines B's offer
+[6h 3s] A finishes A#2
+
 Finished 3 jobs in 6h 3s, with seed 1.
 
 Waiting times, in the pool and if each had worked alone

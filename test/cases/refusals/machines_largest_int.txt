@@ -1,0 +1,3 @@
+# Too many machines are refused with the upper limit.
+$ buildpool -
+buildpool: "cooperatives[0].machines": must be at most 72057594037927936

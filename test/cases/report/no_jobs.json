@@ -1,0 +1,3 @@
+{"cooperatives": [
+  {"name": "A", "machines": 1, "lending_limit": 1}
+]}
