@@ -4,12 +4,17 @@ import server/scenarios { CommandResult, run_command, start_command }
 const detour: [u8] = embed "../scenarios/detour.json"
 const month: [u8] = embed "../scenarios/month.json"
 
-fn with_tool(scene: fn()) {
-  scenarios.run(main, autostart: false, () => {
-    scenarios.write_file("detour.json", detour)
-    scenarios.write_file("month.json", month)
-    scene()
-  })
+with scenarios
+
+fn on_new_machine(scene: fn()) {
+  files = [("detour.json", detour), ("month.json", month)]
+  scenarios.run(main, autostart: false, files: files, scene)
+}
+
+fn buildpool(arguments: Str, input: [u8] = []) -> CommandResult {
+  var result = CommandResult {}
+  on_new_machine(() => result = run_command(arguments, input))
+  result
 }
 
 // Hornero's second job starts at Ceibo after 3s, is evicted at 10m, and starts at Ñandú 5s later.
@@ -39,11 +44,9 @@ const detour_report = """
 
   """
 
-test "a scenario is read from a file or from standard input" with scenarios {
-  with_tool(() => {
-    expect run_command("detour.json") == CommandResult { stdout: detour_report }
-    expect run_command("-", input: detour.utf8_lossy()) == CommandResult { stdout: detour_report }
-  })
+test "a scenario is read from a file or from standard input" {
+  expect buildpool("detour.json") == CommandResult { stdout: detour_report }
+  expect buildpool("-", input: detour.utf8_lossy()) == CommandResult { stdout: detour_report }
 }
 
 const detour_trace = """
@@ -79,20 +82,16 @@ const detour_trace = """
   [1h] Hornero finishes Hornero#1
   """
 
-test "a trace tells each step, and leaves the report as it was" with scenarios {
-  with_tool(() => {
-    expect run_command("detour.json --trace")
-      == CommandResult { stdout: "{detour_trace}\n\n{detour_report}" }
-  })
+test "a trace tells each step, and leaves the report as it was" {
+  expect buildpool("detour.json --trace")
+    == CommandResult { stdout: "{detour_trace}\n\n{detour_report}" }
 }
 
-test "a seed repeats a run, and another seed changes it" with scenarios {
-  with_tool(() => {
-    first = run_command("month.json").stdout
-    expect first.starts_with("Finished 12,000 jobs") and first.contains("which all agree")
-    expect run_command("month.json --seed 1").stdout == first
-    expect run_command("month.json --seed 2").stdout.lines()[1..] != first.lines()[1..]
-  })
+test "a seed repeats a run, and another seed changes it" {
+  first = buildpool("month.json").stdout
+  expect first.starts_with("Finished 12,000 jobs") and first.contains("which all agree")
+  expect buildpool("month.json --seed 1").stdout == first
+  expect buildpool("month.json --seed 2").stdout.lines()[1..] != first.lines()[1..]
 }
 
 // A cooperative's mean and longest waits alone, which are the last two columns of its first row.
@@ -102,44 +101,37 @@ fn waits_alone(report: Str, name: Str) -> List<Text> {
   [cells[3], cells[5]]
 }
 
-test "a newcomer that's listed first leaves the others' waits alone as they were" with scenarios {
-  with_tool(() => {
-    newcomer = `"cooperatives": [{"name": "New", "machines": 1, "lending_limit": 0},`
-    without = run_command("month.json").stdout
-    joined =
-      run_command("-", input: month.utf8_lossy().replace(`"cooperatives": [`, newcomer)).stdout
-    expect joined.contains("\nNew ")
-    for name in ["Hornero", "Ceibo", "Ñandú", "Yerba", "Tero"] {
-      expect waits_alone(joined, name) == waits_alone(without, name)
-    }
-  })
+test "a newcomer that's listed first leaves the others' waits alone as they were" {
+  newcomer = `"cooperatives": [{"name": "New", "machines": 1, "lending_limit": 0},`
+  without = buildpool("month.json").stdout
+  joined = buildpool("-", input: month.utf8_lossy().replace(`"cooperatives": [`, newcomer)).stdout
+  expect joined.contains("\nNew ")
+  for name in ["Hornero", "Ceibo", "Ñandú", "Yerba", "Tero"] {
+    expect waits_alone(joined, name) == waits_alone(without, name)
+  }
 }
 
 // The packets that were sent, lost and repeated, other than receipts.
 fn traffic(arguments: Str) -> List<Int> {
-  lines = run_command(arguments).stdout.lines().map(line => Text(line))
+  lines = buildpool(arguments).stdout.lines().map(line => Text(line))
   lines[lines.size - 1].words().filter_map(word => word.to_int())
 }
 
-test "options override the scenario's network" with scenarios {
-  with_tool(() => {
-    expect traffic("month.json --loss 0 --repeat 0")[1..] == [0, 0]
-    expect traffic("detour.json --repeat 100") is [sent, 0, repeated] and repeated == sent
-    expect traffic("detour.json --loss 50") is [_, lost, 0] and lost > 0
-  })
+test "options override the scenario's network" {
+  expect traffic("month.json --loss 0 --repeat 0")[1..] == [0, 0]
+  expect traffic("detour.json --repeat 100") is [sent, 0, repeated] and repeated == sent
+  expect traffic("detour.json --loss 50") is [_, lost, 0] and lost > 0
 }
 
-test "a missing file or a bad option exits with 2" with scenarios {
-  with_tool(() => {
-    expect run_command("x")
-      == CommandResult { exit_code: 2, stderr: "buildpool: \"x\": no such file or folder\n" }
-    expect run_command("detour.json --loss 100").exit_code == 2
-    expect run_command("").exit_code == 2
-  })
+test "a missing file or a bad option exits with 2" {
+  expect buildpool("x")
+    == CommandResult { exit_code: 2, stderr: "buildpool: \"x\": no such file or folder\n" }
+  expect buildpool("detour.json --loss 100").exit_code == 2
+  expect buildpool("").exit_code == 2
 }
 
-test "a reader that goes away ends the tool with 141" with scenarios {
-  with_tool(() => {
+test "a reader that goes away ends the tool with 141" {
+  on_new_machine(() => {
     process = start_command("detour.json")
     process.close_output()
     expect process.wait_for_exit(1m) == 141
@@ -161,7 +153,7 @@ fn case_file(path: Str) -> Text {
   file.1.utf8_lossy()
 }
 
-test "each case in test/cases prints what it should" with scenarios {
+test "each case in test/cases prints what it should" {
   name = each(case_names())
   transcript = case_file("{name}.txt")
   (_, some(rest)) = transcript.cut_text("\n$ buildpool ") else panic("a case has a command")
@@ -172,7 +164,5 @@ test "each case in test/cases prints what it should" with scenarios {
     CommandResult { stdout: printed }
   }
 
-  with_tool(() => {
-    expect run_command(arguments, input: case_file("{name}.json")) == expected
-  })
+  expect buildpool(arguments, input: case_file("{name}.json")) == expected
 }
