@@ -176,6 +176,35 @@ test "a field accepts the lowest value that its refusal names" {
   panic("no field may be negative")
 }
 
+test "each time that needs at least 1s refuses 0s in its own words" {
+  expect problem_with(`"90s"`, `"0s"`) == `"cooperatives[0].jobs[1]": a job takes at least 1s`
+  expect problem_with(`"2s"`, `"0s"`) == `"network": min_delay must be at least 1s`
+  expect problem_with(`"1m"`, `"0s"`) == `"network": max_delay is below min_delay`
+  expect problem_with(`"Ceibo"`, `"Ceibo", "saves_every": "0s"`)
+    == `"cooperatives[1].saves_every": must be at least 1s`
+  expect problem_with(`"90s"`, `"90s", "saves_every": "0s"`)
+    == `"cooperatives[0].jobs[1].saves_every": must be at least 1s`
+}
+
+test "a mistake in any field of an entry is named before a takes or a min_delay of 0s" {
+  expect problem_with(`"90s"`, `"0s", "count": -1`).contains("jobs[1].count")
+  expect problem_with(`"2s", "max_delay": "1m"`, `"0s", "max_delay": "soon"`)
+    .contains("network.max_delay")
+}
+
+test "a time that can't be read is refused with its own field's range" {
+  (before, after, path, lowest) = each(
+    (`"2s"`, `"soon"`, "network.min_delay", "1s"),
+    (`"1m"`, `"soon"`, "network.max_delay", "1s"),
+    (`"90s"`, `"soon"`, "cooperatives[0].jobs[1].takes", "1s"),
+    (`"Ceibo"`, `"Ceibo", "saves_every": "soon"`, "cooperatives[1].saves_every", "1s"),
+    (`"Ceibo"`, `"Ceibo", "resume_takes": "soon"`, "cooperatives[1].resume_takes", "0s"),
+    (`"5m"`, `"soon"`, "cooperatives[0].jobs[1].at", "0s"),
+  )
+  expect problem_with(before, after)
+    == "\"{path}\": must be whole seconds from {lowest} to 100y, written as in 90s, 1h30m or 2w"
+}
+
 // A cooperative with one job. Each argument is some more fields, with a comma after each.
 fn one_job(of_owner: Str, of_job: Str) -> Scenario {
   job = "\{{of_job} \"at\": \"0s\", \"takes\": \"1h\"}"
