@@ -1,6 +1,7 @@
 // Checks the numbered rules in NOTES.md after every step of whole runs. The auditor keeps its own
 // books, from packets and from jobs that start and stop, and compares the nodes' ledgers with them.
-import ./jobs { Coop, Job, JobNumber, Seconds }
+import ./basics { Coop, Seconds }
+import ./jobs { Job, JobNumber }
 import ./ledger { Ledger, Tally }
 import ./machines { Run }
 import ./messages { Message, Notice, Offer }

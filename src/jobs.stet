@@ -1,11 +1,9 @@
 // Build jobs, and the queue in which they wait for a machine.
+//
+// Here and in machines.stet, `f_spec` states a rule for claims to use, and `f` is the code that's
+// proved to agree with it. They're written separately, so that one slip can't change both.
+import ./basics { Coop, Seconds }
 import ./progress { Progress, Saving, Share, has_one_share, total, total_at }
-
-// A cooperative, by its position in the scenario.
-pub type Coop = distinct Int
-
-// A length of simulated time, or a moment counted from the start of the run.
-pub type Seconds = Int
 
 // Each cooperative numbers its own jobs, in the order that they were submitted.
 pub type JobNumber = Int
@@ -78,19 +76,26 @@ pub fn Job.time_to_resume(self) -> Seconds {
   if @saving() is some(saving) and @saved() > 0 { saving.resume_takes } else { 0 }
 }
 
-pub fn Job.is_homebound(self) -> Bool { @fruitless_evictions >= max_fruitless_evictions }
+// The 3 is written out on purpose. If this used max_fruitless_evictions, a slip in that constant
+// would change the rule along with the code, and the proofs would still pass.
+pub spec fn Job.is_homebound_spec(self) -> Bool { @fruitless_evictions >= 3 }
 
-// After three fruitless evictions in a row, it's barred from everywhere but home.
-pub spec fn Job.is_barred_from(self, coop: Coop) -> Bool {
-  coop != @owner and @fruitless_evictions >= 3
+pub fn Job.is_homebound(self) -> Bool {
+  claim result == @is_homebound_spec()
+
+  @fruitless_evictions >= max_fruitless_evictions
 }
 
-pub spec fn Job.belongs_at(self, coop: Coop) -> Bool {
-  not @excludes.has(coop) and not @is_barred_from(coop)
+pub spec fn Job.is_homebound_guest_at(self, coop: Coop) -> Bool {
+  coop != @owner and @is_homebound_spec()
+}
+
+pub spec fn Job.may_visit_spec(self, coop: Coop) -> Bool {
+  not @excludes.has(coop) and not @is_homebound_guest_at(coop)
 }
 
 pub fn Job.may_visit(self, coop: Coop) -> Bool {
-  claim result == @belongs_at(coop)
+  claim result == @may_visit_spec(coop)
 
   if @is_homebound() { coop == @owner } else { not @excludes.has(coop) }
 }
@@ -139,7 +144,7 @@ pub fn Backlog.add(edit self, take job: Job) {
 
 pub fn Backlog.has_job_for(self, coop: Coop) -> Bool {
   claim every job: Job {
-    if @copies(job) > 0 and job.belongs_at(coop) { result }
+    if @copies(job) > 0 and job.may_visit_spec(coop) { result }
   }
 
   @lanes.any(lane => front(lane).may_visit(coop))
@@ -147,14 +152,14 @@ pub fn Backlog.has_job_for(self, coop: Coop) -> Bool {
 
 // Removes the oldest job that may run at `coop`.
 pub fn Backlog.take_for(edit self, coop: Coop) -> Job? {
-  claim if result is some(job) { job.belongs_at(coop) }
+  claim if result is some(job) { job.may_visit_spec(coop) }
 
   // The job that's returned is removed, and no other is.
   claim every job: Job { @copies(job) == (old self).copies(job) - Int(result == job) }
 
   // No job that may run there is passed over for a newer one, or for none.
   claim every job: Job {
-    if (old self).copies(job) > 0 and job.belongs_at(coop) {
+    if (old self).copies(job) > 0 and job.may_visit_spec(coop) {
       result is some(taken) and taken.number <= job.number
     }
   }

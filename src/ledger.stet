@@ -1,5 +1,6 @@
 // A cooperative's private tallies of favors, counted in seconds of machine time.
-import ./jobs { Coop, JobNumber, Seconds }
+import ./basics { Coop, Seconds }
+import ./jobs { JobNumber }
 
 // Gives a host's share of a job that has finished. The host and the job's owner both book it.
 pub data Receipt { job: JobNumber, seconds: Seconds }

@@ -1,5 +1,7 @@
 // One cooperative's build machines. Each is idle, runs a job, or is held for a guest on its way.
-import ./jobs { Coop, Job, Seconds }
+// Each `f_spec` is the rule that the function `f` below it is proved to follow.
+import ./basics { Coop, Seconds }
+import ./jobs { Job }
 import ./progress { total }
 
 // `job` is as it was when the run started. A node numbers its runs in the order that they start.
@@ -19,13 +21,13 @@ pub fn Run.ends(self) -> Seconds {
   @started + @job.time_to_resume() + @job.takes - @job.saved()
 }
 
-spec fn Run.ends_within(self, seconds: Seconds, now: Seconds) -> Bool {
-  seconds > 0 and @time_working(now) + seconds >= @job.work_left()
+spec fn Run.is_nearly_done_spec(self, lets_finish: Seconds, now: Seconds) -> Bool {
+  lets_finish > 0 and @time_working(now) + lets_finish >= @job.work_left()
 }
 
 // A run that's still going has at least a second left, so for 0s its end needn't be worked out.
 fn Run.is_nearly_done(self, lets_finish: Seconds, now: Seconds) -> Bool {
-  claim result == @ends_within(lets_finish, now)
+  claim result == @is_nearly_done_spec(lets_finish, now)
 
   lets_finish > 0 and @ends() - now <= lets_finish
 }
@@ -45,14 +47,8 @@ pub fn Run.work_saved(self, now: Seconds) -> Seconds {
   @job.saving()?.last_save(@work_done(now)) else 0
 }
 
-pub fn Run.work_unsaved(self, now: Seconds) -> Seconds {
-  claim result == @at_stake(now)
-
-  @work_done(now) - @work_saved(now)
-}
-
 // The work since its last save, or all of it if it has no save that counts.
-spec fn Run.at_stake(self, now: Seconds) -> Int {
+spec fn Run.work_unsaved_spec(self, now: Seconds) -> Int {
   opaque
   done = total(@job.shares()) + max(@time_working(now), 0)
   saving = @job.saving() else return done
@@ -60,18 +56,24 @@ spec fn Run.at_stake(self, now: Seconds) -> Int {
   if done - since_save > saving.resume_takes { since_save } else { done }
 }
 
+pub fn Run.work_unsaved(self, now: Seconds) -> Seconds {
+  claim result == @work_unsaved_spec(now)
+
+  @work_done(now) - @work_saved(now)
+}
+
 // It has less to lose than the other, or as much and didn't start earlier.
 spec fn Run.is_cheaper_than(self, other: Run, now: Seconds) -> Bool {
-  @at_stake(now) < other.at_stake(now)
-    or (@at_stake(now) == other.at_stake(now) and @order >= other.order)
+  @work_unsaved_spec(now) < other.work_unsaved_spec(now)
+    or (@work_unsaved_spec(now) == other.work_unsaved_spec(now) and @order >= other.order)
 }
 
 // A guest that's nearly done gives way after any that isn't.
 spec fn Run.gives_way_before(self, other: Run, lets_finish: Seconds, now: Seconds) -> Bool {
-  if @ends_within(lets_finish, now) == other.ends_within(lets_finish, now) {
+  if @is_nearly_done_spec(lets_finish, now) == other.is_nearly_done_spec(lets_finish, now) {
     @is_cheaper_than(other, now)
   } else {
-    other.ends_within(lets_finish, now)
+    other.is_nearly_done_spec(lets_finish, now)
   }
 }
 
@@ -157,17 +159,17 @@ fn Machines.lent(self) -> Int { @guests.size + @holds.sum(hold => hold.slots) }
 fn Machines.idle(self) -> Int { @count - @own.size - @lent() }
 
 // How many more machines could be lent, without passing the limit or disturbing anything.
-pub spec fn Machines.lendable(self) -> Int {
+pub spec fn Machines.spare_spec(self) -> Int {
   min(@count - @own.size, @lending_limit) - @guests.size - @holds.sum(hold => hold.slots)
 }
 
-pub spec fn Machines.are_all_running(self) -> Bool { @own.size + @guests.size == @count }
-
 pub fn Machines.spare(self) -> Size {
-  claim result == @lendable()
+  claim result == @spare_spec()
 
   min(@idle(), @lending_limit - @lent())
 }
+
+pub spec fn Machines.are_all_running(self) -> Bool { @own.size + @guests.size == @count }
 
 // Guests and holds don't count, since they give way.
 pub fn Machines.has_room_for_own(self) -> Bool { @own.size < @count }
@@ -187,6 +189,9 @@ pub fn Machines.start_own(edit self, take run: Run) -> Run? {
     @guests == old @guests
   }
 
+  // This is the whole rule for which guest goes. The two claims after it follow from it, and add
+  // nothing about this function. They check `gives_way_before` itself: each names a harm without
+  // using it, so a slip that it shared with `rank_guests` would still fail here.
   claim if result is some(evicted) {
     every guest in @guests {
       evicted.gives_way_before(guest, @lets_finish, old run.started)
@@ -194,15 +199,15 @@ pub fn Machines.start_own(edit self, take run: Run) -> Run? {
   }
 
   // A guest that's nearly done never loses its machine while one that isn't keeps its own.
-  claim if result is some(evicted) and evicted.ends_within(@lets_finish, old run.started) {
-    every guest in @guests { guest.ends_within(@lets_finish, old run.started) }
+  claim if result is some(evicted) and evicted.is_nearly_done_spec(@lets_finish, old run.started) {
+    every guest in @guests { guest.is_nearly_done_spec(@lets_finish, old run.started) }
   }
 
   // Nobody loses extra work, except to spare a guest that's nearly done.
   claim if result is some(evicted) {
     every guest in @guests {
       evicted.is_cheaper_than(guest, old run.started)
-        or guest.ends_within(@lets_finish, old run.started)
+        or guest.is_nearly_done_spec(@lets_finish, old run.started)
     }
   }
 
@@ -232,7 +237,7 @@ fn Machines.rank_guests(edit self, now: Seconds) {
 }
 
 pub fn Machines.start_guest(edit self, take run: Run) {
-  proved require @lendable() > 0
+  proved require @spare_spec() > 0
 
   @guests.push(run)
   @ranked_at = none
@@ -240,7 +245,7 @@ pub fn Machines.start_guest(edit self, take run: Run) {
 
 // Holds every spare machine, and returns how many that is.
 pub fn Machines.hold_spare(edit self, ticket: Ticket) -> Size {
-  claim result == (old self).lendable() and @lendable() == 0
+  claim result == (old self).spare_spec() and @spare_spec() == 0
 
   slots = @spare()
   @holds.push(Hold { ticket, slots })
@@ -249,7 +254,7 @@ pub fn Machines.hold_spare(edit self, ticket: Ticket) -> Size {
 
 // Ends a hold, and returns how many of its machines local work has left.
 pub fn Machines.release(edit self, ticket: Ticket) -> Size {
-  claim @lendable() == (old self).lendable() + result
+  claim @spare_spec() == (old self).spare_spec() + result
 
   at = @holds.find_where(hold => hold.ticket == ticket) else panic("an offer is answered once")
   @holds.remove(at).slots

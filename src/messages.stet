@@ -6,7 +6,8 @@
 // guest, its host asks the owner whether it has room. If so, the guest goes home. If not, the host
 // asks the others in the owner's name, and sends the guest home if no machine turns up soon.
 // Whoever finishes a job tells the other hosts whose work it kept, and each sends its own receipt.
-import ./jobs { Coop, Job, JobNumber }
+import ./basics { Coop }
+import ./jobs { Job, JobNumber }
 import ./ledger { Receipt }
 import ./machines { Ticket }
 
@@ -64,10 +65,11 @@ pub spec fn copies_in(letters: [Letter], job: Job) -> Int {
   letters.sum(letter => cargo(letter.message).count_of(job))
 }
 
-// No job in the message excludes this cooperative or is barred from it, and home is its owner.
+// No job in the message excludes this cooperative or would be a homebound guest there, and a job
+// that's sent home goes to its owner.
 pub spec fn may_go_to(message: Message, coop: Coop) -> Bool {
   match message {
-    :answer(_, jobs) => every job in jobs { job.belongs_at(coop) }
+    :answer(_, jobs) => every job in jobs { job.may_visit_spec(coop) }
     :send_home(job) => job.owner == coop and not job.excludes.has(coop)
     :ask(_) | :offer(_) | :ask_room(_) | :tell_room(_, _) | :notice(_) | :receipt(_) => true
   }

@@ -1,7 +1,8 @@
 // Runs a plain model beside each node, and expects the same events and packets at every step. It
 // covers the finer rules in NOTES.md, such as who goes first and when a guest goes home. It keeps
 // everything in lists that it searches, and calls none of the nodes' code.
-import ./jobs { Coop, Job, Seconds }
+import ./basics { Coop, Seconds }
+import ./jobs { Job }
 import ./ledger { Receipt }
 import ./machines { Run }
 import ./messages { Message, Notice, Offer, Question }

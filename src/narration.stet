@@ -1,5 +1,6 @@
 // Tells what each node does, a line at a time, for --trace.
-import ./jobs { Coop, Job, JobNumber, Seconds }
+import ./basics { Coop, Seconds }
+import ./jobs { Job, JobNumber }
 import ./node { Event }
 import ./scenario { Scenario }
 import ./simulation { Step }

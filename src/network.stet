@@ -1,6 +1,6 @@
 // A simulated network that delays, loses and repeats packets. A seed decides every fault.
 import random
-import ./jobs { Seconds }
+import ./basics { Seconds }
 import ./post { Packet }
 
 // If every packet were lost, no receipt could ever arrive.

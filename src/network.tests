@@ -1,4 +1,4 @@
-import ./jobs { Coop }
+import ./basics { Coop }
 import ./ledger { Receipt }
 import ./post { Post }
 

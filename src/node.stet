@@ -2,7 +2,8 @@
 // in packets. It uses no ports: its caller tells it the time, and carries its packets.
 part proofs/node
 
-import ./jobs { Backlog, Coop, Job, JobNumber, Seconds }
+import ./basics { Coop, Seconds }
+import ./jobs { Backlog, Job, JobNumber }
 import ./ledger { Ledger, Receipt, lists }
 import ./machines { Eviction, Machines, Run, Ticket, net_copies }
 import ./messages {
@@ -133,7 +134,7 @@ pub type Node {
   claim every each in @evictions { each.run.does_no_harm(each.left_as, @me, each.at) }
   // Fruitless evictions in a row are counted, and after three a job never runs as a guest.
   claim every each in @evictions { each.run.is_counted_in(each.left_as) }
-  claim every run in @machines.guests { not run.job.is_barred_from(@me) }
+  claim every run in @machines.guests { not run.job.is_homebound_guest_at(@me) }
   // We send one receipt for each guest that finishes here and each notice that we read, and no
   // others.
   claim every notice: Notice {
@@ -235,20 +236,22 @@ pub spec fn Node.lists_every_request(self) -> Bool { @requests == standing(@post
 pub spec fn Node.has_read_every_notice(self) -> Bool { @notices == notices_in(@post.delivered) }
 
 pub spec fn Node.has_no_homebound_guest(self) -> Bool {
-  every guest in @displaced { not guest.job.is_barred_from(@me) }
+  every guest in @displaced { not guest.job.is_homebound_guest_at(@me) }
 }
 
 // During a step, a guest that has become homebound is due to leave, and no machine is free for it.
 spec fn Node.sends_homebound_guests_by(self, now: Seconds) -> Bool {
   every guest in @displaced {
-    if guest.job.is_barred_from(@me) { guest.goes_home_at <= now and @machines.are_all_running() }
+    if guest.job.is_homebound_guest_at(@me) {
+      guest.goes_home_at <= now and @machines.are_all_running()
+    }
   }
 }
 
 // We have a standing request at this host, if a job that's waiting at home may go there.
 spec fn Node.has_asked(self, host: Coop) -> Bool {
   every job: Job {
-    if @backlog.copies(job) > 0 and job.belongs_at(host) {
+    if @backlog.copies(job) > 0 and job.may_visit_spec(host) {
       @asked.has(Request { peer: host, owner: @me })
     }
   }
@@ -309,7 +312,7 @@ pub fn Node.step(edit self, now: Seconds, submitted: [Job], arrived: [Packet]) -
   claim @has_no_homebound_guest()
 
   // A machine that could be lent isn't left idle while someone asks for it, or a guest waits here.
-  claim (@requests.is_empty() and @displaced.is_empty()) or @machines.lendable() == 0
+  claim (@requests.is_empty() and @displaced.is_empty()) or @machines.spare_spec() == 0
 
   // Machines are only set aside for guests where the requesters are ranked.
   claim never uses Machines.hold_spare except [Node.offer_spare_machines]
@@ -471,7 +474,7 @@ fn Node.displace(edit self, job: Job, now: Seconds) {
     and every letter in old @post.sent { letter.message != :ask_room(guest.question) }
 
   // A homebound guest's owner isn't asked.
-  claim if job.is_barred_from(@me) {
+  claim if job.is_homebound_guest_at(@me) {
     @post.sent == old @post.sent and @displaced.last()?.goes_home_at == now
   }
 
@@ -537,7 +540,7 @@ fn Node.hear_room(edit self, owner: Coop, question: Question, has_room: Bool, no
 }
 
 fn Node.send_unplaced_guests_home(edit self, now: Seconds) {
-  proved require @displaced.is_empty() or @machines.lendable() == 0
+  proved require @displaced.is_empty() or @machines.spare_spec() == 0
   claim @displaced.size <= old @displaced.size
   claim if (old self).sends_homebound_guests_by(now) { @has_no_homebound_guest() }
   claim @took_on(old self, [])
@@ -557,7 +560,7 @@ fn Node.send_unplaced_guests_home(edit self, now: Seconds) {
 
 fn Node.send_home(edit self, job: Job, now: Seconds) {
   // A guest isn't sent home from a machine that it could have had.
-  proved require @machines.lendable() == 0
+  proved require @machines.spare_spec() == 0
 
   @events.push(:sent(job, job.owner))
   @post.send(job.owner, :send_home(job), now)
@@ -690,7 +693,7 @@ fn Node.favorite_guest(self) -> Size? {
 fn Node.lend_spare_machines(edit self, now: Seconds) {
   proved require @sends_homebound_guests_by(now)
   claim @sends_homebound_guests_by(now)
-  claim (@requests.is_empty() and @displaced.is_empty()) or @machines.lendable() == 0
+  claim (@requests.is_empty() and @displaced.is_empty()) or @machines.spare_spec() == 0
   claim @took_on(old self, [])
 
   while @machines.spare() > 0 and @favorite_guest() is some(at) {
@@ -703,8 +706,8 @@ fn Node.lend_spare_machines(edit self, now: Seconds) {
 }
 
 fn Node.restart_guest(edit self, at: Size, now: Seconds) {
-  proved require at < @displaced.size, @machines.lendable() > 0
-  proved require not @displaced[at].job.is_barred_from(@me)
+  proved require at < @displaced.size, @machines.spare_spec() > 0
+  proved require not @displaced[at].job.is_homebound_guest_at(@me)
   proved require @owes_most(@displaced[at].job.owner),
     is_oldest(@displaced[at].job, @displaced, @me)
   claim @took_on(old self, [])
@@ -716,7 +719,7 @@ fn Node.restart_guest(edit self, at: Size, now: Seconds) {
 
 // The favorite is offered them all. What it doesn't use goes to the next when its answer arrives.
 fn Node.offer_spare_machines(edit self, now: Seconds) {
-  proved require @machines.lendable() == 0 or every guest in @displaced {
+  proved require @machines.spare_spec() == 0 or every guest in @displaced {
     @requests.any(request => @ledger.owed_to(request.owner) > @ledger.owed_to(guest.job.owner))
   }
 
@@ -727,7 +730,7 @@ fn Node.offer_spare_machines(edit self, now: Seconds) {
       and (old self).owes_most(offer.owner)
   }
 
-  claim @requests.is_empty() or @machines.lendable() == 0
+  claim @requests.is_empty() or @machines.spare_spec() == 0
   claim @took_on(old self, [])
 
   if @machines.spare() == 0 { return }
@@ -799,7 +802,7 @@ spec fn Node.may_send_onward(self, job: Job) -> Bool {
 // None of these guests is an older one of the same owner's that could go to `host` instead.
 spec fn is_oldest(job: Job, guests: [Displaced], host: Coop) -> Bool {
   every guest in guests {
-    if guest.job.owner == job.owner and guest.job.belongs_at(host) {
+    if guest.job.owner == job.owner and guest.job.may_visit_spec(host) {
       job.number <= guest.job.number
     }
   }
@@ -820,13 +823,13 @@ fn Node.take_job(edit self, owner: Coop, host: Coop) -> Job? {
 }
 
 fn Node.admit_guests(edit self, from: Coop, offer: Offer, jobs: [Job], now: Seconds) {
-  proved require every job in jobs { not job.is_barred_from(@me) }
+  proved require every job in jobs { not job.is_homebound_guest_at(@me) }
   claim if (old self).sends_homebound_guests_by(now) { @sends_homebound_guests_by(now) }
   claim if (old self).puts_own_work_first() { @puts_own_work_first() }
   claim @took_on(old self, jobs)
 
   // An arriving guest only takes a machine that was held, so it can't get round the ranking.
-  claim @machines.lendable() >= (old @machines).lendable()
+  claim @machines.spare_spec() >= (old @machines).spare_spec()
 
   if jobs.size < offer.slots {
     @requests.retain(request => request != Request { peer: from, owner: offer.owner })

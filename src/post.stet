@@ -2,7 +2,8 @@
 // Since jobs travel in messages, this is what keeps a job from being lost or run in two places.
 part proofs/post
 
-import ./jobs { Coop, Job, Seconds }
+import ./basics { Coop, Seconds }
+import ./jobs { Job }
 import ./messages { Letter, Message, cargo, may_go_to, messages_with }
 
 pub type Content = message(Message) | ack

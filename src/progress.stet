@@ -1,5 +1,5 @@
 // The work that a job has saved, which it keeps when it's evicted, and the hosts that did it.
-import ./jobs { Coop, Seconds }
+import ./basics { Coop, Seconds }
 
 // How often a job saves, and how long it takes to pick up from a save.
 pub data Saving { saves_every: Seconds, resume_takes: Seconds }

@@ -1,6 +1,6 @@
 // The report that's printed at the end of a run.
 import unicode
-import ./jobs { Coop, Seconds }
+import ./basics { Coop, Seconds }
 import ./ledger { Account, Tally }
 import ./network { Traffic }
 import ./scenario { Scenario }

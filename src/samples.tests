@@ -1,6 +1,6 @@
 // Generated scenarios, small and crowded enough that cooperatives compete for machines.
 import random
-import ./jobs { Coop }
+import ./basics { Coop }
 import ./network { Conditions }
 import ./progress { Saving }
 import ./scenario { Batch, Member, Scenario }

@@ -3,7 +3,8 @@ import json { Json }
 import random
 import unicode
 import xxh
-import ./jobs { Coop, Job, Seconds }
+import ./basics { Coop, Seconds }
+import ./jobs { Job }
 import ./network { Conditions, LossPercent, Percent }
 import ./progress { Progress, Saving }
 import ./spans { Interval, Span }

@@ -1,8 +1,13 @@
 // Runs a scenario: submits each job to its node and carries the nodes' packets, skipping from one
 // second in which something happens to the next. It makes none of the nodes' decisions.
+//
+// The claims here are about the end of a run, and the state that it keeps. Two more rules hold
+// between any two steps, and are stated with their proofs: `is_in_one_place` in proofs/versions,
+// and `earns_nothing_until_finished` in proofs/credit.
 part proofs/credit, proofs/simulation, proofs/versions
 
-import ./jobs { Coop, Job, JobNumber, Seconds }
+import ./basics { Coop, Seconds }
+import ./jobs { Job, JobNumber }
 import ./ledger { Ledger, Receipt, tallies_agree }
 import ./machines { Eviction, net_copies }
 import ./messages { Letter, Notice, cargo, copies_in, messages_with, notices_in, receipts_to }
@@ -160,89 +165,6 @@ type World {
     every packet in site.node.post.heard + site.inbox { has_true_cargo(@sites, packet) }
   }
 
-spec fn World.times_submitted(self, job: Job) -> Int {
-  @sites.sum(site => site.times_submitted(job))
-}
-
-spec fn World.times_at_nodes(self, job: Job) -> Int { @sites.sum(site => site.node.copies(job)) }
-
-spec fn World.times_traveling(self, job: Job) -> Int {
-  @sites.sum(site => copies_in(site.node.post.sent, job))
-    - @sites.sum(site => copies_in(site.node.post.delivered, job))
-}
-
-spec fn World.times_finished(self, job: Job) -> Int {
-  @sites.sum(site => site.node.finished.count(run => run.job == job))
-}
-
-spec fn World.times_anywhere(self, job: Job) -> Int {
-  @times_at_nodes(job) + @times_traveling(job) + @times_finished(job)
-}
-
-// It has finished once, and never as any other version.
-spec fn World.has_finished_once(self, job: Job) -> Bool {
-  @latest_version(job) is some(last) and last.is_version_of(job) and every version: Job {
-    if version.is_version_of(job) { @times_finished(version) == Int(version == last) }
-  }
-}
-
-spec fn World.has_submitted(self, job: Job) -> Bool {
-  is_as_submitted(@sites, job) and job.number <= @sites[Int(job.owner)].submitted_count
-}
-
-// Between any two steps, a job that has been submitted is in exactly one place: at a node, on its
-// way to one, or finished. No other version of it is anywhere, and nor is any other job.
-proof fn is_in_one_place(world: World, job: Job) {
-  spec latest = world.latest_version(job)
-  claim (latest is some(found) and found.is_version_of(job)) == world.has_submitted(job)
-  claim every version: Job {
-    if version.is_version_of(job) { world.times_anywhere(version) == Int(latest == version) }
-  }
-
-  claim world.times_traveling(job) >= 0 and world.times_submitted(job) <= 1
-
-  start = world.first_version(job)
-  evictions = evictions_at(world.sites)
-  prove every version: Job {
-    if version.is_version_of(job) {
-      world.times_anywhere(version) >= 0
-        and world.times_anywhere(version)
-          == start.count_of(version) + net_copies(evictions, version)
-    }
-  } by {
-    is_submitted_once(world, version)
-    versions_add_up(world, version)
-  }
-
-  as_many_survive(start, evictions, job)
-
-  sent_jobs_arrive(world, job)
-}
-
-// Between any two steps, a job that's in either side's tally has finished.
-pub proof fn earns_nothing_until_finished(
-  world: World,
-  host: Site,
-  owner: Site,
-  number: JobNumber,
-) {
-  require world.has(host), world.has(owner)
-  require host.node.ledger.account(owner.node.me).given.jobs.has(number)
-    or owner.node.ledger.account(host.node.me).received.jobs.has(number)
-
-  claim world.sites.any(
-    site => site.node.finished.any(
-      run => run.job.owner == owner.node.me and run.job.number == number
-    )
-  )
-
-  seconds = host.node.ledger.account(owner.node.me).given.jobs.get(number)
-    else owner.node.ledger.account(host.node.me).received.jobs[number]
-  receipt = Receipt { job: number, seconds }
-  receipts_arrive(world, host, owner)
-  charges_only_shares(world, host, Notice { owner: owner.node.me, receipt })
-}
-
 fn earlier(a: Seconds?, b: Seconds?) -> Seconds? {
   if a is some(first) and b is some(second) { min(first, second) } else { a else b }
 }
@@ -334,6 +256,13 @@ fn World.count(edit self, event: Event, coop: Coop, now: Seconds) {
       | :offered(_, _)
       | :declined(_)
       | :booked(_, _) => {}
+  }
+}
+
+// It has finished once, and never as any other version.
+spec fn World.has_finished_once(self, job: Job) -> Bool {
+  @latest_version(job) is some(last) and last.is_version_of(job) and every version: Job {
+    if version.is_version_of(job) { @times_finished(version) == Int(version == last) }
   }
 }
 

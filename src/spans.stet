@@ -1,6 +1,6 @@
 // Lengths of time as people write and read them, such as "1h 30m".
 import time
-import ./jobs { Seconds }
+import ./basics { Seconds }
 
 // A century. This keeps sums of times far from overflowing.
 const longest = 100 * 365 * 86_400

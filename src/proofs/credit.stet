@@ -1,5 +1,29 @@
-// How each receipt follows from a job that has finished. Only proofs use this.
+// How each receipt follows from a job that has finished. None of this runs.
 part of simulation
+
+// Between any two steps, a job that's in either side's tally has finished.
+pub proof fn earns_nothing_until_finished(
+  world: World,
+  host: Site,
+  owner: Site,
+  number: JobNumber,
+) {
+  require world.has(host), world.has(owner)
+  require host.node.ledger.account(owner.node.me).given.jobs.has(number)
+    or owner.node.ledger.account(host.node.me).received.jobs.has(number)
+
+  claim world.sites.any(
+    site => site.node.finished.any(
+      run => run.job.owner == owner.node.me and run.job.number == number
+    )
+  )
+
+  seconds = host.node.ledger.account(owner.node.me).given.jobs.get(number)
+    else owner.node.ledger.account(host.node.me).received.jobs[number]
+  receipt = Receipt { job: number, seconds }
+  receipts_arrive(world, host, owner)
+  charges_only_shares(world, host, Notice { owner: owner.node.me, receipt })
+}
 
 spec fn Site.has_finished(self, job: Job) -> Bool { @node.finished.any(run => run.job == job) }
 

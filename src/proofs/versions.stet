@@ -1,6 +1,58 @@
-// An eviction turns one version of a job into another, which may have more saved work. So it never
-// changes how many versions there are. Only proofs use this.
+// That no job is lost or repeated. An eviction turns one version of a job into another, which may
+// have more saved work, so it never changes how many versions there are. None of this runs.
 part of simulation
+
+// Between any two steps, a job that has been submitted is in exactly one place: at a node, on its
+// way to one, or finished. No other version of it is anywhere, and nor is any other job.
+proof fn is_in_one_place(world: World, job: Job) {
+  spec latest = world.latest_version(job)
+  claim (latest is some(found) and found.is_version_of(job)) == world.has_submitted(job)
+  claim every version: Job {
+    if version.is_version_of(job) { world.times_anywhere(version) == Int(latest == version) }
+  }
+
+  claim world.times_traveling(job) >= 0 and world.times_submitted(job) <= 1
+
+  start = world.first_version(job)
+  evictions = evictions_at(world.sites)
+  prove every version: Job {
+    if version.is_version_of(job) {
+      world.times_anywhere(version) >= 0
+        and world.times_anywhere(version)
+          == start.count_of(version) + net_copies(evictions, version)
+    }
+  } by {
+    is_submitted_once(world, version)
+    versions_add_up(world, version)
+  }
+
+  as_many_survive(start, evictions, job)
+
+  sent_jobs_arrive(world, job)
+}
+
+spec fn World.has_submitted(self, job: Job) -> Bool {
+  is_as_submitted(@sites, job) and job.number <= @sites[Int(job.owner)].submitted_count
+}
+
+spec fn World.times_submitted(self, job: Job) -> Int {
+  @sites.sum(site => site.times_submitted(job))
+}
+
+spec fn World.times_at_nodes(self, job: Job) -> Int { @sites.sum(site => site.node.copies(job)) }
+
+spec fn World.times_traveling(self, job: Job) -> Int {
+  @sites.sum(site => copies_in(site.node.post.sent, job))
+    - @sites.sum(site => copies_in(site.node.post.delivered, job))
+}
+
+spec fn World.times_finished(self, job: Job) -> Int {
+  @sites.sum(site => site.node.finished.count(run => run.job == job))
+}
+
+spec fn World.times_anywhere(self, job: Job) -> Int {
+  @times_at_nodes(job) + @times_traveling(job) + @times_finished(job)
+}
 
 spec fn without_each(jobs: [Job], removed: [Job]) -> [Job] {
   last = removed.last() else return jobs
