@@ -11,7 +11,13 @@ import ./jobs { Job, JobNumber }
 import ./ledger { Receipt }
 import ./machines { Ticket }
 
+// A standing request for machines to run an owner's jobs, and the other node that's party to it.
+pub data Request { peer: Coop, owner: Coop }
+
 pub data Offer { ticket: Ticket, owner: Coop, slots: Size }
+
+// An offer, and the host that made it.
+pub data HostOffer { host: Coop, offer: Offer }
 
 // Whether an owner has room for one of its jobs. A host numbers its displacements with `serial`, so
 // that an answer about an earlier one isn't taken for the latest.
@@ -37,32 +43,12 @@ pub type Message =
 // A message, and the node that it went to or came from.
 pub data Letter { peer: Coop, message: Message }
 
-pub spec fn messages_with(letters: [Letter], peer: Coop) -> [Message] {
-  letters.filter(letter => letter.peer == peer).map(letter => letter.message)
-}
-
-pub spec fn receipts_to(letters: [Letter], owner: Coop) -> [Receipt] {
-  letters.flat_map(letter => if letter.peer == owner and letter.message is :receipt(receipt) {
-    [receipt]
-  } else {
-    []
-  })
-}
-
-pub spec fn notices_in(letters: [Letter]) -> [Notice] {
-  letters.flat_map(letter => if letter.message is :notice(notice) { [notice] } else { [] })
-}
-
 pub spec fn cargo(message: Message) -> [Job] {
   match message {
     :answer(_, jobs) => jobs
     :send_home(job) => [job]
     :ask(_) | :offer(_) | :ask_room(_) | :tell_room(_, _) | :notice(_) | :receipt(_) => []
   }
-}
-
-pub spec fn copies_in(letters: [Letter], job: Job) -> Int {
-  letters.sum(letter => cargo(letter.message).count_of(job))
 }
 
 // No job in the message excludes this cooperative or would be a homebound guest there, and a job

@@ -5,8 +5,8 @@ import ./basics { Coop, Seconds }
 import ./jobs { Job }
 import ./ledger { Receipt }
 import ./machines { Run }
-import ./messages { Message, Notice, Offer, Question }
-import ./node { Event, Request }
+import ./messages { Message, Notice, Offer, Question, Request }
+import ./node { Event }
 import ./post { Content, Packet }
 import ./progress { Share, with_shares }
 import ./samples { Loss, crowded, interrupted, lenient, resumable, swamped }

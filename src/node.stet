@@ -3,13 +3,14 @@
 part proofs/node
 
 import ./basics { Coop, Seconds }
+import ./history {
+  answers_in, copies_in, notices_in, offers_in, receipts_to, standing, updated, was_refused,
+}
 import ./jobs { Backlog, Job, JobNumber }
 import ./ledger { Ledger, Receipt, lists }
 import ./machines { Eviction, Machines, Run, Ticket, net_copies }
-import ./messages {
-  Letter, Message, Notice, Offer, Question, cargo, copies_in, may_go_to, notices_in, receipts_to,
-}
-import ./post { Packet, Post, delivers_what_it_heard }
+import ./messages { HostOffer, Letter, Message, Notice, Offer, Question, Request, cargo, may_go_to }
+import ./post { Packet, Post, delivers_what_it_heard, receipts_from }
 import ./progress { Share }
 
 pub data Settings {
@@ -38,45 +39,6 @@ pub type Event =
   | booked(Receipt, host: Coop)
 
 pub data Output { packets: List<Packet>, events: List<Event> }
-
-// A standing request for machines to run an owner's jobs, and the other node that's party to it.
-pub data Request { peer: Coop, owner: Coop }
-
-// The requests that these letters make and don't end, oldest first.
-spec fn standing(letters: [Letter]) -> [Request] {
-  last = letters.last() else return []
-  updated(standing(letters[..letters.size - 1]), last.peer, last.message)
-}
-
-spec fn updated(requests: [Request], peer: Coop, message: Message) -> [Request] {
-  match message {
-    :ask(owner) => requests + [Request { peer, owner }]
-    :answer(offer, jobs) if jobs.size < offer.slots => {
-      requests.filter(request => request != Request { peer, owner: offer.owner })
-    }
-    else => requests
-  }
-}
-
-// An offer, and the host that made it.
-data HostOffer { host: Coop, offer: Offer }
-
-spec fn offers_in(letters: [Letter]) -> [HostOffer] {
-  letters.flat_map(letter => if letter.message is :offer(offer) {
-    [HostOffer { host: letter.peer, offer }]
-  } else {
-    []
-  })
-}
-
-// The offers that these letters answer.
-spec fn answers_in(letters: [Letter]) -> [HostOffer] {
-  letters.flat_map(letter => if letter.message is :answer(offer, _) {
-    [HostOffer { host: letter.peer, offer }]
-  } else {
-    []
-  })
-}
 
 // None of these offers comes before one from a host that's owed less.
 spec fn are_least_owed_first(offers: [HostOffer], ledger: Ledger) -> Bool {
@@ -185,14 +147,6 @@ spec fn Node.has_no_room_for(self, guest: Displaced) -> Bool {
   @post.delivered.has(Letter { peer: guest.job.owner, message: :tell_room(guest.question, false) })
 }
 
-spec fn was_refused(job: Job, letters: [Letter]) -> Bool {
-  letters.any(letter => {
-    letter.peer == job.owner
-      and letter.message is :tell_room(question, false)
-      and question.job == job.number
-  })
-}
-
 // The notice gives the work that was kept from the job's runs at this host.
 pub spec fn is_kept_share(notice: Notice, job: Job, host: Coop) -> Bool {
   notice.is_about(job) and job.kept_at(host) > 0 and notice.receipt.seconds == job.kept_at(host)
@@ -203,16 +157,6 @@ pub spec fn is_finishers_share(notice: Notice, job: Job, host: Coop) -> Bool {
   notice.is_about(job)
     and host != job.owner
     and notice.receipt.seconds == job.kept_at(host) + job.work_left()
-}
-
-pub spec fn receipts_from(packets: [Packet], host: Coop) -> [Receipt] {
-  packets.flat_map(
-    packet => if packet.from == host and packet.content is :message(:receipt(receipt)) {
-      [receipt]
-    } else {
-      []
-    }
-  )
 }
 
 pub fn Node.new(settings: Settings) -> Node {

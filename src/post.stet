@@ -3,8 +3,10 @@
 part proofs/post
 
 import ./basics { Coop, Seconds }
+import ./history { messages_with }
 import ./jobs { Job }
-import ./messages { Letter, Message, cargo, may_go_to, messages_with }
+import ./ledger { Receipt }
+import ./messages { Letter, Message, cargo, may_go_to }
 
 pub type Content = message(Message) | ack
 
@@ -21,6 +23,16 @@ pub type Packet {
 
 pub spec fn Packet.cargo(self) -> [Job] {
   if @content is :message(message) { cargo(message) } else { [] }
+}
+
+pub spec fn receipts_from(packets: [Packet], host: Coop) -> [Receipt] {
+  packets.flat_map(
+    packet => if packet.from == host and packet.content is :message(:receipt(receipt)) {
+      [receipt]
+    } else {
+      []
+    }
+  )
 }
 
 type Link {

@@ -7,15 +7,16 @@
 part proofs/credit, proofs/simulation, proofs/versions
 
 import ./basics { Coop, Seconds }
+import ./history { copies_in, messages_with, notices_in, receipts_to }
 import ./jobs { Job, JobNumber }
 import ./ledger { Ledger, Receipt, tallies_agree }
 import ./machines { Eviction, net_copies }
-import ./messages { Letter, Notice, cargo, copies_in, messages_with, notices_in, receipts_to }
+import ./messages { Letter, Notice, cargo }
 import ./network { Network, Traffic }
-import ./node { Event, Node, Output, Settings, is_finishers_share, is_kept_share, receipts_from }
+import ./node { Event, Node, Output, Settings, is_finishers_share, is_kept_share }
 import ./post {
   Packet, delivers_everything, delivers_once_and_in_order, delivers_what_it_heard,
-  has_heard_from_every_peer,
+  has_heard_from_every_peer, receipts_from,
 }
 import ./progress { Share, total, total_at }
 import ./scenario { Member, Scenario, Submission }
