@@ -75,8 +75,9 @@ pub type Node {
   backlog: Backlog = Backlog.new(),
   displaced: List<Displaced> = [],  // in the order that they lost their machines
   pub readonly post: Post,
-  requests: List<Request> = [],  // made to us, oldest first
-  asked: Set<Request> = Set(),   // made by us
+  requests: List<Request> = [],      // made to us, oldest first
+  asked: Set<Request> = Set(),       // made by us
+  unanswered: List<HostOffer> = [],  // the offers that we've read in this step
   next_ticket: Ticket = 0,
   next_serial: Int = 0,
   run_count: Int = 0,
@@ -179,6 +180,8 @@ pub spec fn Node.lists_every_request(self) -> Bool { @requests == standing(@post
 
 pub spec fn Node.has_read_every_notice(self) -> Bool { @notices == notices_in(@post.delivered) }
 
+pub spec fn Node.has_no_unanswered_offer(self) -> Bool { @unanswered.is_empty() }
+
 pub spec fn Node.has_no_homebound_guest(self) -> Bool {
   every guest in @displaced { not guest.job.is_homebound_guest_at(@me) }
 }
@@ -236,9 +239,11 @@ spec fn Node.has_answered(self, earlier: Node, offers: [HostOffer]) -> Bool {
     and are_least_owed_first(@answered[earlier.answered.size..], @ledger)
 }
 
-// Since then, it has read just these offers.
-spec fn Node.has_read(self, earlier: Node, offers: [HostOffer]) -> Bool {
-  offers_in(@post.delivered) == offers_in(earlier.post.delivered) + offers
+// Since then, it has set aside just the offers that were delivered to it.
+spec fn Node.has_set_offers_aside(self, earlier: Node) -> Bool {
+  earlier.unanswered.is_prefix_of(@unanswered)
+    and offers_in(@post.delivered)
+      == offers_in(earlier.post.delivered) + @unanswered[earlier.unanswered.size..]
 }
 
 // Handles everything that reaches the node in one second. Borrowing and lending come after the
@@ -246,7 +251,8 @@ spec fn Node.has_read(self, earlier: Node, offers: [HostOffer]) -> Bool {
 // are up to date.
 pub fn Node.step(edit self, now: Seconds, submitted: [Job], arrived: [Packet]) -> Output {
   proved require submitted.all(job => job.owner == @me), arrived.all(packet => packet.to == @me)
-  proved require @lists_every_request(), @has_read_every_notice(), @has_no_homebound_guest()
+  proved require @lists_every_request(), @has_read_every_notice()
+  proved require @has_no_homebound_guest(), @has_no_unanswered_offer()
   claim @lists_every_request()
   claim @has_read_every_notice()
   claim @puts_own_work_first()
@@ -269,6 +275,7 @@ pub fn Node.step(edit self, now: Seconds, submitted: [Job], arrived: [Packet]) -
   claim @has_finished_runs_of(old self, now)
 
   // Each offer that it reads is answered, in order by tallies that have all of this second's news.
+  claim @has_no_unanswered_offer()
   claim @has_answered(old self, offers_in(@post.delivered)[offers_in(old @post.delivered).size..])
 
   // Every packet goes through the post, in both directions.
@@ -283,16 +290,15 @@ pub fn Node.step(edit self, now: Seconds, submitted: [Job], arrived: [Packet]) -
   }
 
   @start_own_jobs(now)
-  var offers = List<HostOffer>()
   for packet in arrived {
     // Every message that a packet makes ready is read before the next packet.
     invariant @took_on(old self, submitted) and @lists_every_request() and @has_read_every_notice()
-    invariant @has_read(old self, offers)
+    invariant @has_set_offers_aside(old self)
 
-    @receive(packet, edit offers, now)
+    @receive(packet, now)
   }
 
-  @answer_offers(offers, now)
+  @answer_offers(now)
   @ask_for_machines(now)
   @lend_spare_machines(now)
   @send_unplaced_guests_home(now)
@@ -510,8 +516,7 @@ fn Node.send_home(edit self, job: Job, now: Seconds) {
   @post.send(job.owner, :send_home(job), now)
 }
 
-// Offers are added to `offers`, for the caller to answer.
-fn Node.receive(edit self, packet: Packet, edit offers: List<HostOffer>, now: Seconds) {
+fn Node.receive(edit self, packet: Packet, now: Seconds) {
   proved require packet.to == @me
   claim if (old self).sends_homebound_guests_by(now) { @sends_homebound_guests_by(now) }
   claim if (old self).puts_own_work_first() { @puts_own_work_first() }
@@ -519,7 +524,7 @@ fn Node.receive(edit self, packet: Packet, edit offers: List<HostOffer>, now: Se
   claim if (old self).lists_every_request() { @lists_every_request() }
   claim if (old self).has_read_every_notice() { @has_read_every_notice() }
   claim @post.heard == old @post.heard + [packet]
-  claim (old offers).is_prefix_of(offers) and @has_read(old self, offers[(old offers).size..])
+  claim @has_set_offers_aside(old self)
 
   // A receipt is booked as it arrives, even if an earlier message is missing. The ledger ignores
   // repeats.
@@ -555,30 +560,25 @@ fn Node.receive(edit self, packet: Packet, edit offers: List<HostOffer>, now: Se
       @notices == notices_in(@post.delivered[..old @post.delivered.size + at])
     }
 
-    invariant offers == old offers + offers_in(@post.delivered[old @post.delivered.size..][..at])
+    invariant @unanswered
+      == old @unanswered + offers_in(@post.delivered[old @post.delivered.size..][..at])
 
-    @handle(packet.from, message, edit offers, now)
+    @handle(packet.from, message, now)
   }
 }
 
-fn Node.handle(
-  edit self,
-  from: Coop,
-  message: Message,
-  edit offers: List<HostOffer>,
-  now: Seconds,
-) {
+fn Node.handle(edit self, from: Coop, message: Message, now: Seconds) {
   proved require may_go_to(message, @me), @post.delivered.has(Letter { peer: from, message })
   claim if (old self).sends_homebound_guests_by(now) { @sends_homebound_guests_by(now) }
   claim if (old self).puts_own_work_first() { @puts_own_work_first() }
   claim @took_on(old self, cargo(message))
   claim @requests == updated(old @requests, from, message)
   claim @notices == old @notices + if message is :notice(notice) { [notice] } else { [] }
-  claim offers == old offers + offers_in([Letter { peer: from, message }])
+  claim @unanswered == old @unanswered + offers_in([Letter { peer: from, message }])
 
   match message {
     :ask(owner) => @requests.push(Request { peer: from, owner })
-    :offer(offer) => offers.push(HostOffer { host: from, offer })
+    :offer(offer) => @unanswered.push(HostOffer { host: from, offer })
     :answer(offer, jobs) => @admit_guests(from, offer, jobs, now)
     :ask_room(question) => @tell_room(from, question, now)
     :tell_room(question, has_room) => @hear_room(from, question, has_room, now)
@@ -688,12 +688,13 @@ fn Node.offer_spare_machines(edit self, now: Seconds) {
 
 // The host that we owe the least has the first chance to earn credit. The sort is stable, so of
 // hosts that are owed the same, the offer that was read first goes first.
-fn Node.answer_offers(edit self, take offers: List<HostOffer>, now: Seconds) {
+fn Node.answer_offers(edit self, now: Seconds) {
   claim if (old self).sends_homebound_guests_by(now) { @sends_homebound_guests_by(now) }
   claim if (old self).puts_own_work_first() { @puts_own_work_first() }
   claim @took_on(old self, [])
-  claim @has_answered(old self, old offers)
+  claim @has_answered(old self, old @unanswered) and @has_no_unanswered_offer()
 
+  var offers = replace(edit @unanswered, [])
   offers.sort_by(each => @ledger.owed_to(each.host))
   for at, each in offers {
     invariant @answered == old @answered + offers[..at]

@@ -97,6 +97,7 @@ type Site {
   claim @node.lists_every_request()
   claim @node.has_read_every_notice()
   claim @node.has_no_homebound_guest()
+  claim @node.has_no_unanswered_offer()
 
 fn Site.new(scenario: Scenario, me: Coop) -> Site {
   claim result.is_set_up(scenario, me)
