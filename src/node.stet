@@ -195,6 +195,13 @@ spec fn Node.sends_homebound_guests_by(self, now: Seconds) -> Bool {
   }
 }
 
+// A step sets both of these up when it starts our own jobs. Nothing that it reads or answers after
+// that may undo either.
+spec fn Node.keeps_priorities(self, earlier: Node, now: Seconds) -> Bool {
+  (if earlier.puts_own_work_first() { @puts_own_work_first() })
+    and if earlier.sends_homebound_guests_by(now) { @sends_homebound_guests_by(now) }
+}
+
 // We have a standing request at this host, if a job that's waiting at home may go there.
 spec fn Node.has_asked(self, host: Coop) -> Bool {
   every job: Job {
@@ -314,6 +321,9 @@ pub spec fn Node.is_at_rest(self) -> Bool {
 pub fn Node.next_wake(self) -> Seconds? {
   claim if result is none and @puts_own_work_first() and @machines.count > 0 { @is_at_rest() }
 
+  // The first displaced guest is the next to go home. They're listed in the order that they lost
+  // their machines, and each waits for the same `onward_wait`. A guest whose wait is cut short
+  // leaves in that same step, so it's no longer here.
   [@machines.next_end(), @post.next_retry(), @displaced.first()?.goes_home_at]
     .filter_map(time => time)
     .min()
@@ -518,8 +528,7 @@ fn Node.send_home(edit self, job: Job, now: Seconds) {
 
 fn Node.receive(edit self, packet: Packet, now: Seconds) {
   proved require packet.to == @me
-  claim if (old self).sends_homebound_guests_by(now) { @sends_homebound_guests_by(now) }
-  claim if (old self).puts_own_work_first() { @puts_own_work_first() }
+  claim @keeps_priorities(old self, now)
   claim @took_on(old self, [])
   claim if (old self).lists_every_request() { @lists_every_request() }
   claim if (old self).has_read_every_notice() { @has_read_every_notice() }
@@ -569,8 +578,7 @@ fn Node.receive(edit self, packet: Packet, now: Seconds) {
 
 fn Node.handle(edit self, from: Coop, message: Message, now: Seconds) {
   proved require may_go_to(message, @me), @post.delivered.has(Letter { peer: from, message })
-  claim if (old self).sends_homebound_guests_by(now) { @sends_homebound_guests_by(now) }
-  claim if (old self).puts_own_work_first() { @puts_own_work_first() }
+  claim @keeps_priorities(old self, now)
   claim @took_on(old self, cargo(message))
   claim @requests == updated(old @requests, from, message)
   claim @notices == old @notices + if message is :notice(notice) { [notice] } else { [] }
@@ -689,8 +697,7 @@ fn Node.offer_spare_machines(edit self, now: Seconds) {
 // The host that we owe the least has the first chance to earn credit. The sort is stable, so of
 // hosts that are owed the same, the offer that was read first goes first.
 fn Node.answer_offers(edit self, now: Seconds) {
-  claim if (old self).sends_homebound_guests_by(now) { @sends_homebound_guests_by(now) }
-  claim if (old self).puts_own_work_first() { @puts_own_work_first() }
+  claim @keeps_priorities(old self, now)
   claim @took_on(old self, [])
   claim @has_answered(old self, old @unanswered) and @has_no_unanswered_offer()
 
@@ -769,8 +776,7 @@ fn Node.take_job(edit self, owner: Coop, host: Coop) -> Job? {
 
 fn Node.admit_guests(edit self, from: Coop, offer: Offer, jobs: [Job], now: Seconds) {
   proved require every job in jobs { not job.is_homebound_guest_at(@me) }
-  claim if (old self).sends_homebound_guests_by(now) { @sends_homebound_guests_by(now) }
-  claim if (old self).puts_own_work_first() { @puts_own_work_first() }
+  claim @keeps_priorities(old self, now)
   claim @took_on(old self, jobs)
 
   // An arriving guest only takes a machine that was held, so it can't get round the ranking.
