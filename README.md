@@ -94,7 +94,7 @@ resuming, and any work that was lost to an eviction.
    Whoever finishes a job sends a **notice** to each other host whose work was kept, and each of
    those then credits itself and sends its own receipt.
 
-Every message is sent again until it's acknowledged. The rules are in src/node.stet, and NOTES.md
+Every message is sent again until it's acknowledged. The rules are in src/rules/, and NOTES.md
 has the finer points.
 
 If a scenario has `saves_every` anywhere, the report has one more table:
