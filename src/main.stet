@@ -6,6 +6,7 @@ import ./narration
 import ./network { LossPercent, Percent }
 import ./report
 import ./scenario { Scenario }
+import ./scenario_file
 import ./simulation
 
 // Simulates cooperatives that lend each other idle build machines. FILE is a scenario in JSON, or -
@@ -21,7 +22,7 @@ data Options {
 Options is cli.Cli { file as "FILE" }
 
 fn load(options: Options) -> Scenario {
-  var loaded = scenario.parse(io.reader_or_stdin(options.file.path()).read_all())
+  var loaded = scenario_file.parse(io.reader_or_stdin(options.file.path()).read_all())
   if options.seed is some(seed) { loaded.seed = seed }
   if options.loss is some(percent) { loaded.network.loss_percent = percent }
   if options.repeat is some(percent) { loaded.network.repeat_percent = percent }
@@ -36,7 +37,7 @@ fn main() -> u8 {
   options = cli.read<Options>("buildpool") catch e { return cli.report(e) }
   loaded = load(options) catch e {
     return match e {
-      scenario.Invalid(problem) => complain(1, problem.message)
+      scenario_file.Invalid(problem) => complain(1, problem.message)
       io.Error(problem) => complain(2, "{problem}")
     }
   }
