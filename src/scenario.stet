@@ -8,9 +8,11 @@ import ./jobs { Job }
 import ./network { Conditions }
 import ./progress { Progress, Saving }
 
-// This has the range of a Size, less 0. A Size would be refused first, in its own words.
-pub type MachineCount = Int
-  where it >= 1, "must be at least 1", it <= 1 << 56, "must be at most 72057594037927936"
+pub const max_machines = 1 << 56  // the largest Size
+
+// A `where` can't name a constant in its message. So this one borrows the JSON library's words for
+// a number that fits no Int, and scenario_file.stet replaces both with the limit that was broken.
+pub type MachineCount = Int where 1 <= it <= max_machines, "is out of range"
 
 pub data Scenario {
   seed: Int,

@@ -4,13 +4,18 @@ import unicode
 import ./basics { Coop }
 import ./network { Conditions, LossPercent, Percent }
 import ./progress { Saving }
-import ./scenario { Batch, MachineCount, Member, Scenario }
-import ./spans { Interval, Span }
+import ./scenario { Batch, MachineCount, Member, Scenario, max_machines }
+import ./spans { Span, range_from }
 
 // A run keeps every job in memory, at some 250 bytes each, so this many fit in 2 GB.
 const max_jobs = 5_000_000
 
 pub data Invalid { message: Text }
+
+// Every time in the file is a Span, which may be 0s. These fields need at least 1s. They can't
+// share one `where` for that, since their refusals differ: `saves_every` is refused as a field, and
+// the others in their entry's name, once all of its fields have been read.
+const nonzero_times: [Str; _] = ["saves_every", "takes", "min_delay", "max_delay"]
 
 // These types are the file's layout.
 data ScenarioFile is Json {
@@ -22,8 +27,8 @@ data ScenarioFile is Json {
 data NetworkEntry {
   loss_percent: LossPercent = 0,
   repeat_percent: Percent = 0,
-  min_delay: Interval = Interval { seconds: 1 },
-  max_delay: Interval? = none,
+  min_delay: Span = Span { seconds: 1 },
+  max_delay: Span? = none,
 }
   where min_delay.seconds >= 1, "min_delay must be at least 1s",
     (max_delay else min_delay).seconds >= min_delay.seconds, "max_delay is below min_delay"
@@ -39,13 +44,13 @@ data CoopEntry {
   jobs: List<JobEntry> = [],
 }
 
-type SaveInterval = Interval where it.seconds >= 1, "must be at least 1s"
+type SaveInterval = Span where it.seconds >= 1, "must be at least 1s"
 
 type Name = Text where is_name(it), "can't be blank or hold control characters"
 
 data JobEntry {
   at: Span,
-  takes: Interval,
+  takes: Span,
   count: Size = 1,
   over: Span = Span { seconds: 0 },
   excludes: List<Text> = [],
@@ -155,17 +160,21 @@ pub fn parse(source: [u8]) -> Scenario {
   Scenario { seed: file.seed, network, members, mentions_saving }
 }
 
-// A number of machines that fits no Int never reaches MachineCount's rules, so it gets their words
-// here.
 fn explain(error: json.Error, source: [u8]) -> Invalid {
-  if error.path.ends_with(".machines")
-      and error.reason == "is out of range"
-      and error.offset is some(at) {
-    limit = if source[at] == '-' { "at least 1" } else { "at most 72057594037927936" }
-    return Invalid { message: "{json.quote(error.path)}: must be {limit}" }
+  reason = reworded(error, source) else return Invalid { message: "{error}" }
+  Invalid { message: "{json.quote(error.path)}: {reason}" }
+}
+
+// The two refusals in which a type's own words wouldn't give the field's range.
+fn reworded(error: json.Error, source: [u8]) -> Text? {
+  field = try error.path.cut_last('.').1
+  if field == "machines" and error.reason == "is out of range" {
+    is_too_few = source[try error.offset] is '-' | '0'  // JSON has no leading zeros.
+    return if is_too_few { "must be at least 1" } else { "must be at most {max_machines}" }
   }
 
-  Invalid { message: "{error}" }
+  if nonzero_times.has(field) and error.reason == range_from(0) { return range_from(1) }
+  none
 }
 
 fn read_member(entry: CoopEntry, me: Coop, directory: Map<Text, Coop>) -> Member {

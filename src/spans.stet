@@ -12,7 +12,7 @@ pub Span is Shown {
 }
 
 pub Span is FromText {
-  misfit = "must be whole seconds from 0s to 100y, written as in 90s, 1h30m or 2w"
+  misfit = range_from(0)
 
   fn read(text: Str) -> Span? {
     duration = try time.parse_duration(text)
@@ -22,18 +22,9 @@ pub Span is FromText {
   }
 }
 
-// A span for a field that needs at least 1s, so that its refusal doesn't offer 0s. It does read 0s,
-// which the field's own rule then refuses.
-pub data Interval { seconds: Seconds } where 0 <= seconds <= longest
-
-pub Interval is Shown {
-  fn text(self) -> Text { describe(@seconds) }
-}
-
-pub Interval is FromText {
-  misfit = "must be whole seconds from 1s to 100y, written as in 90s, 1h30m or 2w"
-
-  fn read(text: Str) -> Interval? { Interval { seconds: (try Span.read(text)).seconds } }
+// What to tell someone whose text isn't a time that their field allows.
+pub fn range_from(lowest: Seconds) -> Text {
+  "must be whole seconds from {describe(lowest)} to 100y, written as in 90s, 1h30m or 2w"
 }
 
 table Unit | letter: Str | seconds: Seconds {
