@@ -8,7 +8,7 @@ import ./messages { Message, Notice, Offer }
 import ./node { Event }
 import ./post { Packet }
 import ./progress { Progress }
-import ./samples { Loss, crowded, interrupted, lenient, resumable, swamped }
+import ./samples { Loss, crowded, fixed_set, interrupted, lenient, resumable, swamped }
 import ./scenario { Scenario }
 import ./simulation { JobStats, Step }
 
@@ -421,8 +421,8 @@ test "every rule holds when short jobs keep displacing guests" (seed: Int, loss:
 test "every rule holds when an owner often has no room, and its guests go onward" {
   var sent_onward = 0
   for loss in [0, 20, 50] {
-    for seed in 0..120 {
-      sent_onward += audit(swamped(1000 * loss + seed, loss)).stats[0].sent_onward
+    for scenario in fixed_set(swamped, 120, loss) {
+      sent_onward += audit(scenario).stats[0].sent_onward
     }
   }
 
@@ -439,15 +439,15 @@ test "every rule holds when hosts let guests finish" (seed: Int, loss: Loss) {
 
 test "every rule holds when nearly done guests are spared, and when they can't be" {
   loss = each(0, 20, 50)
-  books = List.filled_by(60, seed => audit_with_books(lenient(1000 * loss + seed, loss)).1)
+  books = fixed_set(lenient, 60, loss).map(scenario => audit_with_books(scenario).1)
   expect books.sum(each => each.spared) > 20 and books.sum(each => each.unspared) > 20
 }
 
 test "every rule holds when jobs have to stay home, and when a save spares them that" {
   loss = each(0, 20, 50)
   var homebound = 0, with_shares = 0, spared = 0
-  for seed in 0..30 {
-    books = audit_with_books(resumable(1000 * loss + seed, loss)).1
+  for scenario in fixed_set(resumable, 30, loss) {
+    books = audit_with_books(scenario).1
     for job, gains in books.gains {
       if books.must_stay_home(job) {
         homebound += 1
@@ -476,8 +476,8 @@ test "the samples send guests onward and home, and lose and repeat receipts" {
 test "every rule holds when hosts share jobs, and their notices are lost and repeated" {
   loss = each(0, 20, 50)
   var shared_jobs = 0
-  for seed in 0..60 {
-    ledgers = audit(resumable(1000 * loss + seed, loss)).ledgers
+  for scenario in fixed_set(resumable, 60, loss) {
+    ledgers = audit(scenario).ledgers
     credited = ledgers.flat_map(ledger => ledger.account(Coop(0)).given.jobs.keys())
     shared_jobs += credited.size - Set.of(credited).size
   }

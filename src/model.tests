@@ -9,7 +9,7 @@ import ./messages { Message, Notice, Offer, Question, Request }
 import ./node { Event }
 import ./post { Content, Packet }
 import ./progress { Share, with_shares }
-import ./samples { Loss, crowded, interrupted, lenient, resumable, swamped }
+import ./samples { Loss, crowded, fixed_set, interrupted, lenient, resumable, swamped }
 import ./scenario { Member, Scenario }
 import ./simulation { Step }
 
@@ -379,27 +379,8 @@ test "each node does just what the model does" (seed: Int, loss: Loss) {
   compare(crowded(seed, loss))
 }
 
-test "each node does just what the model does, on a fixed set of samples" {
+test "each node does just what the model does, on a fixed set of each kind of sample" {
+  sample = each(crowded, interrupted, swamped, resumable, lenient)
   loss = each(0, 20, 50)
-  for seed in 0..60 { compare(crowded(1000 * loss + seed, loss)) }
-}
-
-test "each node does just what the model does, when short jobs keep displacing guests" {
-  loss = each(0, 20, 50)
-  for seed in 0..60 { compare(interrupted(1000 * loss + seed, loss)) }
-}
-
-test "each node does just what the model does, when an owner often has no room" {
-  loss = each(0, 20, 50)
-  for seed in 0..60 { compare(swamped(1000 * loss + seed, loss)) }
-}
-
-test "each node does just what the model does, when jobs save their work" {
-  loss = each(0, 20, 50)
-  for seed in 0..60 { compare(resumable(1000 * loss + seed, loss)) }
-}
-
-test "each node does just what the model does, when hosts let guests finish" {
-  loss = each(0, 20, 50)
-  for seed in 0..60 { compare(lenient(1000 * loss + seed, loss)) }
+  for scenario in fixed_set(sample, 60, loss) { compare(scenario) }
 }

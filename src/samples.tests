@@ -5,7 +5,14 @@ import ./network { Conditions }
 import ./progress { Saving }
 import ./scenario { Batch, Member, Scenario }
 
-// The seed chooses the cooperatives and their jobs, as well as the network's faults.
+// A sample that adds random choices to another's needs its own stream of the seed, or it would
+// repeat that one's numbers. `crowded` has stream 0. The numbers here are arbitrary, but changing
+// one redraws the fixed sets, in which audit.tests counts rare events.
+const saving_stream = 99
+const lets_finish_stream = 100
+
+// Up to five cooperatives of up to three machines, with jobs that never save. The seed chooses the
+// cooperatives and their jobs, as well as the network's faults.
 pub fn crowded(seed: Int, loss_percent: Int) -> Scenario {
   var rng = random.new(seed), members = List<Member>()
   count = rng.between(1, 5)
@@ -46,8 +53,8 @@ pub fn crowded(seed: Int, loss_percent: Int) -> Scenario {
   Scenario { seed, network, members }
 }
 
-// The same, with a run of very short jobs at each cooperative. They displace guests, and then give
-// the machines back while those guests are still there.
+// A crowded pool with a run of very short jobs at each cooperative. They displace guests, and then
+// give the machines back while those guests are still there.
 pub fn interrupted(seed: Int, loss_percent: Int) -> Scenario {
   var scenario = crowded(seed, loss_percent)
   for edit member in scenario.members {
@@ -57,8 +64,8 @@ pub fn interrupted(seed: Int, loss_percent: Int) -> Scenario {
   scenario
 }
 
-// The same, but long jobs fill the first cooperative's machines for a while, and it has a few more.
-// So it has no room for those when they're displaced, and other hosts often do.
+// An interrupted pool in which long jobs fill the first cooperative's machines for a while, and it
+// has a few more. So it has no room for those when they're displaced, and other hosts often do.
 pub fn swamped(seed: Int, loss_percent: Int) -> Scenario {
   var scenario = interrupted(seed, loss_percent)
   edit owner = scenario.members[0]
@@ -73,10 +80,10 @@ pub fn swamped(seed: Int, loss_percent: Int) -> Scenario {
   scenario
 }
 
-// One of the last two, in which most jobs save their work. The first cooperative has some more
-// that are long enough to pass through several hosts.
+// A swamped or an interrupted pool in which most jobs save their work. The first cooperative has
+// some more that are long enough to pass through several hosts.
 pub fn resumable(seed: Int, loss_percent: Int) -> Scenario {
-  var rng = random.stream(seed, 99)
+  var rng = random.stream(seed, saving_stream)
   var scenario = if rng.chance(0.5) {
     swamped(seed, loss_percent)
   } else {
@@ -95,10 +102,10 @@ pub fn resumable(seed: Int, loss_percent: Int) -> Scenario {
   Scenario { ..scenario, mentions_saving: true }
 }
 
-// The same, with hosts that let guests finish, each by its own measure. They have more machines, so
-// that there's often a choice of guests.
+// A resumable pool whose hosts let guests finish, each by its own measure. They have more machines,
+// so that there's often a choice of guests.
 pub fn lenient(seed: Int, loss_percent: Int) -> Scenario {
-  var rng = random.stream(seed, 100), scenario = resumable(seed, loss_percent)
+  var rng = random.stream(seed, lets_finish_stream), scenario = resumable(seed, loss_percent)
   for edit member in scenario.members { member.lets_finish = [0, 20, 100, 300][rng.below(4)] }
   for edit host in scenario.members[1..] {
     host.machines += 1
@@ -106,6 +113,16 @@ pub fn lenient(seed: Int, loss_percent: Int) -> Scenario {
   }
 
   scenario
+}
+
+// The same scenarios of one kind on every run. Each rate of loss has its own thousand seeds, so
+// that another rate doesn't just try the same cooperatives again.
+pub fn fixed_set(
+  sample: fn(Int, Int) -> Scenario,
+  count: Size,
+  loss_percent: Int,
+) -> List<Scenario> {
+  List.filled_by(count, at => sample(1000 * loss_percent + at, loss_percent))
 }
 
 pub type Loss = Int where 0 <= it <= 60
