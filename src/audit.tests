@@ -443,9 +443,9 @@ test "every rule holds when nearly done guests are spared, and when they can't b
   expect books.sum(each => each.spared) > 20 and books.sum(each => each.unspared) > 20
 }
 
-test "every rule holds when jobs have to stay home, and when a save spares them that" {
+test "every rule holds when jobs have to stay home, and when a save restarts their count" {
   loss = each(0, 20, 50)
-  var homebound = 0, with_shares = 0, spared = 0
+  var homebound = 0, with_shares = 0, count_restarted = 0
   for scenario in fixed_set(resumable, 30, loss) {
     books = audit_with_books(scenario).1
     for job, gains in books.gains {
@@ -453,12 +453,12 @@ test "every rule holds when jobs have to stay home, and when a save spares them 
         homebound += 1
         if gains.sum() > 0 { with_shares += 1 }
       } else if gains.count(gain => gain == 0) >= 3 {
-        spared += 1
+        count_restarted += 1
       }
     }
   }
 
-  expect homebound > 10 and with_shares > 0 and spared > 0
+  expect homebound > 10 and with_shares > 0 and count_restarted > 0
 }
 
 test "every rule holds when nine packets in ten are lost" {

@@ -192,7 +192,9 @@ test "an evicted guest goes straight onward, and only the host that finishes it 
 }
 
 test "a host obeys each guest's own exclusions when it sends guests onward" {
-  var bench = Bench.new([(1, 0), (2, 2), (2, 2)])
+  // Without d, the guest that excludes c goes straight home. With d, which never lends, it waits at
+  // b, and the offer that the other guest prompts from c mustn't be filled with it.
+  var bench = each(Bench.new([(1, 0), (2, 2), (2, 2)]), Bench.new([(1, 0), (2, 2), (2, 2), (1, 0)]))
   bench.submit(a, 100)
   for _ in 0..2 { bench.submit(c, 10) }
   public = bench.submit(a, 40)
@@ -225,19 +227,6 @@ test "a job whose owner had no room isn't called back, and starts as soon as it'
   expect bench.nodes[0].machines.own.is_empty() and bench.starts(guest) == [b]
   bench.pass(1)
   expect bench.starts(guest) == [b, a]
-}
-
-test "an offer that one guest prompted isn't filled with another that excludes that host" {
-  // Both guests wait at b, since either could go to d. But only c has machines to offer.
-  var bench = Bench.new([(1, 0), (2, 2), (2, 2), (1, 0)])
-  bench.submit(a, 100)
-  for _ in 0..2 { bench.submit(c, 10) }
-  public = bench.submit(a, 40)
-  private = bench.submit(a, 40, [c])
-  bench.pass(20)
-  for _ in 0..2 { bench.submit(b, 200) }
-  bench.pass(100)
-  expect bench.starts(public) == [b, c] and bench.starts(private) == [b, a]
 }
 
 test "a displaced guest whose owner helped gets its host's next machine before a stranger" {
