@@ -6,6 +6,17 @@ expect_text() {
   grep -qF -- "$2" "$1" || { echo "expected '$2' in $1, but got: $(cat "$1")"; exit 1; }
 }
 
+# expect_cell TITLE ROW COLUMN VALUE checks a cell of the report in `out`. TITLE is how its table's
+# title begins, and ROW is the row's first cell. Two spaces or more separate the columns.
+expect_cell() {
+  found=$(awk -F '  +' -v title="$1" -v row="$2" -v column="$3" '
+    index($0, title) == 1 { headings = NR + 1 }
+    NR == headings { for (i = 1; i <= NF; i++) if ($i == column) at = i }
+    $0 == "" { at = 0 }
+    at && $1 == row { print $at }' out)
+  [ "$found" = "$4" ] || { echo "expected $2's '$3' to be '$4', but got: $(cat out)"; exit 1; }
+}
+
 # Uno's backlog starts with 100,000 jobs that can't travel, which no offer should have to search.
 cat > large.json <<'END'
 {"network": {"loss_percent": 30, "repeat_percent": 30, "max_delay": "5s"},
@@ -71,7 +82,9 @@ expect_text out 'Private tallies, which all agree'
 sed 's/"name": "Uno",/& "saves_every": "4m", "resume_takes": "1m",/' evicted.json > saved.json
 "$PROGRAM" saved.json > out
 expect_text out 'Finished 200,001 jobs'
-expect_text out '100000  555d 13h 20m    69d 10h 40m'
+expect_cell 'Saved work' Uno 'Resumed' 100000
+expect_cell 'Saved work' Uno 'Work kept' '555d 13h 20m'     # 8m each
+expect_cell 'Saved work' Uno 'Time resuming' '69d 10h 40m'  # 1m each
 expect_text out 'Private tallies, which all agree'
 
 sed 's/"name": "Uno",/& "saves_every": "1s",/' largest.json > saved.json
@@ -91,7 +104,8 @@ cat > spared.json <<'END'
 END
 "$PROGRAM" spared.json > out
 expect_text out 'Finished 175,001 jobs'
-expect_text out ' 25000  138d 21h 20m'
+expect_cell 'Saved work' Uno 'Resumed' 25000
+expect_cell 'Saved work' Uno 'Work kept' '138d 21h 20m'
 expect_text out 'Private tallies, which all agree'
 
 # 50,000 guests are each evicted three times. They then wait at home, ahead of 200,000 newer jobs
@@ -108,5 +122,6 @@ cat > homebound.json <<'END'
 END
 "$PROGRAM" homebound.json > out
 expect_text out 'Finished 400,001 jobs'
-expect_text out ' 0     150000 '
-expect_text out '2d 7h 33m 20s for 200,000 jobs'
+expect_cell 'Help' Uno 'Sent onward' 0
+expect_cell 'Help' Uno 'Sent home' 150000
+expect_cell 'Private tallies' Dos "Host's tally" '2d 7h 33m 20s for 200,000 jobs'  # 1s each
