@@ -40,10 +40,9 @@ number.
   guest that has no "no room" answer, however old it is.
 
 ### Borrowing and lending
+- Nodes don't crash or lie.
+- Each question, answer and notice is one message.
 - A job is only sent away when all of its owner's machines are busy.
-- Nothing limits hours or debts, so a cooperative that never lends can go on borrowing whatever
-  nobody else wants. A guest is never evicted for another guest, however much that one's owner is
-  owed.
 - A debt is between two cooperatives: the machine time received from a partner, less that given to
   it, so it may be below zero. Jobs that haven't finished don't count, and nor do notices or
   receipts that are on their way.
@@ -91,8 +90,6 @@ number.
   a guest on.
 - A host that finishes a job sends its own receipt before any notice. Notices go out in the
   scenario's order, and each is read after its sender's earlier messages.
-- Each question, answer and notice is one message, which the report counts under Others.
-- Nodes don't crash or lie.
 
 ### Scenarios
 - Names are compared without regard to case, even in drawing submission times. Renaming a
