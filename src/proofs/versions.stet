@@ -4,7 +4,7 @@ part of simulation
 
 // Between any two steps, a job that has been submitted is in exactly one place: at a node, on its
 // way to one, or finished. No other version of it is anywhere, and nor is any other job.
-proof fn is_in_one_place(world: World, job: Job) {
+pub proof fn is_in_one_place(world: World, job: Job) {
   spec latest = world.latest_version(job)
   claim (latest is some(found) and found.is_version_of(job)) == world.has_submitted(job)
   claim every version: Job {
